@@ -1,0 +1,5 @@
+import time { Date }
+
+pub fn date(text: Str) -> Date { Date.parse(text) else panic("a test's date is valid") }
+
+pub fn day(text: Str) -> time.DayNumber { date(text).day_number() }

@@ -1,0 +1,24 @@
+// The days that may be excused: a terminal's closures, customs holds and refused returns.
+import time { Date }
+
+// The clocks count in day numbers. Dates are for what's read and shown.
+pub type Day = time.DayNumber
+
+pub type Weekday = monday | tuesday | wednesday | thursday | friday | saturday | sunday
+
+pub data Calendar { closed_weekdays: List<Weekday> = [], closed_dates: Set<Date> = Set() }
+
+pub fn Calendar.is_closed(self, day: Day) -> Bool {
+  date = Date.from_day_number(day)
+  @closed_weekdays.has(Weekday.all[date.weekday() - 1]) or @closed_dates.has(date)
+}
+
+// A customs hold covers both of its ends. One with no `last` hasn't been released yet.
+pub data HeldDays { first: Day, last: Day? }
+
+// All that's on record for one container. The records may overlap, and are in any order.
+pub data Relief { calendar: read Calendar, holds: [HeldDays], refusals: [Day] }
+
+pub fn Relief.is_held(self, day: Day) -> Bool {
+  @holds.any(hold => hold.first <= day and not (hold.last is some(last) and last < day))
+}
