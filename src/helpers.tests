@@ -1,5 +1,26 @@
 import time { Date }
+import ./clock { Entry }
+import ./tariff { Tariff, Tier }
 
 pub fn date(text: Str) -> Date { Date.parse(text) else panic("a test's date is valid") }
 
 pub fn day(text: Str) -> time.DayNumber { date(text).day_number() }
+
+// After the free days, two days cost 50 each, and the rest cost 120.
+pub fn two_tiers(free_days: Int) -> Tariff {
+  Tariff { free_days, tiers: [Tier { from_day: 1, rate: 50 }, Tier { from_day: 3, rate: 120 }] }
+}
+
+// Draws each day as a character: f if it's free, its tier's number if it's charged, and R, H or C
+// if it's excused by a refusal, a hold or a closure.
+pub fn picture(entries: [Entry]) -> Text {
+  marks = entries.map(entry => match entry.status {
+    :free => Text("f")
+    :excused(:return_refused) => "R"
+    :excused(:customs_hold) => "H"
+    :excused(:terminal_closed) => "C"
+    :charged(tier) => "{tier + 1}"
+  })
+
+  marks.join("")
+}

@@ -32,11 +32,16 @@ pub table Treatment.excuses(self, has_free_time: Bool) -> Bool {
   :excused              | _ => true
 }
 
+pub spec fn Tariff.is_in_tier(self, nth: Int, tier: Int) -> Bool {
+  0 <= tier < @tiers.size
+    and @tiers[tier].from_day <= nth
+    and every later in tier + 1..@tiers.size { nth < @tiers[later].from_day }
+}
+
 // Returns the index of the tier that the nth charged day falls in.
 pub fn Tariff.tier_of(self, nth: Int) -> Size {
   require nth >= 1
-  claim result < @tiers.size and @tiers[result].from_day <= nth
-  claim every later in result + 1..@tiers.size { nth < @tiers[later].from_day }
+  claim @is_in_tier(nth, result)
 
   @tiers.find_last_where(tier => tier.from_day <= nth) else panic("the first tier starts at day 1")
 }
