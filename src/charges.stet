@@ -2,7 +2,9 @@
 import ./clock { Entry }
 import ./ledger { Span, Terms }
 import ./relief { Relief }
-import ./tariff { Money, Rate, Tariff }
+import ./tariff { Money, Rate, Tariff, highest_rate }
+
+const days_in_calendar = 3_652_425  // from the year 0 to the end of 9999
 
 // The days that one clock charged in one tier. Tiers are numbered from 1.
 pub data Line { tier: Int, rate: Rate, days: Int, amount: Money }
@@ -52,6 +54,7 @@ pub spec fn Line.sums_up(self, entries: [Entry], tariff: Tariff) -> Bool {
 }
 
 pub fn price(terms: Terms, span: Span, relief: Relief) -> Charges {
+  claim never panics
   claim result.inside.days() + result.outside.days() == span.last - span.first + 1
   claim result.inside.sums_up(ledger.run(terms, span, relief).inside, terms.tariff(:inside))
   claim result.outside.sums_up(ledger.run(terms, span, relief).outside, terms.tariff(:outside))
@@ -64,19 +67,27 @@ pub fn price(terms: Terms, span: Span, relief: Relief) -> Charges {
 }
 
 fn add_up(entries: [Entry], tariff: Tariff) -> ClockCharges {
+  proved require entries.size <= days_in_calendar
+  proved require every entry in entries {
+    if entry.status is :charged(index) { index < tariff.tiers.size }
+  }
+
+  claim 0 <= result.amount.units <= entries.size * highest_rate.units
   claim result.days() == entries.size
   claim result.sums_up(entries, tariff)
 
-  var free_days = 0, excused_days = 0, charged_days = 0
+  var free_days = 0, excused_days = 0, charged_days = 0, amount: Money = 0
   var lines = List.filled_by(tariff.tiers.size, index => {
     Line { tier: index + 1, rate: tariff.tiers[index].rate, days: 0, amount: 0 }
   })
 
   for at, entry in entries {
     invariant lines.size == tariff.tiers.size
+    invariant 0 <= amount.units <= at * highest_rate.units
     invariant every i, line in lines { line.tier == i + 1 and line.sums_up(entries[..at], tariff) }
     invariant lines.sum(line => line.days) == charged_days
-    invariant lines.sum(line => line.amount.units) == total_cost(entries[..at], tariff)
+    invariant lines.sum(line => line.amount.units) == amount.units
+    invariant amount.units == total_cost(entries[..at], tariff)
 
     match entry.status {
       :free => free_days += 1
@@ -86,11 +97,11 @@ fn add_up(entries: [Entry], tariff: Tariff) -> ClockCharges {
         edit line = lines[index]
         line.days += 1
         line.amount += line.rate
+        amount += line.rate
       }
     }
   }
 
   lines.retain(line => line.days > 0)
-  amount = lines.sum(line => line.amount)
   ClockCharges { free_days, excused_days, charged_days, lines, amount }
 }

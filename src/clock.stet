@@ -16,12 +16,15 @@ pub fn Entry.counts(self) -> Bool { @status is not :excused(_) }
 pub spec fn is_right(entry: Entry, tariff: Tariff, relief: Relief, counted: Int) -> Bool {
   has_free_time = counted < tariff.free_days
   nth = counted - tariff.free_days + 1
-  is_excused = relief.refusals.has(entry.day)
-    or (relief.is_held(entry.day) and tariff.held_days.excuses(has_free_time))
-    or (relief.calendar.is_closed(entry.day) and tariff.closed_days.excuses(has_free_time))
+  is_refused = relief.refusals.has(entry.day)
+  is_held = relief.is_held(entry.day) and tariff.held_days.excuses(has_free_time)
+  is_closed = relief.calendar.is_closed(entry.day) and tariff.closed_days.excuses(has_free_time)
+  is_excused = is_refused or is_held or is_closed
 
   match entry.status {
-    :excused(_) => is_excused
+    :excused(:return_refused) => is_refused
+    :excused(:customs_hold) => is_held and not is_refused
+    :excused(:terminal_closed) => is_closed and not is_held and not is_refused
     :free => not is_excused and has_free_time
     :charged(tier) => not is_excused and not has_free_time and tariff.is_in_tier(nth, tier)
   }

@@ -4,7 +4,9 @@ pub type Money = Decimal(2)
 
 // Ten billion a day is the roundest limit at which a bill for every day of the calendar still fits
 // in a Money.
-pub type Rate = Money where 0 <= it <= 10_000_000_000
+pub const highest_rate: Money = 10_000_000_000
+
+pub type Rate = Money where 0 <= it <= highest_rate
 
 pub type DayCount = Int where 0 <= it
 

@@ -1,0 +1,160 @@
+// Proofs that what would hurt a customer never happens. Nothing calls this code.
+import ./charges { total_cost }
+import ./clock { Entry, are_right }
+import ./ledger { Span, Terms }
+import ./relief { Day, Relief }
+import ./tariff { Tariff }
+
+pub proof fn refused_days_are_never_charged(terms: Terms, span: Span, relief: Relief) {
+  spec days = ledger.run(terms, span, relief)
+  claim every entry in days.inside + days.outside {
+    if relief.refusals.has(entry.day) { entry.status == :excused(:return_refused) }
+  }
+}
+
+// Nobody pays before they've had all their free days, and only the days that they paid for move
+// them up the tiers.
+spec fn is_fair(entries: [Entry], tariff: Tariff) -> Bool {
+  every i, entry in entries {
+    if entry.status is :charged(tier) {
+      free_count(entries[..i]) == tariff.free_days
+        and tariff.is_in_tier(charged_count(entries[..i]) + 1, tier)
+    }
+  }
+}
+
+spec fn free_count(entries: [Entry]) -> Int { entries.count(entry => entry.status is :free) }
+
+spec fn charged_count(entries: [Entry]) -> Int {
+  entries.count(entry => entry.status is :charged(_))
+}
+
+spec fn counted(entries: [Entry]) -> Int { entries.count(entry => entry.counts()) }
+
+pub proof fn only_charged_days_advance_the_tier(terms: Terms, span: Span, relief: Relief) {
+  spec days = ledger.run(terms, span, relief)
+  claim match terms.free_time {
+    :shared(tariff) => is_fair(days.inside + days.outside, tariff)
+    :separate(both) => is_fair(days.inside, both.inside) and is_fair(days.outside, both.outside)
+  }
+
+  match terms.free_time {
+    :shared(tariff) => {
+      two_runs_make_one(days.inside, days.outside, tariff, relief)
+      right_is_fair(days.inside + days.outside, tariff, relief)
+    }
+    :separate(both) => {
+      right_is_fair(days.inside, both.inside, relief)
+      right_is_fair(days.outside, both.outside, relief)
+    }
+  }
+}
+
+proof fn two_runs_make_one(a: [Entry], b: [Entry], tariff: Tariff, relief: Relief) {
+  require are_right(a, tariff, relief, 0), are_right(b, tariff, relief, counted(a))
+  claim are_right(a + b, tariff, relief, 0)
+}
+
+proof fn right_is_fair(entries: [Entry], tariff: Tariff, relief: Relief) {
+  require are_right(entries, tariff, relief, 0)
+  claim is_fair(entries, tariff)
+
+  prove every n in 0..=entries.size {
+    free_count(entries[..n]) == min(counted(entries[..n]), tariff.free_days)
+      and free_count(entries[..n]) + charged_count(entries[..n]) == counted(entries[..n])
+  } by {
+    free_days_come_first(entries, tariff, relief, n)
+  }
+}
+
+proof fn free_days_come_first(entries: [Entry], tariff: Tariff, relief: Relief, n: Int) {
+  require are_right(entries, tariff, relief, 0), 0 <= n <= entries.size
+  decreases n
+  claim free_count(entries[..n]) == min(counted(entries[..n]), tariff.free_days)
+  claim free_count(entries[..n]) + charged_count(entries[..n]) == counted(entries[..n])
+
+  if n > 0 { free_days_come_first(entries, tariff, relief, n - 1) }
+}
+
+// Says whether `more` has every refusal, held day and closed day that `less` has.
+pub spec fn covers(more: Relief, less: Relief) -> Bool {
+  every day: Day {
+    (if less.refusals.has(day) { more.refusals.has(day) })
+      and (if less.is_held(day) { more.is_held(day) })
+      and (if less.calendar.is_closed(day) { more.calendar.is_closed(day) })
+  }
+}
+
+pub proof fn relief_never_raises_a_bill(terms: Terms, span: Span, more: Relief, less: Relief) {
+  require covers(more, less)
+  claim charges.price(terms, span, more).total <= charges.price(terms, span, less).total
+
+  spec a = ledger.run(terms, span, more)
+  spec b = ledger.run(terms, span, less)
+  spec inside = terms.tariff(:inside)
+  spec outside = terms.tariff(:outside)
+  match terms.free_time {
+    :shared(tariff) => {
+      two_runs_make_one(a.inside, a.outside, tariff, more)
+      two_runs_make_one(b.inside, b.outside, tariff, less)
+      costs_no_more(a.inside + a.outside, b.inside + b.outside, tariff, more, less)
+    }
+    :separate(_) => {
+      costs_no_more(a.inside, b.inside, inside, more, less)
+      costs_no_more(a.outside, b.outside, outside, more, less)
+    }
+  }
+}
+
+proof fn costs_no_more(a: [Entry], b: [Entry], tariff: Tariff, more: Relief, less: Relief) {
+  require covers(more, less), are_right(a, tariff, more, 0), are_right(b, tariff, less, 0)
+  require a.size == b.size, every i in 0..a.size { a[i].day == b[i].day }
+  claim total_cost(a, tariff) <= total_cost(b, tariff)
+
+  counts_no_more(a, b, tariff, more, less, a.size)
+  cost_follows_count(a, tariff, more, a.size)
+  cost_follows_count(b, tariff, less, b.size)
+  owed_never_falls(tariff, counted(a), counted(b))
+}
+
+proof fn counts_no_more(
+  a: [Entry],
+  b: [Entry],
+  tariff: Tariff,
+  more: Relief,
+  less: Relief,
+  n: Int,
+) {
+  require covers(more, less), are_right(a, tariff, more, 0), are_right(b, tariff, less, 0)
+  require a.size == b.size, every i in 0..a.size { a[i].day == b[i].day }
+  require 0 <= n <= a.size
+  decreases n
+  claim counted(a[..n]) <= counted(b[..n])
+
+  if n > 0 { counts_no_more(a, b, tariff, more, less, n - 1) }
+}
+
+// What's owed, in hundredths, once a clock has counted this many days.
+spec fn owed(tariff: Tariff, days: Int) -> Int {
+  decreases days
+
+  if days <= tariff.free_days { return 0 }
+  index = tariff.tiers.find_last_where(tier => tier.from_day <= days - tariff.free_days) else 0
+  owed(tariff, days - 1) + tariff.tiers[index].rate.units
+}
+
+proof fn cost_follows_count(entries: [Entry], tariff: Tariff, relief: Relief, n: Int) {
+  require are_right(entries, tariff, relief, 0), 0 <= n <= entries.size
+  decreases n
+  claim total_cost(entries[..n], tariff) == owed(tariff, counted(entries[..n]))
+
+  if n > 0 { cost_follows_count(entries, tariff, relief, n - 1) }
+}
+
+proof fn owed_never_falls(tariff: Tariff, fewer: Int, days: Int) {
+  require fewer <= days
+  decreases days - fewer
+  claim owed(tariff, fewer) <= owed(tariff, days)
+
+  if fewer < days { owed_never_falls(tariff, fewer, days - 1) }
+}
