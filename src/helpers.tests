@@ -1,5 +1,6 @@
 import time { Date }
 import ./clock { Entry }
+import ./movement { Movement }
 import ./tariff { Tariff, Tier }
 
 pub fn date(text: Str) -> Date { Date.parse(text) else panic("a test's date is valid") }
@@ -23,4 +24,16 @@ pub fn picture(entries: [Entry]) -> Text {
   })
 
   marks.join("")
+}
+
+// A container that's still in the terminal.
+pub fn a_movement(discharged: Str) -> Movement {
+  Movement {
+    container: "A1",
+    line: "Azure",
+    customer: "Acme",
+    terminal: "North",
+    equipment: "40HC",
+    discharged: date(discharged),
+  }
 }
