@@ -1,5 +1,7 @@
 import time { Date }
 import ./clock { Entry }
+import ./contract { Contract }
+import ./ledger { Terms }
 import ./movement { Movement }
 import ./tariff { Tariff, Tier }
 
@@ -35,5 +37,15 @@ pub fn a_movement(discharged: Str) -> Movement {
     terminal: "North",
     equipment: "40HC",
     discharged: date(discharged),
+  }
+}
+
+// The line's general terms, which share two free days between the clocks.
+pub fn a_contract() -> Contract {
+  Contract {
+    id: "general",
+    line: "Azure",
+    valid_from: date("2027-01-01"),
+    terms: Terms { free_time: :shared(two_tiers(2)) },
   }
 }
