@@ -3,6 +3,8 @@ import ./clock { Entry }
 import ./contract { Contract }
 import ./ledger { Terms }
 import ./movement { Movement }
+import ./records { Records }
+import ./relief { Calendar }
 import ./tariff { Tariff, Tier }
 
 pub fn date(text: Str) -> Date { Date.parse(text) else panic("a test's date is valid") }
@@ -47,5 +49,20 @@ pub fn a_contract() -> Contract {
     line: "Azure",
     valid_from: date("2027-01-01"),
     terms: Terms { free_time: :shared(two_tiers(2)) },
+  }
+}
+
+// A container that leaves the terminal on the day it's discharged.
+pub fn a_round_trip(discharged: Str, returned: Str) -> Movement {
+  Movement { ..a_movement(discharged), gate_out: date(discharged), returned: date(returned) }
+}
+
+// One contract, and a terminal that never closes.
+pub fn records_of(movements: List<Movement>) -> Records {
+  Records {
+    currency: "USD",
+    terminals: Map.of_pairs([("North", Calendar {})]),
+    contracts: [a_contract()],
+    movements,
   }
 }

@@ -1,0 +1,90 @@
+// What the billing team supplies, and the checks that its parts agree with each other.
+import time { Date }
+import ./contract { Contract }
+import ./movement { ContainerNumber, Movement }
+import ./relief { Calendar }
+
+// A hold covers the day it's placed and the day it's released.
+pub data Hold { container: ContainerNumber, placed: Date, released: Date? = none }
+  where not (released is some(last) and last < placed), "was released before it was placed"
+
+// `date` is the day for which a return appointment was refused.
+pub data Refusal { container: ContainerNumber, date: Date }
+
+// Every rate is in `currency`. The lists may be in any order.
+pub data Records {
+  currency: Text,
+  terminals: Map<Text, Calendar>,
+  contracts: List<Contract>,
+  movements: List<Movement>,
+  holds: List<Hold> = [],
+  refusals: List<Refusal> = [],
+}
+
+// Each of these could make a bill wrong, so nothing is priced until it's mended.
+pub type Problem =
+  | repeated_contract(id: Text)
+  | contract_without_calendar(id: Text, terminal: Text)
+  | trips_overlap(earlier: Movement, later: Movement)
+  | hold_without_trip(Hold)
+  | hold_never_released(Hold)
+  | refusal_without_trip(Refusal)
+
+pub Problem is Shown {
+  fn text(self) -> Text {
+    match self {
+      :repeated_contract(id) => "more than one contract has the id {id}"
+      :contract_without_calendar(id, terminal) => "contract {id}: {terminal} has no calendar"
+      :trips_overlap(earlier, later) =>
+        "{name_of(later)}: overlaps its trip from {earlier.discharged}"
+      :hold_without_trip(hold) => "{hold.container}: held from {hold.placed}, but has no movement"
+      :hold_never_released(hold) =>
+        "{hold.container}: returned, but its hold from {hold.placed} was never released"
+      :refusal_without_trip(refusal) =>
+        "{refusal.container}: refused on {refusal.date}, but has no movement"
+    }
+  }
+}
+
+fn name_of(trip: Movement) -> Text { "{trip.container}, discharged {trip.discharged}" }
+
+// Lists every place where the records disagree.
+pub fn Records.conflicts(self) -> List<Problem> {
+  var problems = List<Problem>(), ids = Set<Text>()
+  for contract in @contracts {
+    if ids.has(contract.id) { problems.push_unique(:repeated_contract(contract.id)) }
+    ids.add(contract.id)
+    if contract.terminal is some(terminal) and not @terminals.has(terminal) {
+      problems.push(:contract_without_calendar(contract.id, terminal))
+    }
+  }
+
+  var trips_by_container = @movements.group_by(trip => trip.container)
+  for _, edit trips in trips_by_container {
+    trips.sort_by(trip => trip.discharged)
+    for i in 1..trips.size {
+      is_apart = trips[i - 1].returned is some(returned) and returned < trips[i].discharged
+      if not is_apart { problems.push(:trips_overlap(trips[i - 1], trips[i])) }
+    }
+  }
+
+  for hold in @holds {
+    trips = trips_by_container.get(hold.container) else {
+      problems.push(:hold_without_trip(hold))
+      continue
+    }
+
+    // Such a hold would excuse every day of the container's later trips.
+    was_returned = trips.any(trip => trip.returned is some(returned) and hold.placed <= returned)
+    if hold.released is none and was_returned { problems.push(:hold_never_released(hold)) }
+  }
+
+  // A mistyped number here would leave a refused day on somebody's bill.
+  for refusal in @refusals {
+    if not trips_by_container.has(refusal.container) {
+      problems.push(:refusal_without_trip(refusal))
+    }
+  }
+
+  problems
+}
