@@ -64,6 +64,14 @@ pub fn choose(contracts: [Contract], movement: Movement) -> Choice {
   choice
 }
 
+pub spec fn applies(contract: Contract, contracts: [Contract], movement: Movement) -> Bool {
+  contracts.has(contract) and contract.fits(movement) and every other in contracts {
+    if other.fits(movement) {
+      other == contract or other.precedence() < contract.precedence()
+    }
+  }
+}
+
 spec fn is_unbeaten(contracts: [Contract], index: Int, movement: Movement) -> Bool {
   0 <= index < contracts.size and contracts[index].fits(movement) and every other in contracts {
     if other.fits(movement) { other.precedence() <= contracts[index].precedence() }

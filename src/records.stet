@@ -29,6 +29,9 @@ pub type Problem =
   | hold_without_trip(Hold)
   | hold_never_released(Hold)
   | refusal_without_trip(Refusal)
+  | trip_without_calendar(Movement)
+  | trip_without_contract(Movement)
+  | contracts_tie(Movement, id: Text, other_id: Text)
 
 pub Problem is Shown {
   fn text(self) -> Text {
@@ -42,6 +45,10 @@ pub Problem is Shown {
         "{hold.container}: returned, but its hold from {hold.placed} was never released"
       :refusal_without_trip(refusal) =>
         "{refusal.container}: refused on {refusal.date}, but has no movement"
+      :trip_without_calendar(trip) => "{name_of(trip)}: {trip.terminal} has no calendar"
+      :trip_without_contract(trip) => "{name_of(trip)}: no contract applies"
+      :contracts_tie(trip, id, other_id) =>
+        "{name_of(trip)}: contracts {id} and {other_id} apply equally"
     }
   }
 }

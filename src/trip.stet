@@ -1,0 +1,95 @@
+// Matches each movement with its contract, its terminal's calendar, its holds and its refusals.
+import ./contract { Contract }
+import ./movement { Movement }
+import ./records { Hold, Problem, Records, Refusal }
+import ./relief { Calendar, Day, HeldDays, Relief }
+
+// All that it takes to price one movement.
+pub data Trip {
+  movement: read Movement,
+  contract: read Contract,
+  calendar: read Calendar,
+  holds: List<HeldDays>,
+  refusals: List<Day>,
+}
+
+pub fn Trip.relief(self) -> Relief {
+  Relief { calendar: @calendar, holds: @holds, refusals: @refusals }
+}
+
+pub data InvalidRecords { problems: List<Problem> }
+
+pub InvalidRecords is Shown {
+  fn text(self) -> Text { @problems.map(problem => problem.text()).join("\n") }
+}
+
+// Returns a trip for each movement, in order, or fails with every problem that it finds.
+pub fn match_up(records: Records) -> List<Trip> {
+  claim if succeeds {
+    result.size == records.movements.size
+      and every i, trip in result { trip.is_for(records.movements[i], records) }
+  }
+
+  holds = records.holds.group_by(hold => hold.container)
+  refusals = records.refusals.group_by(refusal => refusal.container)
+  var trips = List<Trip>(), problems = records.conflicts()
+  for at, movement in records.movements {
+    invariant if problems.is_empty() {
+      trips.size == at and every i, trip in trips { trip.is_for(records.movements[i], records) }
+    }
+
+    own_holds = holds.get(movement.container) else []
+    own_refusals = refusals.get(movement.container) else []
+    trip = trip_for(movement, records, own_holds, own_refusals) catch problem {
+      problems.push(problem)
+      continue
+    }
+
+    trips.push(trip)
+  }
+
+  if not problems.is_empty() { fail InvalidRecords { problems } }
+  trips
+}
+
+// Says whether this trip has the right contract and calendar, and just its own holds and refusals.
+pub spec fn Trip.is_for(self, movement: Movement, records: Records) -> Bool {
+  own_holds = records.holds.filter(hold => hold.container == movement.container)
+  own_refusals = records.refusals.filter(refusal => refusal.container == movement.container)
+
+  @movement == movement
+    and contract.applies(@contract, records.contracts, movement)
+    and records.terminals.get(movement.terminal) is some(calendar)
+    and identical(@calendar, calendar)
+    and @holds == own_holds.map(hold => held_days(hold))
+    and @refusals == own_refusals.map(refusal => refusal.date.day_number())
+}
+
+fn trip_for(movement: Movement, records: Records, holds: [Hold], refusals: [Refusal]) -> Trip {
+  from movement, records
+  proved require holds == records.holds.filter(hold => hold.container == movement.container)
+  proved require refusals
+    == records.refusals.filter(refusal => refusal.container == movement.container)
+  claim if succeeds { result.is_for(movement, records) }
+
+  contracts = records.contracts
+  calendar =
+    records.terminals.get(movement.terminal) else fail Problem.trip_without_calendar(movement)
+  index = match contract.choose(contracts, movement) {
+    :chosen(best) => best
+    :no_contract => fail Problem.trip_without_contract(movement)
+    :tie(a, b) => fail Problem.contracts_tie(movement, contracts[a].id, contracts[b].id)
+  }
+
+  Trip {
+    movement,
+    contract: contracts[index],
+    calendar,
+    holds: holds.map(hold => held_days(hold)),
+    refusals: refusals.map(refusal => refusal.date.day_number()),
+  }
+}
+
+fn held_days(hold: Hold) -> HeldDays {
+  HeldDays { first: hold.placed.day_number(), last: hold.released.map(date => date.day_number()) }
+}
