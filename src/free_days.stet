@@ -2,6 +2,7 @@
 // fails with InvalidRecords if they disagree with each other or leave a movement without terms.
 import time { Date }
 import ./bill { Bill }
+import ./ranking { OpenContainer, Today }
 import ./records { Records }
 import ./tariff { Money }
 import ./trip
@@ -12,4 +13,12 @@ pub data Statement { as_of: Date, currency: Text, bills: List<Bill>, total: Mone
 pub fn charges(records: Records, as_of: Date) -> Statement {
   bills = trip.match_up(records).filter_map(matched => bill.for_trip(matched, as_of))
   Statement { as_of, currency: records.currency, total: bill.total(bills), bills }
+}
+
+pub data Ranking { as_of: Date, currency: Text, containers: List<OpenContainer> }
+
+// Returns the containers that aren't back yet, starting with the one whose next day costs most.
+pub fn rank(records: Records, as_of: Today) -> Ranking {
+  containers = ranking.rank(trip.match_up(records), as_of)
+  Ranking { as_of, currency: records.currency, containers }
 }
