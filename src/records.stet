@@ -1,4 +1,5 @@
 // What the billing team supplies, and the checks that its parts agree with each other.
+import json { Json }
 import time { Date }
 import ./contract { Contract }
 import ./movement { ContainerNumber, Movement }
@@ -20,6 +21,11 @@ pub data Records {
   holds: List<Hold> = [],
   refusals: List<Refusal> = [],
 }
+
+pub Records is Json
+
+// An unknown field is an error, since a misspelled one would silently change a bill.
+pub fn Records.from_json(source: [u8]) -> Records { json.decode_strict<Records>(source) }
 
 // Each of these could make a bill wrong, so nothing is priced until it's mended.
 pub type Problem =
