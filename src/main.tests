@@ -1,0 +1,91 @@
+// These tests run the real main on a simulated machine. The example's figures were worked by hand.
+import server/scenarios { CommandResult, run_command }
+
+const example: [u8] = embed "../example/records.json"
+
+with scenarios
+
+fn with_tool(scene: fn()) {
+  scenarios.run(main, autostart: false, files: [("records.json", example.utf8_lossy())], scene)
+}
+
+// Runs a command on the example, with `before` replaced by `after`.
+fn run_edited(command: Str, before: Str, after: Str) -> CommandResult {
+  run_command(command, input: example.utf8_lossy().replace(before, after))
+}
+
+test "charges prints each bill by clock and tier" {
+  stdout = """
+    AZRU1000011 for Bolt under azure-general, 2026-12-14 to 2027-01-05, returned
+      inside   4 free, 0 excused, 5 charged
+               tier 1: 3 days at 75.00       225.00
+               tier 2: 2 days at 150.00      300.00
+      outside  3 free, 7 excused, 4 charged
+               tier 1: 2 days at 40.00        80.00
+               tier 2: 2 days at 92.50       185.00
+      total                                  790.00
+
+    AZRU2000022 for Acme under azure-acme, 2026-12-24 to 2027-01-07, still open
+      inside   6 free, 0 excused, 0 charged
+      outside  4 free, 0 excused, 5 charged
+               tier 1: 5 days at 60.00       300.00
+      total                                  300.00
+
+    AZRU3000033 for Bolt under azure-general, 2026-12-23 to 2027-01-07, still open
+      inside   4 free, 9 excused, 3 charged
+               tier 1: 3 days at 75.00       225.00
+      outside  0 free, 0 excused, 0 charged
+      total                                  225.00
+
+    Total as of 2027-01-07: 1315.00 USD
+
+    """
+  with_tool(() => {
+    expect run_command("charges records.json --as-of 2027-01-07") == CommandResult { stdout }
+  })
+}
+
+test "rank prints the open containers" {
+  stdout = """
+    Open containers as of 2027-01-07, in USD
+    container    customer  clock    so far  next day
+    AZRU3000033  Bolt      inside   225.00    150.00
+    AZRU2000022  Acme      outside  300.00    110.00
+
+    """
+  with_tool(() => {
+    expect run_command("rank records.json --as-of 2027-01-07") == CommandResult { stdout }
+  })
+}
+
+test "bad records exit with 1, and print no bills" {
+  with_tool(() => {
+    command = "{each("charges", "rank")} - --as-of 2027-01-07"
+    expect run_edited(command, `"customer": "Bolt"`, `"customer": 7`) == CommandResult {
+      exit_code: 1,
+      stderr: "free-days: \"movements[0].customer\": must be a string\n",
+    }
+
+    expect run_edited(command, "2026-01-01", "2027-01-01") == CommandResult {
+      exit_code: 1,
+      stderr: "free-days: AZRU1000011, discharged 2026-12-14: no contract applies\n"
+        + "free-days: AZRU3000033, discharged 2026-12-23: no contract applies\n",
+    }
+  })
+}
+
+test "a missing file or date exits with 2" {
+  with_tool(() => {
+    expect run_command("rank x --as-of 2027-01-07")
+      == CommandResult { exit_code: 2, stderr: "free-days: \"x\": no such file or folder\n" }
+    expect run_command("rank records.json")
+      == CommandResult { exit_code: 2, stderr: "free-days: --as-of is needed (see --help)\n" }
+  })
+}
+
+test "a name can't add a line to a report" {
+  with_tool(() => {
+    result = run_edited("{each("charges", "rank")} - --as-of 2027-01-07", "Bolt", `Bolt\nPaid`)
+    expect result.stdout.contains("Bolt\u{fffd}Paid") and not result.stdout.contains("\nPaid")
+  })
+}

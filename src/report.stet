@@ -1,0 +1,49 @@
+// The library's results as tables for people to read.
+import printf
+import unicode
+import ./bill { Bill }
+import ./charges { ClockCharges }
+import ./free_days { Ranking, Statement }
+import ./ledger { Side }
+
+pub fn statement(statement: Statement) -> Text {
+  var text = ""
+  for bill in statement.bills { text.add("{heading(bill)}\n{breakdown(bill)}\n") }
+  text + "Total as of {statement.as_of}: {statement.total} {printable(statement.currency)}\n"
+}
+
+fn heading(bill: Bill) -> Text {
+  state = if bill.is_open { "still open" } else { "returned" }
+  dates = "{bill.discharged} to {bill.through}, {state}"
+  printable("{bill.container} for {bill.customer} under {bill.contract}, {dates}")
+}
+
+fn breakdown(bill: Bill) -> Text {
+  var rows = clock_rows(:inside, bill.charges.inside) + clock_rows(:outside, bill.charges.outside)
+  rows.push(["", "total", "", "{bill.charges.total}"])
+  unicode.format_table(rows, [:left, :left, :left, :right])
+}
+
+fn clock_rows(side: Side, clock: ClockCharges) -> List<List<Text>> {
+  days = "{clock.free_days} free, {clock.excused_days} excused, {clock.charged_days} charged"
+  var rows: List<List<Text>> = [["", side.name, days]]
+  for line in clock.lines {
+    tier = "tier {line.tier}: {line.days.with_noun("day", "days")} at {line.rate}"
+    rows.push(["", "", tier, "{line.amount}"])
+  }
+
+  rows
+}
+
+pub fn ranking(ranking: Ranking) -> Text {
+  var rows: List<List<Text>> = [["container", "customer", "clock", "so far", "next day"]]
+  for open in ranking.containers {
+    rows.push([open.container, open.customer, open.side.name, "{open.so_far}", "{open.next_day}"])
+  }
+
+  title = printable("Open containers as of {ranking.as_of}, in {ranking.currency}")
+  "{title}\n{unicode.format_table(rows, [:left, :left, :left, :right, :right])}"
+}
+
+// Names come from the records, so they mustn't be able to add a line or drive the terminal.
+fn printable(line: Str) -> Text { printf.replace_control_chars(line) }
