@@ -2,6 +2,7 @@
 // fails with InvalidRecords if they disagree with each other or leave a movement without terms.
 import time { Date }
 import ./bill { Bill }
+import ./diary { PricedDay }
 import ./ranking { OpenContainer, Today }
 import ./records { Records }
 import ./tariff { Money }
@@ -21,4 +22,23 @@ pub data Ranking { as_of: Date, currency: Text, containers: List<OpenContainer> 
 pub fn rank(records: Records, as_of: Today) -> Ranking {
   containers = ranking.rank(trip.match_up(records), as_of)
   Ranking { as_of, currency: records.currency, containers }
+}
+
+pub data Diary { container: Text, currency: Text, days: List<PricedDay> }
+
+pub data UnknownContainer { container: Text }
+
+pub UnknownContainer is Shown {
+  fn text(self) -> Text { "{@container} has no movement" }
+}
+
+// Returns every day of every trip that one container had begun, in order of date.
+pub fn days(records: Records, as_of: Date, container: Str) -> Diary {
+  var trips = trip.match_up(records)
+  trips.retain(matched => matched.movement.container == container)
+  if trips.is_empty() { fail UnknownContainer { container } }
+
+  trips.sort_by(matched => matched.movement.discharged)
+  priced_days = trips.flat_map(matched => diary.for_trip(matched, as_of))
+  Diary { container, currency: records.currency, days: priced_days }
 }

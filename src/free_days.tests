@@ -25,3 +25,16 @@ test "a total that's too large is refused" {
   expect bill.total([huge, huge]) == 73_048_500_000_000_000
   expect bill.total([huge, huge, huge]) fails bill.TotalTooLarge {}
 }
+
+test "a diary has the days of each trip so far, in order" {
+  records = records_of([
+    a_movement("2027-01-08"),
+    a_round_trip("2027-01-01", "2027-01-03"),
+    Movement { ..a_movement("2027-01-01"), container: "B2" },
+  ])
+
+  expect days(records, date("2027-01-08"), "A1").days.map(d => "{d.date.day} {d.side} {d.amount}")
+    == ["1 inside 0.00", "2 outside 0.00", "3 outside 50.00", "8 inside 0.00"]
+  expect days(records, date("2026-12-31"), "A1").days == []
+  expect days(records, date("2027-01-08"), "C3") fails UnknownContainer { container: "C3" }
+}

@@ -12,8 +12,9 @@ import ./trip
 
 // Prices the days that shipping containers spend inside and outside the terminal.
 type Command =
-  | charges(Options)  // bill each trip, by clock and tier
-  | rank(Options)     // list open containers by what another day would cost
+  | charges(Options)                // bill each trip, by clock and tier
+  | rank(Options)                   // list open containers by what another day would cost
+  | days(container: Text, Options)  // show how each of one container's days was priced
 
 data Options {
   records: cli.FileOrDash,  // a JSON file, or - for standard input
@@ -31,6 +32,9 @@ fn run(command: Command) -> Text {
   match command {
     :charges(options) => report.statement(free_days.charges(read_records(options), options.as_of))
     :rank(options) => report.ranking(free_days.rank(read_records(options), options.as_of))
+    :days(container, options) => {
+      report.diary(free_days.days(read_records(options), options.as_of, container))
+    }
   }
 }
 
@@ -50,6 +54,7 @@ fn main() -> u8 {
       json.Error(malformed) => complain(1, ["{malformed}"])
       trip.InvalidRecords(invalid) => complain(1, invalid.problems.map(problem => problem.text()))
       bill.TotalTooLarge(too_large) => complain(1, ["{too_large}"])
+      free_days.UnknownContainer(unknown) => complain(1, ["{unknown}"])
     }
   }
 

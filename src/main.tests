@@ -58,6 +58,34 @@ test "rank prints the open containers" {
   })
 }
 
+test "days shows how each day was priced" {
+  stdout = """
+    Days of AZRU3000033, in USD
+    date        clock   day                       amount
+    2026-12-23  inside  free                        0.00
+    2026-12-24  inside  free                        0.00
+    2026-12-25  inside  free                        0.00
+    2026-12-26  inside  excused: terminal closed    0.00
+    2026-12-27  inside  excused: terminal closed    0.00
+    2026-12-28  inside  excused: customs hold       0.00
+    2026-12-29  inside  excused: customs hold       0.00
+    2026-12-30  inside  excused: customs hold       0.00
+    2026-12-31  inside  excused: customs hold       0.00
+    2027-01-01  inside  excused: terminal closed    0.00
+    2027-01-02  inside  excused: terminal closed    0.00
+    2027-01-03  inside  excused: terminal closed    0.00
+    2027-01-04  inside  free                        0.00
+    2027-01-05  inside  charged: tier 1            75.00
+
+    """
+  with_tool(() => {
+    expect run_command("days AZRU3000033 records.json --as-of 2027-01-05")
+      == CommandResult { stdout }
+    expect run_command("days X1 records.json --as-of 2027-01-05")
+      == CommandResult { exit_code: 1, stderr: "free-days: X1 has no movement\n" }
+  })
+}
+
 test "bad records exit with 1, and print no bills" {
   with_tool(() => {
     command = "{each("charges", "rank")} - --as-of 2027-01-07"

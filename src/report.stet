@@ -3,7 +3,7 @@ import printf
 import unicode
 import ./bill { Bill }
 import ./charges { ClockCharges }
-import ./free_days { Ranking, Statement }
+import ./free_days { Diary, Ranking, Statement }
 import ./ledger { Side }
 
 pub fn statement(statement: Statement) -> Text {
@@ -43,6 +43,19 @@ pub fn ranking(ranking: Ranking) -> Text {
 
   title = printable("Open containers as of {ranking.as_of}, in {ranking.currency}")
   "{title}\n{unicode.format_table(rows, [:left, :left, :left, :right, :right])}"
+}
+
+pub fn diary(diary: Diary) -> Text {
+  var rows: List<List<Text>> = [["date", "clock", "day", "amount"]]
+  for day in diary.days {
+    var outcome = Text(day.outcome.name)
+    if day.excuse is some(excuse) { outcome.add(": {excuse.name.replace("_", " ")}") }
+    if day.tier is some(tier) { outcome.add(": tier {tier}") }
+    rows.push(["{day.date}", day.side.name, outcome, "{day.amount}"])
+  }
+
+  title = printable("Days of {diary.container}, in {diary.currency}")
+  "{title}\n{unicode.format_table(rows, [:left, :left, :left, :right])}"
 }
 
 // Names come from the records, so they mustn't be able to add a line or drive the terminal.
