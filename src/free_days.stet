@@ -1,5 +1,6 @@
 // The library's entry points. Each one prices the records as they stood at the end of `as_of`, and
 // fails with InvalidRecords if they disagree with each other or leave a movement without terms.
+import json { Json }
 import time { Date }
 import ./bill { Bill }
 import ./diary { PricedDay }
@@ -8,7 +9,7 @@ import ./records { Records }
 import ./tariff { Money }
 import ./trip
 
-pub data Statement { as_of: Date, currency: Text, bills: List<Bill>, total: Money }
+pub data Statement is Json { as_of: Date, currency: Text, bills: List<Bill>, total: Money }
 
 // Returns a bill for each movement that had begun, in the order of the records.
 pub fn charges(records: Records, as_of: Date) -> Statement {
@@ -16,7 +17,7 @@ pub fn charges(records: Records, as_of: Date) -> Statement {
   Statement { as_of, currency: records.currency, total: bill.total(bills), bills }
 }
 
-pub data Ranking { as_of: Date, currency: Text, containers: List<OpenContainer> }
+pub data Ranking is Json { as_of: Date, currency: Text, containers: List<OpenContainer> }
 
 // Returns the containers that aren't back yet, starting with the one whose next day costs most.
 pub fn rank(records: Records, as_of: Today) -> Ranking {
@@ -24,7 +25,7 @@ pub fn rank(records: Records, as_of: Today) -> Ranking {
   Ranking { as_of, currency: records.currency, containers }
 }
 
-pub data Diary { container: Text, currency: Text, days: List<PricedDay> }
+pub data Diary is Json { container: Text, currency: Text, days: List<PricedDay> }
 
 pub data UnknownContainer { container: Text }
 

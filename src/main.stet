@@ -1,7 +1,7 @@
 // The command, which reads a file of records and prints what the library makes of them.
 import cli
 import io
-import json
+import json { Json }
 import system
 import ./bill
 import ./free_days
@@ -19,21 +19,33 @@ type Command =
 data Options {
   records: cli.FileOrDash,  // a JSON file, or - for standard input
   as_of: Today,             // the last day to price
+  is_json: Bool,            // print JSON and not a table
 }
 
 Command is cli.Cli
-Options is cli.Cli { records as "RECORDS", as_of as "--as-of DATE" }
+
+Options is cli.Cli {
+  records as "RECORDS", as_of as "--as-of DATE", is_json as "--json"
+}
 
 fn read_records(options: Options) -> Records {
   Records.from_json(io.reader_or_stdin(options.records.path()).read_all())
 }
 
+fn render<T: Json>(answer: T, options: Options, as_table: fn(T) -> Text) -> Text {
+  if options.is_json { "{json.encode(answer)}\n" } else { as_table(answer) }
+}
+
 fn run(command: Command) -> Text {
   match command {
-    :charges(options) => report.statement(free_days.charges(read_records(options), options.as_of))
-    :rank(options) => report.ranking(free_days.rank(read_records(options), options.as_of))
+    :charges(options) => {
+      render(free_days.charges(read_records(options), options.as_of), options, report.statement)
+    }
+    :rank(options) => {
+      render(free_days.rank(read_records(options), options.as_of), options, report.ranking)
+    }
     :days(container, options) => {
-      report.diary(free_days.days(read_records(options), options.as_of, container))
+      render(free_days.days(read_records(options), options.as_of, container), options, report.diary)
     }
   }
 }

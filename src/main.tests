@@ -86,6 +86,31 @@ test "days shows how each day was priced" {
   })
 }
 
+test "each command can print JSON" {
+  with_tool(() => {
+    expect run_command("charges records.json --as-of 2026-12-18 --json").stdout
+      == `{"as_of":"2026-12-18","currency":"USD","bills":[{"container":"AZRU1000011",`
+        + `"customer":"Bolt","contract":"azure-general","discharged":"2026-12-14",`
+        + `"through":"2026-12-18","is_open":true,"charges":{"inside":{"free_days":4,`
+        + `"excused_days":0,"charged_days":1,"lines":[{"tier":1,"rate":75.00,"days":1,`
+        + `"amount":75.00}],"amount":75.00},"outside":{"free_days":0,"excused_days":0,`
+        + `"charged_days":0,"lines":[],"amount":0.00},"total":75.00}}],"total":75.00}`
+        + "\n"
+
+    expect run_command("rank records.json --as-of 2026-12-18 --json").stdout
+      == `{"as_of":"2026-12-18","currency":"USD","containers":[{"container":"AZRU1000011",`
+        + `"customer":"Bolt","side":"inside","so_far":75.00,"next_day":75.00}]}`
+        + "\n"
+
+    expect run_command("days AZRU1000011 records.json --as-of 2026-12-29 --json").stdout.ends_with(
+      `{"date":"2026-12-28","side":"outside","outcome":"charged","tier":1,"amount":40.00},`
+        + `{"date":"2026-12-29","side":"outside","outcome":"excused","excuse":"return_refused",`
+        + `"amount":0.00}]}`
+        + "\n"
+    )
+  })
+}
+
 test "bad records exit with 1, and print no bills" {
   with_tool(() => {
     command = "{each("charges", "rank")} - --as-of 2027-01-07"
