@@ -1,0 +1,78 @@
+#!/usr/bin/env python3
+"""Runs the built program, $PROGRAM, on a large year of records and on the longest possible trip."""
+import json
+import os
+import subprocess
+import time
+from datetime import date, timedelta
+
+CONTAINERS = 100_000
+CUSTOMERS = 2_000
+
+
+def run(*arguments):
+    started = time.monotonic()
+    output = subprocess.run([os.environ["PROGRAM"], *arguments], check=True, stdout=subprocess.PIPE)
+    print(f"{' '.join(arguments)}: {time.monotonic() - started:.1f} s")
+    return output.stdout.decode()
+
+
+def contract(name, valid_from, **scope):
+    tiers = [{"from_day": 1, "rate": 50}, {"from_day": 6, "rate": 100}]
+    terms = {"free_time": {"shared": {"free_days": 7, "tiers": tiers, "closed_days": "counted"}}}
+    return {"id": name, "line": "Azure", "valid_from": valid_from, "terms": terms, **scope}
+
+
+def movement(container, customer, discharged, **moves):
+    return {"container": container, "line": "Azure", "customer": customer, "terminal": "North",
+            "equipment": "40HC", "discharged": discharged, **moves}
+
+
+def save(path, contracts, movements, holds=(), refusals=()):
+    with open(path, "w") as file:
+        json.dump({"currency": "USD", "terminals": {"North": {"closed_weekdays": ["sunday"]}},
+                   "contracts": contracts, "movements": movements, "holds": holds,
+                   "refusals": refusals}, file)
+
+
+def price(counted_days):
+    charged = max(counted_days - 7, 0)
+    return 50 * min(charged, 5) + 100 * max(charged - 5, 0)
+
+
+def a_large_year():
+    today = date(2027, 1, 31)
+    movements, holds, refusals, total = [], [], [], 0
+    for n in range(CONTAINERS):
+        first = date(2026, 1, 1) + timedelta(n % 365)
+        on = lambda offset: str(first + timedelta(offset))
+        is_open = n % 10 == 0
+        moves = {"gate_out": on(5)} if is_open else {"gate_out": on(5), "returned": on(19)}
+        movements.append(movement(f"C{n}", f"customer {n % CUSTOMERS}", on(0), **moves))
+        holds.append({"container": f"C{n}", "placed": on(1), "released": on(2)})
+        refusals.append({"container": f"C{n}", "date": on(15)})
+        total += price(((today - first).days + 1 if is_open else 20) - 3)
+
+    contracts = [contract(f"k{n}", "2026-01-01", customer=f"customer {n}") for n in range(CUSTOMERS)]
+    save("year.json", contracts, movements, holds, refusals)
+    arguments = ["year.json", "--as-of", str(today)]
+
+    assert run("charges", *arguments).endswith(f"Total as of {today}: {total}.00 USD\n")
+    bills = json.loads(run("charges", *arguments, "--json"))["bills"]
+    assert len(bills) == CONTAINERS and sum(bill["charges"]["total"] for bill in bills) == total
+    assert len(run("rank", *arguments).splitlines()) == 2 + CONTAINERS // 10
+    assert len(run("days", "C1", *arguments).splitlines()) == 2 + 20
+
+
+def the_longest_trip():
+    save("long.json", [contract("general", "0000-01-01")], [movement("C1", "Acme", "0000-01-01")])
+    arguments = ["long.json", "--as-of", "9999-12-30"]
+    total = price(3_652_424)
+
+    assert run("charges", *arguments).endswith(f": {total}.00 USD\n")
+    assert run("rank", *arguments).split()[-2:] == [f"{total}.00", "100.00"]
+    assert run("days", "C1", *arguments).count("\n") == 2 + 3_652_424
+
+
+a_large_year()
+the_longest_trip()
