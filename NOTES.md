@@ -19,3 +19,18 @@ SPEC.md is silent on these. Each says what the program does until the owner deci
 5. Reporting a refusal, a hold or a closure never makes my bill larger.
 6. I'm billed under the contract that fits my container best, and never under a guess.
 7. The ranking has every open container, dearest first, at what one more day would really add to its bill.
+
+## Other rules
+- If any record is wrong, nothing is priced. A malformed or unknown field is reported alone, and conflicts between records are all listed at once.
+- These are conflicts, whatever the `--as-of` date: a movement with no contract or with two that tie, a terminal with no calendar, a repeated contract id, a hold or refusal for a container with no movement, and two trips of one container that share a day.
+- So is a hold with no release on a container that has since been returned, because it would excuse all of that container's later trips.
+- A hold or a refusal on a day outside all of its container's trips has no effect.
+- A container number is capital letters and digits, and its check digit isn't verified. Other names have to match exactly, including case.
+- Both clocks use the calendar of the terminal where the container was discharged.
+- A day with several excuses is excused once. It's shown as a refusal if it is one, then as a hold, then as a closure.
+- Under `excused_in_free_time`, a closed or held day straight after the last free day is charged.
+- A gate-out or return after `--as-of` is ignored, and a container that's discharged after it is left out.
+- The next day's cost supposes that the container stays where it is, that an unreleased hold goes on, and that closures and refusals on record for tomorrow stand.
+- Ties in the ranking go to the larger bill so far, and then by container number.
+- All the records use one currency, with two decimal places. A rate is from 0 to ten billion, so that no bill can overflow. Rates usually rise from tier to tier, but needn't.
+- `--as-of` is required, and has to be before 9999-12-31, which has no next day.
