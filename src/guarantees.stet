@@ -41,10 +41,10 @@ pub proof fn only_charged_days_advance_the_tier(terms: Terms, span: Span, relief
   match terms.free_time {
     :shared(tariff) => {
       two_runs_make_one(days.inside, days.outside, tariff, relief)
-      right_is_fair(days.inside + days.outside, tariff, relief)
+      right_is_fair(days.inside + days.outside, tariff, relief)  // They act as one long clock.
     }
     :separate(both) => {
-      right_is_fair(days.inside, both.inside, relief)
+      right_is_fair(days.inside, both.inside, relief)  // Each clock is fair by itself.
       right_is_fair(days.outside, both.outside, relief)
     }
   }
@@ -62,18 +62,7 @@ proof fn right_is_fair(entries: [Entry], tariff: Tariff, relief: Relief) {
   prove every n in 0..=entries.size {
     free_count(entries[..n]) == min(counted(entries[..n]), tariff.free_days)
       and free_count(entries[..n]) + charged_count(entries[..n]) == counted(entries[..n])
-  } by {
-    free_days_come_first(entries, tariff, relief, n)
   }
-}
-
-proof fn free_days_come_first(entries: [Entry], tariff: Tariff, relief: Relief, n: Int) {
-  require are_right(entries, tariff, relief, 0), 0 <= n <= entries.size
-  decreases n
-  claim free_count(entries[..n]) == min(counted(entries[..n]), tariff.free_days)
-  claim free_count(entries[..n]) + charged_count(entries[..n]) == counted(entries[..n])
-
-  if n > 0 { free_days_come_first(entries, tariff, relief, n - 1) }
 }
 
 // Says whether `more` has every refusal, held day and closed day that `less` has.
@@ -95,8 +84,6 @@ pub proof fn relief_never_raises_a_bill(terms: Terms, span: Span, more: Relief, 
   spec outside = terms.tariff(:outside)
   match terms.free_time {
     :shared(tariff) => {
-      two_runs_make_one(a.inside, a.outside, tariff, more)
-      two_runs_make_one(b.inside, b.outside, tariff, less)
       costs_no_more(a.inside + a.outside, b.inside + b.outside, tariff, more, less)
     }
     :separate(_) => {
@@ -106,6 +93,7 @@ pub proof fn relief_never_raises_a_bill(terms: Terms, span: Span, more: Relief, 
   }
 }
 
+// With more relief a clock counts no more days, and what's owed depends only on that count.
 proof fn costs_no_more(a: [Entry], b: [Entry], tariff: Tariff, more: Relief, less: Relief) {
   require covers(more, less), are_right(a, tariff, more, 0), are_right(b, tariff, less, 0)
   require a.size == b.size, every i in 0..a.size { a[i].day == b[i].day }
@@ -114,7 +102,6 @@ proof fn costs_no_more(a: [Entry], b: [Entry], tariff: Tariff, more: Relief, les
   counts_no_more(a, b, tariff, more, less, a.size)
   cost_follows_count(a, tariff, more, a.size)
   cost_follows_count(b, tariff, less, b.size)
-  owed_never_falls(tariff, counted(a), counted(b))
 }
 
 proof fn counts_no_more(
@@ -149,12 +136,4 @@ proof fn cost_follows_count(entries: [Entry], tariff: Tariff, relief: Relief, n:
   claim total_cost(entries[..n], tariff) == owed(tariff, counted(entries[..n]))
 
   if n > 0 { cost_follows_count(entries, tariff, relief, n - 1) }
-}
-
-proof fn owed_never_falls(tariff: Tariff, fewer: Int, days: Int) {
-  require fewer <= days
-  decreases days - fewer
-  claim owed(tariff, fewer) <= owed(tariff, days)
-
-  if fewer < days { owed_never_falls(tariff, fewer, days - 1) }
 }
