@@ -12,7 +12,7 @@ import ./relief { Weekday }
 import ./tariff { Tariff, Treatment }
 
 // Starts with the contracts that fit, and narrows them down by one rule at a time.
-fn best_contracts(records: Records, trip: Movement) -> List<Contract> {
+pub fn best_contracts(records: Records, trip: Movement) -> List<Contract> {
   var left = records.contracts.filter(contract => {
     contract.line == trip.line
       and (contract.customer else trip.customer) == trip.customer

@@ -72,14 +72,8 @@ pub fn Records.conflicts(self) -> List<Problem> {
     }
   }
 
-  var trips_by_container = @movements.group_by(trip => trip.container)
-  for _, edit trips in trips_by_container {
-    trips.sort_by(trip => trip.discharged)
-    for i in 1..trips.size {
-      is_apart = trips[i - 1].returned is some(returned) and returned < trips[i].discharged
-      if not is_apart { problems.push(:trips_overlap(trips[i - 1], trips[i])) }
-    }
-  }
+  trips_by_container = @movements.group_by(trip => trip.container)
+  for _, trips in trips_by_container { problems.append(overlaps(trips)) }
 
   for hold in @holds {
     trips = trips_by_container.get(hold.container) else {
@@ -100,4 +94,30 @@ pub fn Records.conflicts(self) -> List<Problem> {
   }
 
   problems
+}
+
+// Lists each of one container's trips that begins during an earlier one.
+fn overlaps(trips: [Movement]) -> List<Problem> {
+  sorted = trips.sorted_by(trip => trip.discharged)
+
+  // A long trip can overlap several later ones, so each is compared with the one that ends last.
+  var problems = List<Problem>(), ends_last = 0
+  for i in 1..sorted.size {
+    if not is_back_before(sorted[ends_last], sorted[i].discharged) {
+      problems.push(:trips_overlap(sorted[ends_last], sorted[i]))
+    }
+
+    ends_later = match sorted[i].returned {
+      none => true
+      some(returned) => is_back_before(sorted[ends_last], returned)
+    }
+
+    if ends_later { ends_last = i }
+  }
+
+  problems
+}
+
+fn is_back_before(trip: Movement, date: Date) -> Bool {
+  trip.returned is some(returned) and returned < date
 }

@@ -13,6 +13,15 @@ test "a container may make several trips, but no day can be in two of them" {
     == ["A1, discharged 2027-01-04: overlaps its trip from 2026-01-01"]
 }
 
+test "a long trip conflicts with every trip that begins during it" {
+  long = each(a_movement("2027-01-04"), a_round_trip("2027-01-04", "2027-01-20"))
+  short = [a_round_trip("2027-01-05", "2027-01-06"), a_round_trip("2027-01-10", "2027-01-11")]
+  expect messages(records_of([short[0], long, short[1]])) == [
+    "A1, discharged 2027-01-05: overlaps its trip from 2027-01-04",
+    "A1, discharged 2027-01-10: overlaps its trip from 2027-01-04",
+  ]
+}
+
 test "contracts need their own ids, and terminals that exist" {
   contracts = [a_contract(), a_contract(), Contract { ..a_contract(), terminal: "Nroth" }]
   expect messages(Records { ..records_of([]), contracts })

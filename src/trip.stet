@@ -38,14 +38,25 @@ pub fn match_up(records: Records) -> List<Trip> {
       trips.size == at and every i, trip in trips { trip.is_for(records.movements[i], records) }
     }
 
-    own_holds = holds.get(movement.container) else []
-    own_refusals = refusals.get(movement.container) else []
-    trip = trip_for(movement, records, own_holds, own_refusals) catch problem {
+    if not records.terminals.has(movement.terminal) {
+      problems.push(:trip_without_calendar(movement))
+    }
+
+    index = find_contract(records.contracts, movement) catch problem {
       problems.push(problem)
       continue
     }
 
-    trips.push(trip)
+    calendar = records.terminals.get(movement.terminal) else continue
+    own_holds = holds.get(movement.container) else []
+    own_refusals = refusals.get(movement.container) else []
+    trips.push(Trip {
+      movement,
+      contract: records.contracts[index],
+      calendar,
+      holds: own_holds.map(hold => held_days(hold)),
+      refusals: own_refusals.map(refusal => refusal.date.day_number()),
+    })
   }
 
   if not problems.is_empty() { fail InvalidRecords { problems } }
@@ -65,28 +76,16 @@ pub spec fn Trip.is_for(self, movement: Movement, records: Records) -> Bool {
     and @refusals == own_refusals.map(refusal => refusal.date.day_number())
 }
 
-fn trip_for(movement: Movement, records: Records, holds: [Hold], refusals: [Refusal]) -> Trip {
-  from movement, records
-  proved require holds == records.holds.filter(hold => hold.container == movement.container)
-  proved require refusals
-    == records.refusals.filter(refusal => refusal.container == movement.container)
-  claim if succeeds { result.is_for(movement, records) }
+// Returns the index of the contract that applies.
+fn find_contract(contracts: [Contract], movement: Movement) -> Size {
+  claim if succeeds {
+    result < contracts.size and contract.applies(contracts[result], contracts, movement)
+  }
 
-  contracts = records.contracts
-  calendar =
-    records.terminals.get(movement.terminal) else fail Problem.trip_without_calendar(movement)
-  index = match contract.choose(contracts, movement) {
+  match contract.choose(contracts, movement) {
     :chosen(best) => best
     :no_contract => fail Problem.trip_without_contract(movement)
     :tie(a, b) => fail Problem.contracts_tie(movement, contracts[a].id, contracts[b].id)
-  }
-
-  Trip {
-    movement,
-    contract: contracts[index],
-    calendar,
-    holds: holds.map(hold => held_days(hold)),
-    refusals: refusals.map(refusal => refusal.date.day_number()),
   }
 }
 

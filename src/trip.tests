@@ -31,6 +31,7 @@ test "every problem is reported at once" {
   expect message.lines() == [
     "D4: refused on 2027-01-09, but has no movement",
     "A1, discharged 2027-01-04: South has no calendar",
+    "A1, discharged 2027-01-04: contracts general and twin apply equally",
     "B2, discharged 2027-01-04: no contract applies",
     "C3, discharged 2027-01-04: contracts general and twin apply equally",
   ]

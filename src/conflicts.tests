@@ -1,0 +1,135 @@
+// Compares the conflicts that the library reports with a plain list of them, on records that are
+// generated with no care for whether they agree. The list is written from NOTES.md.
+import time { Date }
+import ./free_days
+import ./generated { Cargo, Few, Offset, Scope, Terminal, on }
+import ./helpers { a_contract }
+import ./model { best_contracts }
+import ./movement { Movement }
+import ./records { Hold, Problem, Records, Refusal }
+import ./relief { Calendar }
+
+type Number = a1 | b2 | c3
+
+data CarelessWorld {
+  no_calendar: Terminal?,
+  contracts: List<(Few, Scope)>,
+  movements: List<(Number, Cargo, Offset, Few?, Few?)>,
+  holds: List<(Number, Offset, Few?)>,
+  refusals: List<(Number, Offset)>,
+}
+
+fn CarelessWorld.records(self) -> Records {
+  known = Terminal.all.filter(terminal => terminal != @no_calendar)
+  Records {
+    currency: "USD",
+    terminals: Map.of(known, terminal => (Text(terminal.name), Calendar {})),
+    contracts: @contracts.map(((id, scope)) => scope.contract("{id}", a_contract().terms)),
+    movements: @movements.map(((number, cargo, discharged, gate_out, returned)) => {
+      back: Few? = if gate_out is none { none } else { returned }
+      cargo.movement(number.name.upper_ascii(), discharged, gate_out, back)
+    }),
+    holds: @holds.map(((number, placed, length)) => Hold {
+      container: number.name.upper_ascii(),
+      placed: on(placed),
+      released: length.map(days => on(placed + days)),
+    }),
+    refusals: @refusals.map(((number, day)) => {
+      Refusal { container: number.name.upper_ascii(), date: on(day) }
+    }),
+  }
+}
+
+fn has_day(movement: Movement, date: Date) -> Bool {
+  movement.discharged <= date <= (movement.returned else date)
+}
+
+fn name_of(movement: Movement) -> Text { "{movement.container} {movement.discharged}" }
+
+fn expected_conflicts(records: Records) -> List<Text> {
+  var found = List<Text>()
+  for contract in records.contracts {
+    if records.contracts.count(other => other.id == contract.id) > 1 {
+      found.push_unique("repeated {contract.id}")
+    }
+
+    if contract.terminal is some(name) and not records.terminals.has(name) {
+      found.push("no calendar for {contract.id}")
+    }
+  }
+
+  for index, movement in records.movements {
+    if not records.terminals.has(movement.terminal) {
+      found.push("no calendar {name_of(movement)}")
+    }
+
+    best = best_contracts(records, movement)
+    if best.size == 0 { found.push("no contract {name_of(movement)}") }
+    if best.size > 1 { found.push("tie {name_of(movement)}") }
+
+    // Of two trips that begin on one day, the first in the records counts as the earlier.
+    var is_during_another = false
+    for at, other in records.movements {
+      is_earlier = (other.discharged, at) < (movement.discharged, index)
+      if other.container == movement.container
+          and is_earlier
+          and has_day(other, movement.discharged) {
+        is_during_another = true
+      }
+    }
+
+    if is_during_another { found.push("overlap {name_of(movement)}") }
+  }
+
+  for hold in records.holds {
+    trips = records.movements.filter(movement => movement.container == hold.container)
+    if trips.is_empty() { found.push("stray hold {hold.container} {hold.placed}") }
+    if hold.released is none
+        and trips.filter_map(t => t.returned).any(back => back >= hold.placed) {
+      found.push("endless hold {hold.container} {hold.placed}")
+    }
+  }
+
+  for refusal in records.refusals {
+    if records.movements.all(movement => movement.container != refusal.container) {
+      found.push("stray refusal {refusal.container} {refusal.date}")
+    }
+  }
+
+  found.sorted()
+}
+
+// Puts a problem as `expected_conflicts` does, and checks the details that this leaves out.
+fn describe(problem: Problem, records: Records) -> Text {
+  match problem {
+    :repeated_contract(id) => "repeated {id}"
+    :contract_without_calendar(id, _) => "no calendar for {id}"
+    :trips_overlap(earlier, later) => {
+      expect earlier.container == later.container and has_day(earlier, later.discharged)
+      "overlap {name_of(later)}"
+    }
+    :hold_without_trip(hold) => "stray hold {hold.container} {hold.placed}"
+    :hold_never_released(hold) => "endless hold {hold.container} {hold.placed}"
+    :refusal_without_trip(refusal) => "stray refusal {refusal.container} {refusal.date}"
+    :trip_without_calendar(movement) => "no calendar {name_of(movement)}"
+    :trip_without_contract(movement) => "no contract {name_of(movement)}"
+    :contracts_tie(movement, id, other_id) => {
+      // If more than two tie, any two of them may be named.
+      tied = best_contracts(records, movement).map(contract => contract.id)
+      expect tied.find(id) is some(first) and tied[first + 1..].has(other_id)
+      "tie {name_of(movement)}"
+    }
+  }
+}
+
+test "every conflict is listed, and nothing else" (world: CarelessWorld, as_of: Offset) {
+  records = world.records()
+  expected = expected_conflicts(records)
+  _ = free_days.rank(records, on(as_of)) catch invalid {
+    expect not expected.is_empty()
+    expect invalid.problems.map(problem => describe(problem, records)).sorted() == expected
+    return
+  }
+
+  expect expected == []
+}
