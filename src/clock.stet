@@ -10,15 +10,19 @@ pub type Status = free | excused(Excuse) | charged(tier: Size)
 pub data Entry { day: Day, status: Status }
 
 // A free day or a charged one moves the clock on. An excused day leaves it where it was.
-pub fn Entry.counts(self) -> Bool { @status is not :excused(_) }
+pub fn Entry.counts(self) -> Bool {
+  claim result == (@status is :free | :charged(_))
+
+  @status is not :excused(_)
+}
 
 // Says whether `entry` has the right status, on a clock that has counted `counted` days before it.
 pub spec fn is_right(entry: Entry, tariff: Tariff, relief: Relief, counted: Int) -> Bool {
   has_free_time = counted < tariff.free_days
   nth = counted - tariff.free_days + 1
   is_refused = relief.refusals.has(entry.day)
-  is_held = relief.is_held(entry.day) and tariff.held_days.excuses(has_free_time)
-  is_closed = relief.calendar.is_closed(entry.day) and tariff.closed_days.excuses(has_free_time)
+  is_held = relief.has_hold_on(entry.day) and tariff.held_days.relieves(has_free_time)
+  is_closed = relief.calendar.closes(entry.day) and tariff.closed_days.relieves(has_free_time)
   is_excused = is_refused or is_held or is_closed
 
   match entry.status {

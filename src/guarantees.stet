@@ -69,8 +69,8 @@ proof fn right_is_fair(entries: [Entry], tariff: Tariff, relief: Relief) {
 pub spec fn covers(more: Relief, less: Relief) -> Bool {
   every day: Day {
     (if less.refusals.has(day) { more.refusals.has(day) })
-      and (if less.is_held(day) { more.is_held(day) })
-      and (if less.calendar.is_closed(day) { more.calendar.is_closed(day) })
+      and (if less.has_hold_on(day) { more.has_hold_on(day) })
+      and (if less.calendar.closes(day) { more.calendar.closes(day) })
   }
 }
 

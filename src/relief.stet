@@ -8,7 +8,17 @@ pub type Weekday = monday | tuesday | wednesday | thursday | friday | saturday |
 
 pub data Calendar { closed_weekdays: List<Weekday> = [], closed_dates: Set<Date> = Set() }
 
+// The spec functions here say what the records mean, for claims. They share nothing with the code,
+// so that one slip can't change both.
+pub spec fn Calendar.closes(self, day: Day) -> Bool {
+  // Day 4, which is 1970-01-05, was a Monday.
+  (any weekday in @closed_weekdays { Int(weekday) == (day - 4).floor_mod(7) })
+    or @closed_dates.has(Date.from_day_number(day))
+}
+
 pub fn Calendar.is_closed(self, day: Day) -> Bool {
+  claim result == @closes(day)
+
   date = Date.from_day_number(day)
   @closed_weekdays.has(Weekday.all[date.weekday() - 1]) or @closed_dates.has(date)
 }
@@ -19,6 +29,12 @@ pub data HeldDays { first: Day, last: Day? }
 // All that's on record for one container. The records may overlap, and are in any order.
 pub data Relief { calendar: read Calendar, holds: [HeldDays], refusals: [Day] }
 
+pub spec fn Relief.has_hold_on(self, day: Day) -> Bool {
+  any hold in @holds { hold.first <= day <= (hold.last else day) }
+}
+
 pub fn Relief.is_held(self, day: Day) -> Bool {
+  claim result == @has_hold_on(day)
+
   @holds.any(hold => hold.first <= day and not (hold.last is some(last) and last < day))
 }

@@ -34,6 +34,11 @@ pub table Treatment.excuses(self, has_free_time: Bool) -> Bool {
   :excused              | _ => true
 }
 
+// The same rule, for claims. It's kept apart so that a slip in the table can't change them too.
+pub spec fn Treatment.relieves(self, has_free_time: Bool) -> Bool {
+  self is :excused or (self is :excused_in_free_time and has_free_time)
+}
+
 pub spec fn Tariff.is_in_tier(self, nth: Int, tier: Int) -> Bool {
   0 <= tier < @tiers.size
     and @tiers[tier].from_day <= nth
