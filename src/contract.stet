@@ -19,8 +19,42 @@ pub data Contract {
 // The numbers are indexes into the list of contracts.
 pub type Choice = chosen(Size) | no_contract | tie(Size, Size)
 
+// The rules for choosing a contract, as NOTES.md gives them. These are for claims, and share
+// nothing with the code below, so that one slip can't change both.
+pub spec fn Contract.covers(self, movement: Movement) -> Bool {
+  @line == movement.line
+    and (@customer is none or @customer == movement.customer)
+    and (@terminal is none or @terminal == movement.terminal)
+    and (@equipment is none or @equipment == movement.equipment)
+    and @valid_from <= movement.discharged <= (@valid_to else movement.discharged)
+}
+
+pub spec fn Contract.outranks(self, other: Contract) -> Bool {
+  if (@customer is none) != (other.customer is none) { return other.customer is none }
+  if (@terminal is none) != (other.terminal is none) { return other.terminal is none }
+  if (@equipment is none) != (other.equipment is none) { return other.equipment is none }
+  @valid_from.day_number() > other.valid_from.day_number()
+}
+
+// Says whether the contract at `index` covers the movement, and outranks all others that do.
+pub spec fn applies(contracts: [Contract], index: Int, movement: Movement) -> Bool {
+  0 <= index < contracts.size
+    and contracts[index].covers(movement)
+    and every i, other in contracts {
+      if i != index and other.covers(movement) { contracts[index].outranks(other) }
+    }
+}
+
+spec fn is_unbeaten(contracts: [Contract], index: Int, movement: Movement) -> Bool {
+  0 <= index < contracts.size and contracts[index].covers(movement) and every other in contracts {
+    if other.covers(movement) { not other.outranks(contracts[index]) }
+  }
+}
+
 // A contract that's in force on the day of discharge covers the whole trip.
-pub fn Contract.fits(self, movement: Movement) -> Bool {
+fn Contract.fits(self, movement: Movement) -> Bool {
+  claim result == @covers(movement)
+
   allows(@customer, movement.customer)
     and @line == movement.line
     and allows(@terminal, movement.terminal)
@@ -32,20 +66,27 @@ pub fn Contract.fits(self, movement: Movement) -> Bool {
 fn allows(named: Text?, actual: Str) -> Bool { not (named is some(name) and name != actual) }
 
 // Of the contracts that fit, the one with the greatest precedence applies.
-pub fn Contract.precedence(self) -> (Bool, Bool, Bool, Int) {
+fn Contract.precedence(self) -> (Bool, Bool, Bool, Int) {
   (@customer is not none, @terminal is not none, @equipment is not none, @valid_from.day_number())
 }
 
-pub fn choose(contracts: [Contract], movement: Movement) -> Choice {
-  claim match result {
-    :no_contract => not contracts.any(contract => contract.fits(movement))
-    :chosen(best) => is_unbeaten(contracts, best, movement) and is_alone(contracts, best, movement)
+spec fn Choice.is_right(self, contracts: [Contract], movement: Movement) -> Bool {
+  match self {
+    :no_contract => every contract in contracts { not contract.covers(movement) }
+    :chosen(best) => applies(contracts, best, movement)
     :tie(a, b) =>
       a < b and is_unbeaten(contracts, a, movement) and is_unbeaten(contracts, b, movement)
   }
+}
+
+pub fn choose(contracts: [Contract], movement: Movement) -> Choice {
+  claim result.is_right(contracts, movement)
 
   var choice = Choice.no_contract
   for index, contract in contracts {
+    // The prover can find this by itself, but only after a long search.
+    invariant choice.is_right(contracts[..index], movement)
+
     if not contract.fits(movement) { continue }
 
     choice = match choice {
@@ -62,24 +103,4 @@ pub fn choose(contracts: [Contract], movement: Movement) -> Choice {
   }
 
   choice
-}
-
-pub spec fn applies(contract: Contract, contracts: [Contract], movement: Movement) -> Bool {
-  contracts.has(contract) and contract.fits(movement) and every other in contracts {
-    if other.fits(movement) {
-      other == contract or other.precedence() < contract.precedence()
-    }
-  }
-}
-
-spec fn is_unbeaten(contracts: [Contract], index: Int, movement: Movement) -> Bool {
-  0 <= index < contracts.size and contracts[index].fits(movement) and every other in contracts {
-    if other.fits(movement) { other.precedence() <= contracts[index].precedence() }
-  }
-}
-
-spec fn is_alone(contracts: [Contract], index: Int, movement: Movement) -> Bool {
-  0 <= index < contracts.size and every i, other in contracts {
-    if i != index and other.fits(movement) { other.precedence() != contracts[index].precedence() }
-  }
 }

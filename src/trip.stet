@@ -69,7 +69,9 @@ pub spec fn Trip.is_for(self, movement: Movement, records: Records) -> Bool {
   own_refusals = records.refusals.filter(refusal => refusal.container == movement.container)
 
   @movement == movement
-    and contract.applies(@contract, records.contracts, movement)
+    and (any index, candidate in records.contracts {
+      contract.applies(records.contracts, index, movement) and @contract == candidate
+    })
     and records.terminals.get(movement.terminal) is some(calendar)
     and identical(@calendar, calendar)
     and @holds == own_holds.map(hold => held_days(hold))
@@ -78,9 +80,7 @@ pub spec fn Trip.is_for(self, movement: Movement, records: Records) -> Bool {
 
 // Returns the index of the contract that applies.
 fn find_contract(contracts: [Contract], movement: Movement) -> Size {
-  claim if succeeds {
-    result < contracts.size and contract.applies(contracts[result], contracts, movement)
-  }
+  claim if succeeds { contract.applies(contracts, result, movement) }
 
   match contract.choose(contracts, movement) {
     :chosen(best) => best
