@@ -23,15 +23,28 @@ pub TotalTooLarge is Shown {
   }
 }
 
+// Says whether every part of the bill is right.
+pub spec fn Bill.is_for(self, trip: Trip, as_of: Date) -> Bool {
+  @container == trip.movement.container
+    and @customer == trip.movement.customer
+    and @contract == trip.contract.id
+    and @discharged == trip.movement.discharged
+    and @through == trip.movement.last_day(as_of)
+    and @is_open == not trip.movement.is_back(as_of)
+    and trip.movement.span(as_of) is some(span)
+    and @charges == charges.price(trip.contract.terms, span, trip.relief())
+}
+
+// Says whether the free, excused and charged days add up to the dates that the bill shows.
+pub spec fn Bill.has_every_day(self) -> Bool {
+  @charges.inside.days() + @charges.outside.days()
+    == @through.day_number() - @discharged.day_number() + 1
+}
+
 // Returns none if the container hadn't been discharged yet.
 pub fn for_trip(trip: Trip, as_of: Date) -> Bill? {
-  claim match trip.movement.span(as_of) {
-    none => result is none
-    some(span) => result is some(bill)
-      and bill.container == trip.movement.container
-      and bill.customer == trip.movement.customer
-      and bill.charges == charges.price(trip.contract.terms, span, trip.relief())
-  }
+  claim (result is not none) == trip.movement.has_begun(as_of)
+  claim if result is some(bill) { bill.is_for(trip, as_of) and bill.has_every_day() }
 
   movement = trip.movement
   span = try movement.span(as_of)

@@ -43,7 +43,8 @@ pub spec fn ClockCharges.sums_up(self, entries: [Entry], tariff: Tariff) -> Bool
     and @amount.units == total_cost(entries, tariff)
     and @lines.sum(line => line.days) == @charged_days
     and @lines.sum(line => line.amount.units) == @amount.units
-    and every line in @lines { line.sums_up(entries, tariff) }
+    and (every line in @lines { line.days > 0 and line.sums_up(entries, tariff) })
+    and every i in 1..@lines.size { @lines[i - 1].tier < @lines[i].tier }
 }
 
 pub spec fn Line.sums_up(self, entries: [Entry], tariff: Tariff) -> Bool {

@@ -14,6 +14,9 @@ pub data Trip {
 }
 
 pub fn Trip.relief(self) -> Relief {
+  claim identical(result.calendar, @calendar)
+  claim result.holds == @holds and result.refusals == @refusals
+
   Relief { calendar: @calendar, holds: @holds, refusals: @refusals }
 }
 
@@ -90,5 +93,12 @@ fn find_contract(contracts: [Contract], movement: Movement) -> Size {
 }
 
 fn held_days(hold: Hold) -> HeldDays {
+  claim result.first == hold.placed.day_number()
+  claim if hold.released is some(date) {
+    result.last == date.day_number()
+  } else {
+    result.last is none
+  }
+
   HeldDays { first: hold.placed.day_number(), last: hold.released.map(date => date.day_number()) }
 }
