@@ -124,12 +124,11 @@ fn describe(problem: Problem, records: Records) -> Text {
 
 test "every conflict is listed, and nothing else" (world: CarelessWorld, as_of: Offset) {
   records = world.records()
-  expected = expected_conflicts(records)
+  var reported = List<Text>()
   _ = free_days.rank(records, on(as_of)) catch invalid {
-    expect not expected.is_empty()
-    expect invalid.problems.map(problem => describe(problem, records)).sorted() == expected
-    return
+    reported = invalid.problems.map(problem => describe(problem, records))
+    expect not reported.is_empty()
   }
 
-  expect expected == []
+  expect reported.sorted() == expected_conflicts(records)
 }

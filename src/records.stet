@@ -1,6 +1,7 @@
 // What the billing team supplies, and the checks that its parts agree with each other.
 import json { Json }
 import time { Date }
+import ./agreement { are_apart, are_usable, is_plausible, trips_of }
 import ./contract { Contract }
 import ./movement { ContainerNumber, Movement }
 import ./relief { Calendar }
@@ -63,33 +64,60 @@ fn name_of(trip: Movement) -> Text { "{trip.container}, discharged {trip.dischar
 
 // Lists every place where the records disagree.
 pub fn Records.conflicts(self) -> List<Problem> {
-  var problems = List<Problem>(), ids = Set<Text>()
-  for contract in @contracts {
-    if ids.has(contract.id) { problems.push_unique(:repeated_contract(contract.id)) }
-    ids.add(contract.id)
-    if contract.terminal is some(terminal) and not @terminals.has(terminal) {
-      problems.push(:contract_without_calendar(contract.id, terminal))
-    }
-  }
+  claim result.is_empty() == agreement.agree(self)
 
   trips_by_container = @movements.group_by(trip => trip.container)
-  for _, trips in trips_by_container { problems.append(overlaps(trips)) }
+  var overlapping = List<Problem>()
+  for _, trips in trips_by_container {
+    invariant overlapping.is_empty()
+      == every container, group in trips_by_container { _rest.has(container) or are_apart(group) }
 
-  for hold in @holds {
+    overlapping.append(overlaps(trips))
+  }
+
+  proof agreement.apart_by_container(@movements)
+  prove every container, group in trips_by_container { group == trips_of(container, @movements) }
+  prove overlapping.is_empty() == are_apart(@movements)
+
+  var bad_holds = List<Problem>()
+  for at, hold in @holds {
+    invariant bad_holds.is_empty()
+      == every earlier in @holds[..at] { is_plausible(earlier, @movements) }
+
     trips = trips_by_container.get(hold.container) else {
-      problems.push(:hold_without_trip(hold))
+      bad_holds.push(:hold_without_trip(hold))
       continue
     }
 
     // Such a hold would excuse every day of the container's later trips.
     was_returned = trips.any(trip => trip.returned is some(returned) and hold.placed <= returned)
-    if hold.released is none and was_returned { problems.push(:hold_never_released(hold)) }
+    if hold.released is none and was_returned { bad_holds.push(:hold_never_released(hold)) }
   }
 
   // A mistyped number here would leave a refused day on somebody's bill.
-  for refusal in @refusals {
-    if not trips_by_container.has(refusal.container) {
-      problems.push(:refusal_without_trip(refusal))
+  strays = @refusals.filter(refusal => not trips_by_container.has(refusal.container))
+
+  contract_conflicts(@contracts, @terminals)
+    + overlapping
+    + bad_holds
+    + strays.map(refusal => Problem.refusal_without_trip(refusal))
+}
+
+fn contract_conflicts(contracts: [Contract], terminals: Map<Text, Calendar>) -> List<Problem> {
+  claim result.is_empty() == are_usable(contracts, terminals)
+
+  var problems = List<Problem>(), ids = Set<Text>()
+  for at, contract in contracts {
+    invariant every id: Text {
+      ids.has(id) == contracts[..at].any(earlier => earlier.id == id)
+    }
+
+    invariant problems.is_empty() == are_usable(contracts[..at], terminals)
+
+    if ids.has(contract.id) { problems.push_unique(:repeated_contract(contract.id)) }
+    ids.add(contract.id)
+    if contract.terminal is some(terminal) and not terminals.has(terminal) {
+      problems.push(:contract_without_calendar(contract.id, terminal))
     }
   }
 
@@ -98,11 +126,19 @@ pub fn Records.conflicts(self) -> List<Problem> {
 
 // Lists each of one container's trips that begins during an earlier one.
 fn overlaps(trips: [Movement]) -> List<Problem> {
+  proved require trips.size > 0 and every trip in trips { trip.container == trips[0].container }
+  claim result.is_empty() == are_apart(trips)
+
   sorted = trips.sorted_by(trip => trip.discharged)
+  prove are_apart(sorted) == are_apart(trips)
 
   // A long trip can overlap several later ones, so each is compared with the one that ends last.
   var problems = List<Problem>(), ends_last = 0
   for i in 1..sorted.size {
+    invariant 0 <= ends_last < i
+    invariant if problems.is_empty() { ends_last == i - 1 }
+    invariant problems.is_empty() == are_apart(sorted[..i])
+
     if not is_back_before(sorted[ends_last], sorted[i].discharged) {
       problems.push(:trips_overlap(sorted[ends_last], sorted[i]))
     }

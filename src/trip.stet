@@ -1,4 +1,5 @@
 // Matches each movement with its contract, its terminal's calendar, its holds and its refusals.
+import ./agreement
 import ./contract { Contract }
 import ./movement { Movement }
 import ./records { Hold, Problem, Records, Refusal }
@@ -26,8 +27,20 @@ pub InvalidRecords is Shown {
   fn text(self) -> Text { @problems.map(problem => problem.text()).join("\n") }
 }
 
+// Says whether the records agree with each other, and give each movement all that it needs.
+pub spec fn can_be_priced(records: Records) -> Bool {
+  agreement.agree(records) and every movement in records.movements { has_terms(movement, records) }
+}
+
+spec fn has_terms(movement: Movement, records: Records) -> Bool {
+  records.terminals.has(movement.terminal) and any index in 0..records.contracts.size {
+    contract.applies(records.contracts, index, movement)
+  }
+}
+
 // Returns a trip for each movement, in order, or fails with every problem that it finds.
 pub fn match_up(records: Records) -> List<Trip> {
+  claim succeeds == can_be_priced(records)
   claim if succeeds {
     result.size == records.movements.size
       and every i, trip in result { trip.is_for(records.movements[i], records) }
@@ -37,6 +50,9 @@ pub fn match_up(records: Records) -> List<Trip> {
   refusals = records.refusals.group_by(refusal => refusal.container)
   var trips = List<Trip>(), problems = records.conflicts()
   for at, movement in records.movements {
+    invariant problems.is_empty()
+      == (agreement.agree(records)
+        and every earlier in records.movements[..at] { has_terms(earlier, records) })
     invariant if problems.is_empty() {
       trips.size == at and every i, trip in trips { trip.is_for(records.movements[i], records) }
     }
@@ -83,6 +99,7 @@ pub spec fn Trip.is_for(self, movement: Movement, records: Records) -> Bool {
 
 // Returns the index of the contract that applies.
 fn find_contract(contracts: [Contract], movement: Movement) -> Size {
+  claim succeeds == any index in 0..contracts.size { contract.applies(contracts, index, movement) }
   claim if succeeds { contract.applies(contracts, result, movement) }
 
   match contract.choose(contracts, movement) {

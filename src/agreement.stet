@@ -1,0 +1,58 @@
+// What it means for records to agree with each other, as NOTES.md has it. This is for claims, and
+// shares nothing with the checks in records.stet, so that one slip can't change both.
+import ./contract { Contract }
+import ./movement { Movement }
+import ./records { Hold, Records }
+import ./relief { Calendar }
+
+pub spec fn agree(records: Records) -> Bool {
+  are_usable(records.contracts, records.terminals)
+    and are_apart(records.movements)
+    and (every hold in records.holds { is_plausible(hold, records.movements) })
+    and every refusal in records.refusals { is_known(refusal.container, records.movements) }
+}
+
+// Says whether each contract has its own id, and a calendar for any terminal that it names.
+pub spec fn are_usable(contracts: [Contract], terminals: Map<Text, Calendar>) -> Bool {
+  every at, contract in contracts {
+    (every i in 0..at { contracts[i].id != contract.id })
+      and if contract.terminal is some(terminal) { terminals.has(terminal) }
+  }
+}
+
+// Says whether no two trips of one container share a day.
+pub spec fn are_apart(trips: [Movement]) -> Bool {
+  every j in 0..trips.size {
+    every i in 0..j { share_no_day(trips[i], trips[j]) }
+  }
+}
+
+pub spec fn share_no_day(a: Movement, b: Movement) -> Bool {
+  a.container != b.container or ends_before(a, b) or ends_before(b, a)
+}
+
+pub spec fn ends_before(trip: Movement, other: Movement) -> Bool {
+  trip.returned is some(returned) and returned < other.discharged
+}
+
+pub spec fn is_known(container: Str, trips: [Movement]) -> Bool {
+  any trip in trips { trip.container == container }
+}
+
+// A container can't have come back while it was still held.
+pub spec fn is_plausible(hold: Hold, trips: [Movement]) -> Bool {
+  is_known(hold.container, trips) and every trip in trips {
+    if trip.container == hold.container and trip.returned is some(returned) {
+      hold.released is not none or returned < hold.placed
+    }
+  }
+}
+
+pub spec fn trips_of(container: Str, trips: [Movement]) -> [Movement] {
+  trips.filter(trip => trip.container == container)
+}
+
+// It's enough to look at one container at a time.
+pub proof fn apart_by_container(trips: [Movement]) {
+  claim are_apart(trips) == every trip in trips { are_apart(trips_of(trip.container, trips)) }
+}
