@@ -41,6 +41,20 @@ pub spec fn Bill.has_every_day(self) -> Bool {
     == @through.day_number() - @discharged.day_number() + 1
 }
 
+// Returns a bill for each trip that had begun, in order.
+pub fn for_trips(trips: [Trip], as_of: Date) -> List<Bill> {
+  claim are_for(result, trips, as_of)
+
+  trips.filter_map(trip => for_trip(trip, as_of))
+}
+
+// Says whether these are the right bills, one for each trip that had begun and in the same order.
+pub spec fn are_for(bills: [Bill], trips: [Trip], as_of: Date) -> Bool {
+  begun = trips.filter(trip => trip.movement.has_begun(as_of))
+  bills.size == begun.size
+    and every i, bill in bills { bill.is_for(begun[i], as_of) and bill.has_every_day() }
+}
+
 // Returns none if the container hadn't been discharged yet.
 pub fn for_trip(trip: Trip, as_of: Date) -> Bill? {
   claim (result is not none) == trip.movement.has_begun(as_of)
@@ -59,8 +73,13 @@ pub fn for_trip(trip: Trip, as_of: Date) -> Bill? {
   }
 }
 
+// What the bills add up to, in hundredths.
+pub spec fn amount_of(bills: [Bill]) -> Int { bills.sum(bill => bill.charges.total.units) }
+
 pub fn total(bills: [Bill]) -> Money {
-  claim if succeeds { result.units == bills.sum(bill => bill.charges.total.units) }
+  proved require every bill in bills { bill.charges.total >= 0 }
+  claim fails == (amount_of(bills) > Int.max_value())
+  claim if succeeds { result.units == amount_of(bills) }
 
   var sum: Money = 0
   for bill in bills {

@@ -59,7 +59,7 @@ pub fn price(terms: Terms, span: Span, relief: Relief) -> Charges {
   claim result.inside.days() + result.outside.days() == span.last - span.first + 1
   claim result.inside.sums_up(ledger.run(terms, span, relief).inside, terms.tariff(:inside))
   claim result.outside.sums_up(ledger.run(terms, span, relief).outside, terms.tariff(:outside))
-  claim result.total == result.inside.amount + result.outside.amount
+  claim result.total == result.inside.amount + result.outside.amount and result.total >= 0
 
   days = ledger.run(terms, span, relief)
   inside = add_up(days.inside, terms.tariff(:inside))

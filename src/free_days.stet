@@ -13,7 +13,19 @@ pub data Statement is Json { as_of: Date, currency: Text, bills: List<Bill>, tot
 
 // Returns a bill for each movement that had begun, in the order of the records.
 pub fn charges(records: Records, as_of: Date) -> Statement {
-  bills = trip.match_up(records).filter_map(matched => bill.for_trip(matched, as_of))
+  claim (fails trip.InvalidRecords) == not trip.can_be_priced(records)
+  claim if succeeds {
+    result.as_of == as_of
+      and result.currency == records.currency
+      and bill.are_for(result.bills, trip.match_up(records), as_of)
+      and result.total.units == bill.amount_of(result.bills)
+  }
+
+  claim if fails bill.TotalTooLarge(_) {
+    bill.amount_of(bill.for_trips(trip.match_up(records), as_of)) > Int.max_value()
+  }
+
+  bills = bill.for_trips(trip.match_up(records), as_of)
   Statement { as_of, currency: records.currency, total: bill.total(bills), bills }
 }
 

@@ -1,0 +1,76 @@
+// Proofs about the library's three calls, in terms of the records that they're given. Nothing calls
+// this code.
+import time { Date }
+import ./agreement { are_apart }
+import ./bill { Bill }
+import ./free_days
+import ./movement { Movement }
+import ./records { Records }
+import ./trip { Trip }
+
+spec fn begun(movements: [Movement], as_of: Date) -> [Movement] {
+  movements.filter(movement => movement.has_begun(as_of))
+}
+
+// Says whether there's a bill for each of these movements, in order, and no other.
+spec fn are_one_each(bills: [Bill], movements: [Movement], as_of: Date) -> Bool {
+  bills.size == movements.size and every i, bill in bills {
+    bill.container == movements[i].container
+      and bill.discharged == movements[i].discharged
+      and bill.through == movements[i].last_day(as_of)
+      and bill.has_every_day()
+  }
+}
+
+pub proof fn each_begun_trip_is_billed_once(records: Records, as_of: Date) {
+  claim if free_days.charges(records, as_of) returns statement {
+    are_one_each(statement.bills, begun(records.movements, as_of), as_of)
+  }
+
+  if free_days.charges(records, as_of) returns statement {
+    bills_follow_movements(statement.bills, trip.match_up(records), records.movements, as_of)
+  }
+}
+
+proof fn bills_follow_movements(bills: [Bill], trips: [Trip], movements: [Movement], as_of: Date) {
+  require bill.are_for(bills, trips, as_of)
+  require trips.size == movements.size, every i, trip in trips { trip.movement == movements[i] }
+  claim are_one_each(bills, begun(movements, as_of), as_of)
+
+  prove trips.map(trip => trip.movement) == movements
+
+  begun_trips(trips, as_of)
+}
+
+proof fn begun_trips(trips: [Trip], as_of: Date) {
+  claim trips.filter(trip => trip.movement.has_begun(as_of)).map(trip => trip.movement)
+    == begun(trips.map(trip => trip.movement), as_of)
+}
+
+spec fn share_no_day(bills: [Bill]) -> Bool {
+  every j, b in bills {
+    every a in bills[..j] {
+      if a.container == b.container { a.through < b.discharged or b.through < a.discharged }
+    }
+  }
+}
+
+pub proof fn no_day_is_on_two_bills(records: Records, as_of: Date) {
+  claim if free_days.charges(records, as_of) returns statement { share_no_day(statement.bills) }
+
+  if free_days.charges(records, as_of) returns statement {
+    each_begun_trip_is_billed_once(records, as_of)
+    begun_are_apart(records.movements, as_of)
+    bills_are_apart(statement.bills, begun(records.movements, as_of), as_of)
+  }
+}
+
+proof fn begun_are_apart(movements: [Movement], as_of: Date) {
+  require are_apart(movements)
+  claim are_apart(begun(movements, as_of))
+}
+
+proof fn bills_are_apart(bills: [Bill], movements: [Movement], as_of: Date) {
+  require are_one_each(bills, movements, as_of), are_apart(movements)
+  claim share_no_day(bills)
+}
