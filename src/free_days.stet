@@ -33,6 +33,14 @@ pub data Ranking is Json { as_of: Date, currency: Text, containers: List<OpenCon
 
 // Returns the containers that aren't back yet, starting with the one whose next day costs most.
 pub fn rank(records: Records, as_of: Today) -> Ranking {
+  claim succeeds == trip.can_be_priced(records)
+  claim if succeeds {
+    result.as_of == as_of
+      and result.currency == records.currency
+      and ranking.are_for(result.containers, trip.match_up(records), as_of)
+      and ranking.are_in_order(result.containers)
+  }
+
   containers = ranking.rank(trip.match_up(records), as_of)
   Ranking { as_of, currency: records.currency, containers }
 }

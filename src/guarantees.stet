@@ -137,3 +137,56 @@ proof fn cost_follows_count(entries: [Entry], tariff: Tariff, relief: Relief, n:
 
   if n > 0 { cost_follows_count(entries, tariff, relief, n - 1) }
 }
+
+// One more day leaves the earlier ones as they were, so it adds just its own cost.
+pub proof fn another_day_adds_one_rate_at_most(
+  terms: Terms,
+  span: Span,
+  longer: Span,
+  relief: Relief,
+) {
+  require longer.first == span.first, longer.gate_out == span.gate_out, longer.last == span.last + 1
+
+  spec added = charges.price(terms, longer, relief).total.units
+    - charges.price(terms, span, relief).total.units
+  spec tariff = terms.tariff(if span.gate_out is none { :inside } else { :outside })
+  claim added == 0 or any tier in tariff.tiers { added == tier.rate.units }
+
+  spec a = ledger.run(terms, span, relief)
+  spec b = ledger.run(terms, longer, relief)
+  if span.gate_out is none {
+    prove a.outside.size == 0 and b.outside.size == 0
+    starts_the_same(a.inside, b.inside, tariff, relief, 0, a.inside.size)
+    prove b.inside == a.inside + [b.inside[a.inside.size]]
+  } else {
+    prove a.inside.size == b.inside.size
+    starts_the_same(a.inside, b.inside, terms.tariff(:inside), relief, 0, a.inside.size)
+    prove a.inside == b.inside
+    starts_the_same(
+      a.outside,
+      b.outside,
+      tariff,
+      relief,
+      ledger.carried_over(terms, a.inside),
+      a.outside.size,
+    )
+    prove b.outside == a.outside + [b.outside[a.outside.size]]
+  }
+}
+
+// There's only one right status for each day.
+proof fn starts_the_same(
+  a: [Entry],
+  b: [Entry],
+  tariff: Tariff,
+  relief: Relief,
+  start: Int,
+  n: Int,
+) {
+  require are_right(a, tariff, relief, start), are_right(b, tariff, relief, start)
+  require 0 <= n <= a.size <= b.size, every i in 0..a.size { a[i].day == b[i].day }
+  decreases n
+  claim a[..n] == b[..n]
+
+  if n > 0 { starts_the_same(a, b, tariff, relief, start, n - 1) }
+}

@@ -25,11 +25,15 @@ fn is_earlier(date: Date?, other: Date) -> Bool {
   date is some(known) and known.day_number() < other.day_number()
 }
 
-// These three are for claims, and share nothing with the code that those judge.
+// These four are for claims, and share nothing with the code that those judge.
 pub spec fn Movement.has_begun(self, as_of: Date) -> Bool { @discharged <= as_of }
 
 pub spec fn Movement.is_back(self, as_of: Date) -> Bool {
   @returned is some(returned) and returned <= as_of
+}
+
+pub spec fn Movement.is_under_way(self, as_of: Date) -> Bool {
+  @has_begun(as_of) and not @is_back(as_of)
 }
 
 pub spec fn Movement.last_day(self, as_of: Date) -> Date {

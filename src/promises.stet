@@ -5,6 +5,7 @@ import ./agreement { are_apart }
 import ./bill { Bill }
 import ./free_days
 import ./movement { Movement }
+import ./ranking { Today }
 import ./records { Records }
 import ./trip { Trip }
 
@@ -60,17 +61,60 @@ pub proof fn no_day_is_on_two_bills(records: Records, as_of: Date) {
 
   if free_days.charges(records, as_of) returns statement {
     each_begun_trip_is_billed_once(records, as_of)
-    begun_are_apart(records.movements, as_of)
+    stay_apart(records.movements, movement => movement.has_begun(as_of))
     bills_are_apart(statement.bills, begun(records.movements, as_of), as_of)
   }
-}
-
-proof fn begun_are_apart(movements: [Movement], as_of: Date) {
-  require are_apart(movements)
-  claim are_apart(begun(movements, as_of))
 }
 
 proof fn bills_are_apart(bills: [Bill], movements: [Movement], as_of: Date) {
   require are_one_each(bills, movements, as_of), are_apart(movements)
   claim share_no_day(bills)
+}
+
+spec fn open_containers(movements: [Movement], as_of: Date) -> [Text] {
+  movements
+    .filter(movement => movement.is_under_way(as_of))
+    .map(movement => Text(movement.container))
+}
+
+pub proof fn each_open_container_is_ranked_once(records: Records, as_of: Today) {
+  claim if free_days.rank(records, as_of) returns ranked {
+    is_permutation(
+      ranked.containers.map(row => row.container),
+      open_containers(records.movements, as_of),
+    ) and ranked.containers.all_distinct(row => row.container)
+  }
+
+  if free_days.rank(records, as_of) returns ranked {
+    spec trips = trip.match_up(records)
+    prove trips.map(trip => trip.movement) == records.movements
+    open_trips(trips, as_of)
+    stay_apart(records.movements, movement => movement.is_under_way(as_of))
+    one_open_trip_each(records.movements.filter(movement => movement.is_under_way(as_of)), as_of)
+    permutation_distinct(
+      ranked.containers.map(row => row.container),
+      open_containers(records.movements, as_of),
+      container => container,
+    )
+  }
+}
+
+proof fn open_trips(trips: [Trip], as_of: Date) {
+  spec open = trips.filter(trip => trip.movement.is_under_way(as_of))
+  spec movements = trips.map(trip => trip.movement)
+  claim open.map(trip => Text(trip.movement.container)) == open_containers(movements, as_of)
+
+  // Without this step, the search is long.
+  prove open.map(trip => trip.movement)
+    == movements.filter(movement => movement.is_under_way(as_of))
+}
+
+proof fn one_open_trip_each(movements: [Movement], as_of: Date) {
+  require are_apart(movements), every movement in movements { movement.is_under_way(as_of) }
+  claim movements.map(movement => Text(movement.container)).all_distinct(container => container)
+}
+
+proof fn stay_apart(movements: [Movement], keep: fn(Movement) -> Bool) {
+  require are_apart(movements)
+  claim are_apart(movements.filter(keep))
 }

@@ -18,21 +18,63 @@ pub data OpenContainer {
   next_day: Money,
 }
 
+// Says whether every part of this row is right.
+pub spec fn OpenContainer.is_for(self, trip: Trip, today: Today) -> Bool {
+  terms = trip.contract.terms
+  has_left = trip.movement.gate_out is some(left) and left <= today
+
+  trip.movement.is_under_way(today)
+    and @container == trip.movement.container
+    and @customer == trip.movement.customer
+    and (@side is :outside) == has_left
+    and trip.movement.span(today) is some(span)
+    and span.last == today.day_number()
+    and @so_far == charges.price(terms, span, trip.relief()).total
+    and @so_far.units + @next_day.units
+      == charges.price(terms, Span { ..span, last: span.last + 1 }, trip.relief()).total.units
+}
+
 // The dearest next day is first. Ties go to the larger bill, and then by container number.
+pub spec fn are_in_order(rows: [OpenContainer]) -> Bool {
+  every i in 1..rows.size { may_precede(rows[i - 1], rows[i]) }
+}
+
+spec fn may_precede(a: OpenContainer, b: OpenContainer) -> Bool {
+  if a.next_day != b.next_day { return a.next_day > b.next_day }
+  if a.so_far != b.so_far { return a.so_far > b.so_far }
+  a.container <= b.container
+}
+
+// Says whether these are the right rows, one for each open trip, in any order.
+pub spec fn are_for(rows: [OpenContainer], trips: [Trip], today: Today) -> Bool {
+  open = trips.filter(trip => trip.movement.is_under_way(today))
+  is_permutation(rows.map(row => row.container), open.map(trip => Text(trip.movement.container)))
+    and every row in rows {
+      any trip in trips { row.is_for(trip, today) }
+    }
+}
+
 pub fn rank(trips: [Trip], today: Today) -> List<OpenContainer> {
   claim is_permutation(result, trips.filter_map(trip => if_open(trip, today)))
-  claim every i in 1..result.size { result[i - 1].next_day >= result[i].next_day }
+  claim are_for(result, trips, today)
+  claim are_in_order(result)
 
   var open = trips.filter_map(trip => if_open(trip, today))
+  spec unsorted = open
+  prove unsorted.map(row => row.container)
+    == trips
+      .filter(trip => trip.movement.is_under_way(today))
+      .map(trip => Text(trip.movement.container))
   open.sort_with(
     (a, b) => (b.next_day, b.so_far, a.container[..]) < (a.next_day, a.so_far, b.container[..])
   )
+  proof permutation_map(open, unsorted, row => row.container)
   open
 }
 
 fn if_open(trip: Trip, today: Today) -> OpenContainer? {
-  claim (result is not none)
-    == (trip.movement.span(today) is not none and trip.movement.is_open(today))
+  claim (result is not none) == trip.movement.is_under_way(today)
+  claim if result is some(row) { row.is_for(trip, today) }
 
   movement = trip.movement
   if not movement.is_open(today) { return none }
