@@ -1,5 +1,8 @@
 // A trip's bill a day at a time, for answering a dispute.
+part proofs/diary
+
 import time { Date }
+import ./charges { Charges, ClockCharges }
 import ./clock { Entry, Excuse }
 import ./ledger { Side }
 import ./tariff { Money, Tariff }
@@ -17,7 +20,92 @@ pub data PricedDay {
   amount: Money = 0,
 }
 
+// Says whether `day` shows this entry of a clock truly.
+spec fn PricedDay.shows(self, entry: Entry, side: Side, tariff: Tariff) -> Bool {
+  @date.day_number() == entry.day
+    and @side == side
+    and @amount.units == charges.cost(entry, tariff)
+    and match entry.status {
+      :free => @outcome is :free and @excuse is none and @tier is none
+      :excused(excuse) => @outcome is :excused and @excuse == excuse and @tier is none
+      :charged(index) =>
+        @outcome is :charged and @excuse is none and @tier is some(tier) and tier == index + 1
+    }
+}
+
+spec fn show(days: [PricedDay], entries: [Entry], side: Side, tariff: Tariff) -> Bool {
+  days.size == entries.size and every i, day in days { day.shows(entries[i], side, tariff) }
+}
+
+// Says whether these are the days of the trip so far, just as its clocks have them.
+pub spec fn are_for(days: [PricedDay], trip: Trip, as_of: Date) -> Bool {
+  span = trip.movement.span(as_of) else return days.is_empty()
+  terms = trip.contract.terms
+  clocks = ledger.run(terms, span, trip.relief())
+  gate = clocks.inside.size
+
+  gate <= days.size
+    and show(days[..gate], clocks.inside, :inside, terms.tariff(:inside))
+    and show(days[gate..], clocks.outside, :outside, terms.tariff(:outside))
+}
+
+// What a diary and a bill have to agree on. `amount` is in hundredths.
+pub type Figure = days(Outcome) | amount
+
+pub spec fn Figure.of_days(self, days: [PricedDay]) -> Int {
+  match self {
+    :days(outcome) => days.count(day => day.outcome == outcome)
+    :amount => days.sum(day => day.amount.units)
+  }
+}
+
+pub spec fn Figure.of_clock(self, clock: ClockCharges) -> Int {
+  match self {
+    :days(:free) => clock.free_days
+    :days(:excused) => clock.excused_days
+    :days(:charged) => clock.charged_days
+    :amount => clock.amount.units
+  }
+}
+
+pub spec fn Figure.of_charges(self, charges: Charges) -> Int {
+  @of_clock(charges.inside) + @of_clock(charges.outside)
+}
+
+pub spec fn Figure.of_trip(self, trip: Trip, as_of: Date) -> Int {
+  span = trip.movement.span(as_of) else return 0
+  @of_charges(charges.price(trip.contract.terms, span, trip.relief()))
+}
+
+// Says whether the trip had this date by `as_of`.
+pub spec fn has_date(trip: Trip, date: Date, as_of: Date) -> Bool {
+  trip.movement.discharged <= date <= trip.movement.last_day(as_of)
+}
+
+pub spec fn are_in_order(days: [PricedDay]) -> Bool {
+  every j, later in days {
+    every i in 0..j { days[i].date < later.date }
+  }
+}
+
+pub spec fn PricedDay.is_refused(self) -> Bool {
+  @outcome is :excused and @excuse == :return_refused and @amount == 0
+}
+
+pub spec fn PricedDay.belongs_to(self, trip: Trip, as_of: Date) -> Bool {
+  has_date(trip, @date, as_of) and @is_refused() == trip.refusals.has(@date.day_number())
+}
+
 pub fn for_trip(trip: Trip, as_of: Date) -> List<PricedDay> {
+  claim are_for(result, trip, as_of)
+  claim are_in_order(result) and every day in result { day.belongs_to(trip, as_of) } by {
+    trip_is_in_order(result, trip, as_of)
+  }
+
+  claim every figure: Figure { figure.of_days(result) == figure.of_trip(trip, as_of) } by {
+    trip_adds_up(result, trip, as_of, figure)
+  }
+
   span = trip.movement.span(as_of) else return []
   terms = trip.contract.terms
   days = ledger.run(terms, span, trip.relief())
@@ -26,6 +114,8 @@ pub fn for_trip(trip: Trip, as_of: Date) -> List<PricedDay> {
 }
 
 fn priced(entry: Entry, side: Side, tariff: Tariff) -> PricedDay {
+  claim result.shows(entry, side, tariff)
+
   date = Date.from_day_number(entry.day)
   match entry.status {
     :free => PricedDay { date, side, outcome: :free }

@@ -1,0 +1,65 @@
+// Lemmas for the claims in diary.stet.
+part of diary
+
+proof fn clock_adds_up(
+  days: [PricedDay],
+  entries: [Entry],
+  side: Side,
+  tariff: Tariff,
+  clock: ClockCharges,
+  figure: Figure,
+) {
+  require show(days, entries, side, tariff), clock.sums_up(entries, tariff)
+  claim figure.of_days(days) == figure.of_clock(clock)
+
+  // Taking one figure at a time keeps the search short.
+  match figure {
+    :days(:free) => prove figure.of_days(days) == clock.free_days
+    :days(:excused) => prove figure.of_days(days) == clock.excused_days
+    :days(:charged) => prove figure.of_days(days) == clock.charged_days
+    :amount => prove figure.of_days(days) == clock.amount.units
+  }
+}
+
+proof fn trip_adds_up(days: [PricedDay], trip: Trip, as_of: Date, figure: Figure) {
+  require are_for(days, trip, as_of)
+  claim figure.of_days(days) == figure.of_trip(trip, as_of)
+
+  if trip.movement.span(as_of) is some(span) {
+    spec terms = trip.contract.terms
+    spec clocks = ledger.run(terms, span, trip.relief())
+    spec billed = charges.price(terms, span, trip.relief())
+    spec gate = clocks.inside.size
+    clock_adds_up(
+      days[..gate],
+      clocks.inside,
+      :inside,
+      terms.tariff(:inside),
+      billed.inside,
+      figure,
+    )
+    clock_adds_up(
+      days[gate..],
+      clocks.outside,
+      :outside,
+      terms.tariff(:outside),
+      billed.outside,
+      figure,
+    )
+  }
+}
+
+proof fn trip_is_in_order(days: [PricedDay], trip: Trip, as_of: Date) {
+  require are_for(days, trip, as_of)
+  claim are_in_order(days)
+  claim every day in days { day.belongs_to(trip, as_of) }
+
+  if trip.movement.span(as_of) is some(span) {
+    spec clocks = ledger.run(trip.contract.terms, span, trip.relief())
+    spec all = clocks.inside + clocks.outside
+    prove days.size == all.size
+    prove every i, day in days { day.date.day_number() == all[i].day }
+    prove every i, day in days { day.date.day_number() == span.first + i }
+    prove every i, day in days { day.is_refused() == trip.refusals.has(all[i].day) }
+  }
+}
