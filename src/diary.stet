@@ -2,6 +2,7 @@
 part proofs/diary
 
 import time { Date }
+import ./agreement
 import ./charges { Charges, ClockCharges }
 import ./clock { Entry, Excuse }
 import ./ledger { Side }
@@ -94,6 +95,57 @@ pub spec fn PricedDay.is_refused(self) -> Bool {
 
 pub spec fn PricedDay.belongs_to(self, trip: Trip, as_of: Date) -> Bool {
   has_date(trip, @date, as_of) and @is_refused() == trip.refusals.has(@date.day_number())
+}
+
+// Says whether these are all the days of these trips so far, each once and in order of date.
+pub spec fn are_for_all(days: [PricedDay], trips: [Trip], as_of: Date) -> Bool {
+  are_in_order(days)
+    and (every day in days {
+      any trip in trips { day.belongs_to(trip, as_of) }
+    })
+    and every trip in trips { are_for(during(days, trip, as_of), trip, as_of) }
+}
+
+pub spec fn between(days: [PricedDay], first: Date, last: Date) -> [PricedDay] {
+  days.filter(day => first <= day.date <= last)
+}
+
+spec fn during(days: [PricedDay], trip: Trip, as_of: Date) -> [PricedDay] {
+  between(days, trip.movement.discharged, trip.movement.last_day(as_of))
+}
+
+// Says whether each of the trips ends before all those after it begin.
+spec fn follow_each_other(trips: [Trip]) -> Bool {
+  every j, later in trips {
+    every i in 0..j { agreement.ends_before(trips[i].movement, later.movement) }
+  }
+}
+
+// Returns the days of one container's trips, which may be in any order.
+pub fn for_trips(take trips: List<Trip>, as_of: Date) -> List<PricedDay> {
+  proved require every j, b in trips {
+    every i in 0..j {
+      agreement.ends_before(trips[i].movement, b.movement)
+        or agreement.ends_before(b.movement, trips[i].movement)
+    }
+  }
+
+  claim are_for_all(result, old trips, as_of)
+
+  trips.sort_by(trip => trip.movement.discharged)
+  prove follow_each_other(trips)
+  var days = List<PricedDay>()
+  for at, trip in trips {
+    invariant are_for_all(days, trips[..at], as_of)
+
+    more = for_trip(trip, as_of)
+    proof one_more_trip(days, more, trips[..at], trip, as_of)
+    prove trips[..at + 1] == trips[..at] + [trip]
+    days.append(more)
+  }
+
+  proof order_is_ignored(days, trips, old trips, as_of)
+  days
 }
 
 pub fn for_trip(trip: Trip, as_of: Date) -> List<PricedDay> {

@@ -2,6 +2,7 @@
 // fails with InvalidRecords if they disagree with each other or leave a movement without terms.
 import json { Json }
 import time { Date }
+import ./agreement
 import ./bill { Bill }
 import ./diary { PricedDay }
 import ./ranking { OpenContainer, Today }
@@ -55,11 +56,22 @@ pub UnknownContainer is Shown {
 
 // Returns every day of every trip that one container had begun, in order of date.
 pub fn days(records: Records, as_of: Date, container: Str) -> Diary {
+  claim (fails trip.InvalidRecords) == not trip.can_be_priced(records)
+  claim succeeds
+    == (trip.can_be_priced(records) and agreement.is_known(container, records.movements))
+  claim if succeeds {
+    result.container == container
+      and result.currency == records.currency
+      and diary.are_for_all(
+        result.days,
+        trip.of_container(trip.match_up(records), container),
+        as_of,
+      )
+  }
+
   var trips = trip.match_up(records)
   trips.retain(matched => matched.movement.container == container)
   if trips.is_empty() { fail UnknownContainer { container } }
 
-  trips.sort_by(matched => matched.movement.discharged)
-  priced_days = trips.flat_map(matched => diary.for_trip(matched, as_of))
-  Diary { container, currency: records.currency, days: priced_days }
+  Diary { container, currency: records.currency, days: diary.for_trips(trips, as_of) }
 }

@@ -97,6 +97,10 @@ pub spec fn Trip.is_for(self, movement: Movement, records: Records) -> Bool {
     and @refusals == own_refusals.map(refusal => refusal.date.day_number())
 }
 
+pub spec fn of_container(trips: [Trip], container: Str) -> [Trip] {
+  trips.filter(trip => trip.movement.container == container)
+}
+
 // Returns the index of the contract that applies.
 fn find_contract(contracts: [Contract], movement: Movement) -> Size {
   claim succeeds == any index in 0..contracts.size { contract.applies(contracts, index, movement) }

@@ -21,7 +21,7 @@ proof fn clock_adds_up(
   }
 }
 
-proof fn trip_adds_up(days: [PricedDay], trip: Trip, as_of: Date, figure: Figure) {
+pub proof fn trip_adds_up(days: [PricedDay], trip: Trip, as_of: Date, figure: Figure) {
   require are_for(days, trip, as_of)
   claim figure.of_days(days) == figure.of_trip(trip, as_of)
 
@@ -62,4 +62,33 @@ proof fn trip_is_in_order(days: [PricedDay], trip: Trip, as_of: Date) {
     prove every i, day in days { day.date.day_number() == span.first + i }
     prove every i, day in days { day.is_refused() == trip.refusals.has(all[i].day) }
   }
+}
+
+proof fn one_more_trip(
+  days: [PricedDay],
+  more: [PricedDay],
+  trips: [Trip],
+  next: Trip,
+  as_of: Date,
+) {
+  require are_for_all(days, trips, as_of), are_for(more, next, as_of)
+  require every trip in trips { agreement.ends_before(trip.movement, next.movement) }
+  claim are_for_all(days + more, trips + [next], as_of)
+
+  trip_is_in_order(more, next, as_of)
+  prove every day in days { day.date < next.movement.discharged }
+  prove are_in_order(days + more)
+  prove during(days, next, as_of) == []
+  prove during(more, next, as_of) == more
+  prove during(days + more, next, as_of) == more
+  prove every trip in trips {
+    during(days + more, trip, as_of) == during(days, trip, as_of)
+  } by {
+    prove during(more, trip, as_of) == []
+  }
+}
+
+proof fn order_is_ignored(days: [PricedDay], a: [Trip], b: [Trip], as_of: Date) {
+  require are_for_all(days, a, as_of), is_permutation(a, b)
+  claim are_for_all(days, b, as_of)
 }
