@@ -32,6 +32,7 @@ pub spec fn Bill.is_for(self, trip: Trip, as_of: Date) -> Bool {
     and @through == trip.movement.last_day(as_of)
     and @is_open == not trip.movement.is_back(as_of)
     and trip.movement.span(as_of) is some(span)
+    and charges.price(trip.contract.terms, span, trip.relief()) returns _
     and @charges == charges.price(trip.contract.terms, span, trip.relief())
 }
 

@@ -3,6 +3,7 @@
 import time { Date }
 import ./agreement { are_apart }
 import ./bill { Bill }
+import ./diary { Figure, PricedDay }
 import ./free_days
 import ./movement { Movement }
 import ./ranking { Today }
@@ -117,4 +118,111 @@ proof fn one_open_trip_each(movements: [Movement], as_of: Date) {
 proof fn stay_apart(movements: [Movement], keep: fn(Movement) -> Bool) {
   require are_apart(movements)
   claim are_apart(movements.filter(keep))
+}
+
+// Says whether the days between each of the container's bills' dates add up to that bill, and
+// whether there are no other days.
+spec fn add_up(days: [PricedDay], bills: [Bill], container: Str) -> Bool {
+  (every bill in bills {
+    if bill.container == container { add_up_to(days, bill) }
+  })
+    and every day in days {
+      any bill in bills {
+        bill.container == container and bill.discharged <= day.date <= bill.through
+      }
+    }
+}
+
+spec fn add_up_to(days: [PricedDay], bill: Bill) -> Bool {
+  own_days = diary.between(days, bill.discharged, bill.through)
+  own_days.sum(day => day.amount.units) == bill.charges.total.units
+    and every figure: Figure { figure.of_days(own_days) == figure.of_charges(bill.charges) }
+}
+
+pub proof fn days_add_up_to_the_bills(records: Records, as_of: Date, container: Str) {
+  claim if free_days.charges(records, as_of) returns statement
+      and free_days.days(records, as_of, container) returns listing {
+    add_up(listing.days, statement.bills, container)
+  }
+
+  if free_days.charges(records, as_of) returns statement
+      and free_days.days(records, as_of, container) returns listing {
+    all_add_up(listing.days, statement.bills, trip.match_up(records), container, as_of)
+  }
+}
+
+proof fn all_add_up(days: [PricedDay], bills: [Bill], trips: [Trip], container: Str, as_of: Date) {
+  require bill.are_for(bills, trips, as_of)
+  require diary.are_for_all(days, trip.of_container(trips, container), as_of)
+  claim add_up(days, bills, container)
+
+  bills_and_trips_pair_up(bills, trips, as_of)
+  prove every bill in bills {
+    every trip in trips {
+      if bill.container == container and bill.is_for(trip, as_of) { add_up_to(days, bill) }
+    }
+  } by {
+    one_adds_up(days, bill, trip, as_of)
+  }
+}
+
+proof fn one_adds_up(days: [PricedDay], bill: Bill, trip: Trip, as_of: Date) {
+  spec own_days = diary.between(days, bill.discharged, bill.through)
+
+  require bill.is_for(trip, as_of), diary.are_for(own_days, trip, as_of)
+
+  claim add_up_to(days, bill)
+
+  diary.trip_adds_up(own_days, trip, as_of, :amount)
+  prove every figure: Figure { figure.of_days(own_days) == figure.of_charges(bill.charges) } by {
+    diary.trip_adds_up(own_days, trip, as_of, figure)
+  }
+}
+
+proof fn bills_and_trips_pair_up(bills: [Bill], trips: [Trip], as_of: Date) {
+  require bill.are_for(bills, trips, as_of)
+  claim every bill in bills {
+    any trip in trips { bill.is_for(trip, as_of) }
+  }
+
+  claim every trip in trips {
+    if trip.movement.has_begun(as_of) {
+      any bill in bills { bill.is_for(trip, as_of) }
+    }
+  }
+
+  spec billed = trips.filter(trip => trip.movement.has_begun(as_of))
+  filter_is(trips, trip => trip.movement.has_begun(as_of))
+  prove every i, bill in bills { trips.has(billed[i]) and bill.is_for(billed[i], as_of) }
+  prove every i, trip in billed { bills[i].is_for(trip, as_of) }
+}
+
+spec fn was_refused(records: Records, container: Str, date: Date) -> Bool {
+  any refusal in records.refusals { refusal.container == container and refusal.date == date }
+}
+
+// Since the days add up to the bills, no bill charges for a refused day either.
+pub proof fn every_refusal_is_honored(records: Records, as_of: Date, container: Str) {
+  claim if free_days.days(records, as_of, container) returns listing {
+    every day in listing.days {
+      day.is_refused() == was_refused(records, container, day.date)
+    }
+  }
+
+  if free_days.days(records, as_of, container) returns listing {
+    spec trips = trip.match_up(records)
+    prove every day in listing.days {
+      every i, matched in trips {
+        matched.refusals.has(day.date.day_number())
+          == was_refused(records, matched.movement.container, day.date)
+      }
+    } by {
+      has_own_refusals(matched, records.movements[i], records, day.date)
+    }
+  }
+}
+
+proof fn has_own_refusals(trip: Trip, movement: Movement, records: Records, date: Date) {
+  require trip.is_for(movement, records)
+  claim trip.refusals.has(date.day_number()) == was_refused(records, movement.container, date)
 }
