@@ -5,9 +5,11 @@ import ./agreement { are_apart }
 import ./bill { Bill }
 import ./diary { Figure, PricedDay }
 import ./free_days
+import ./guarantees
 import ./movement { Movement }
-import ./ranking { Today }
+import ./ranking { OpenContainer, Today }
 import ./records { Records }
+import ./relief { Day }
 import ./trip { Trip }
 
 spec fn begun(movements: [Movement], as_of: Date) -> [Movement] {
@@ -225,4 +227,165 @@ pub proof fn every_refusal_is_honored(records: Records, as_of: Date, container: 
 proof fn has_own_refusals(trip: Trip, movement: Movement, records: Records, date: Date) {
   require trip.is_for(movement, records)
   claim trip.refusals.has(date.day_number()) == was_refused(records, movement.container, date)
+}
+
+// Says whether `more` is `less`, perhaps with further refusals, holds and closures.
+spec fn reports_more(more: Records, less: Records) -> Bool {
+  more.contracts == less.contracts
+    and more.movements == less.movements
+    and (every refusal in less.refusals { more.refusals.has(refusal) })
+    and (every hold in less.holds { more.holds.has(hold) })
+    and every name, calendar in less.terminals {
+      more.terminals.get(name) is some(other) and every day: Day {
+        if calendar.closes(day) { other.closes(day) }
+      }
+    }
+}
+
+spec fn are_no_larger(after: [Bill], before: [Bill]) -> Bool {
+  after.size == before.size
+    and every i, bill in after { bill.charges.total <= before[i].charges.total }
+}
+
+pub proof fn a_report_never_raises_a_bill(more: Records, less: Records, as_of: Date) {
+  require reports_more(more, less)
+  claim if free_days.charges(more, as_of) returns after
+      and free_days.charges(less, as_of) returns before {
+    are_no_larger(after.bills, before.bills)
+  }
+
+  if free_days.charges(more, as_of) returns after
+      and free_days.charges(less, as_of) returns before {
+    spec a = trip.match_up(more)
+    spec b = trip.match_up(less)
+    prove every i in 0..a.size { has_more_relief(a[i], b[i]) } by {
+      gets_more_relief(a[i], b[i], less.movements[i], more, less)
+    }
+
+    all_cost_no_more(after.bills, before.bills, a, b, as_of)
+  }
+}
+
+spec fn has_more_relief(a: Trip, b: Trip) -> Bool {
+  opaque
+  a.movement == b.movement
+    and a.contract == b.contract
+    and guarantees.covers(a.relief(), b.relief())
+}
+
+proof fn gets_more_relief(a: Trip, b: Trip, movement: Movement, more: Records, less: Records) {
+  require reports_more(more, less), a.is_for(movement, more), b.is_for(movement, less)
+  claim has_more_relief(a, b)
+
+  prove a.contract == b.contract
+  prove every day in b.refusals { a.refusals.has(day) }
+  prove every hold in b.holds { a.holds.has(hold) }
+}
+
+proof fn all_cost_no_more(after: [Bill], before: [Bill], a: [Trip], b: [Trip], as_of: Date) {
+  require bill.are_for(after, a, as_of), bill.are_for(before, b, as_of)
+  require a.size == b.size, every i in 0..a.size { has_more_relief(a[i], b[i]) }
+  claim are_no_larger(after, before)
+
+  spec billed_a = a.filter(trip => trip.movement.has_begun(as_of))
+  spec billed_b = b.filter(trip => trip.movement.has_begun(as_of))
+  stay_paired(a, b, as_of)
+  prove every i in 0..after.size { after[i].charges.total <= before[i].charges.total } by {
+    one_costs_no_more(after[i], before[i], billed_a[i], billed_b[i], as_of)
+  }
+}
+
+proof fn stay_paired(a: [Trip], b: [Trip], as_of: Date) {
+  spec billed_a = a.filter(trip => trip.movement.has_begun(as_of))
+  spec billed_b = b.filter(trip => trip.movement.has_begun(as_of))
+
+  require a.size == b.size, every i in 0..a.size { has_more_relief(a[i], b[i]) }
+  decreases a.size
+
+  claim billed_a.size == billed_b.size
+    and every i in 0..billed_a.size { has_more_relief(billed_a[i], billed_b[i]) }
+
+  if a.size > 0 { stay_paired(a[..a.size - 1], b[..b.size - 1], as_of) }
+}
+
+proof fn one_costs_no_more(after: Bill, before: Bill, a: Trip, b: Trip, as_of: Date) {
+  require after.is_for(a, as_of), before.is_for(b, as_of), has_more_relief(a, b)
+  claim after.charges.total <= before.charges.total
+
+  if a.movement.span(as_of) is some(span) {
+    guarantees.relief_never_raises_a_bill(a.contract.terms, span, a.relief(), b.relief())
+  }
+}
+
+// Says whether this row is for an open bill of today's, and says what tomorrow's bill adds to it.
+spec fn comes_true(row: OpenContainer, today: [Bill], tomorrow: [Bill]) -> Bool {
+  any now in today {
+    any next in tomorrow { foretells(row, now, next) }
+  }
+}
+
+spec fn foretells(row: OpenContainer, now: Bill, next: Bill) -> Bool {
+  now.container == row.container
+    and now.is_open
+    and next.container == row.container
+    and next.discharged == now.discharged
+    and row.so_far == now.charges.total
+    and row.next_day.units == next.charges.total.units - now.charges.total.units
+}
+
+spec fn leaves_on(date: Date, container: Str, movements: [Movement]) -> Bool {
+  any movement in movements {
+    movement.container == container and movement.gate_out == date
+  }
+}
+
+pub proof fn the_ranking_comes_true(records: Records, today: Today, tomorrow: Date) {
+  require tomorrow.day_number() == today.day_number() + 1
+  claim if free_days.rank(records, today) returns ranked
+      and free_days.charges(records, today) returns now
+      and free_days.charges(records, tomorrow) returns next {
+    every row in ranked.containers {
+      leaves_on(tomorrow, row.container, records.movements)
+        or comes_true(row, now.bills, next.bills)
+    }
+  }
+
+  if free_days.rank(records, today) returns ranked
+      and free_days.charges(records, today) returns now
+      and free_days.charges(records, tomorrow) returns next {
+    spec trips = trip.match_up(records)
+    prove every row in ranked.containers {
+      every matched in trips {
+        if row.is_for(matched, today) and matched.movement.gate_out != tomorrow {
+          comes_true(row, now.bills, next.bills)
+        }
+      }
+    } by {
+      row_comes_true(row, matched, trips, now.bills, next.bills, today, tomorrow)
+    }
+  }
+}
+
+proof fn row_comes_true(
+  row: OpenContainer,
+  trip: Trip,
+  trips: [Trip],
+  now: [Bill],
+  next: [Bill],
+  today: Today,
+  tomorrow: Date,
+) {
+  require tomorrow.day_number() == today.day_number() + 1, trip.movement.gate_out != tomorrow
+  require row.is_for(trip, today), any other in trips { identical(other, trip) }
+  require bill.are_for(now, trips, today), bill.are_for(next, trips, tomorrow)
+  claim comes_true(row, now, next)
+
+  bills_and_trips_pair_up(now, trips, today)
+  bills_and_trips_pair_up(next, trips, tomorrow)
+  prove trip.movement.has_begun(tomorrow)
+  prove every a in now {
+    every b in next {
+      if a.is_for(trip, today) and b.is_for(trip, tomorrow) { foretells(row, a, b) }
+    }
+  }
 }
