@@ -20,7 +20,7 @@ Prices the days that a shipping container spends inside the terminal (demurrage)
                tier 2: 2 days at 92.50       185.00
       total                                  790.00
 
-Add `--json` for JSON, and give `-` as the file to read standard input. The exit code is 1 if the records are wrong or lack the container, 2 for a bad command line or a file that can't be read, and 3 if output was lost.
+Add `--json` for JSON, and give `-` as the file to read standard input. The exit code is 1 if the records are wrong or lack the container, 2 for a bad command line or a file that can't be read, and 3 if output couldn't be written. A closed pipe, as after `| head`, ends the program quietly.
 
 ## The library
 src/free_days.stet has `charges`, `rank` and `days`. They read no files and no clock. Build their `Records` in code, or read them from JSON:

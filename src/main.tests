@@ -113,7 +113,7 @@ test "each command can print JSON" {
 
 test "bad records exit with 1, and print no bills" {
   with_tool(() => {
-    command = "{each("charges", "rank")} - --as-of 2027-01-07"
+    command = "{each("charges", "rank", "days AZRU2000022")} - --as-of 2027-01-07"
     expect run_edited(command, `"customer": "Bolt"`, `"customer": 7`) == CommandResult {
       exit_code: 1,
       stderr: "free-days: \"movements[0].customer\": must be a string\n",
@@ -133,6 +133,15 @@ test "a missing file or date exits with 2" {
       == CommandResult { exit_code: 2, stderr: "free-days: \"x\": no such file or folder\n" }
     expect run_command("rank records.json")
       == CommandResult { exit_code: 2, stderr: "free-days: --as-of is needed (see --help)\n" }
+  })
+}
+
+test "the last date, which has no next day, is refused" {
+  with_tool(() => {
+    expect run_command("rank records.json --as-of 9999-12-31") == CommandResult {
+      exit_code: 2,
+      stderr: "free-days: --as-of: must be before 9999-12-31 (see --help)\n",
+    }
   })
 }
 

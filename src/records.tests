@@ -1,3 +1,4 @@
+import ./generated { World }
 import ./helpers { a_contract, a_movement, a_round_trip, date, records_of }
 
 fn messages(records: Records) -> List<Text> { records.conflicts().map(problem => "{problem}") }
@@ -66,6 +67,11 @@ test "the example is read exactly" {
   expect records.conflicts() == [] and records.movements.size == 3
   expect records.contracts[0].terms.tariff(:outside).tiers[1].rate == 92.50
   expect records.contracts[1].terms.gate_out_day == :outside
+}
+
+test "any good records read back as they were written" (world: World) {
+  records = world.records()
+  expect Records.from_json(json.encode(records)) == records
 }
 
 test "a misspelled or repeated name is refused" {
