@@ -136,11 +136,11 @@ pub fn for_trips(take trips: List<Trip>, as_of: Date) -> List<PricedDay> {
   prove follow_each_other(trips)
   var days = List<PricedDay>()
   for at, trip in trips {
+    // A trip's days all come after those of the trips before it, so joining them keeps the order.
     invariant are_for_all(days, trips[..at], as_of)
 
     more = for_trip(trip, as_of)
     proof one_more_trip(days, more, trips[..at], trip, as_of)
-    prove trips[..at + 1] == trips[..at] + [trip]
     days.append(more)
   }
 

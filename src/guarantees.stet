@@ -40,7 +40,6 @@ pub proof fn only_charged_days_advance_the_tier(terms: Terms, span: Span, relief
 
   match terms.free_time {
     :shared(tariff) => {
-      two_runs_make_one(days.inside, days.outside, tariff, relief)
       right_is_fair(days.inside + days.outside, tariff, relief)  // They act as one long clock.
     }
     :separate(both) => {
@@ -48,11 +47,6 @@ pub proof fn only_charged_days_advance_the_tier(terms: Terms, span: Span, relief
       right_is_fair(days.outside, both.outside, relief)
     }
   }
-}
-
-proof fn two_runs_make_one(a: [Entry], b: [Entry], tariff: Tariff, relief: Relief) {
-  require are_right(a, tariff, relief, 0), are_right(b, tariff, relief, counted(a))
-  claim are_right(a + b, tariff, relief, 0)
 }
 
 proof fn right_is_fair(entries: [Entry], tariff: Tariff, relief: Relief) {

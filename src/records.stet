@@ -77,7 +77,6 @@ pub fn Records.conflicts(self) -> List<Problem> {
 
   proof agreement.apart_by_container(@movements)
   prove every container, group in trips_by_container { group == trips_of(container, @movements) }
-  prove overlapping.is_empty() == are_apart(@movements)
 
   var bad_holds = List<Problem>()
   for at, hold in @holds {

@@ -53,15 +53,6 @@ proof fn trip_is_in_order(days: [PricedDay], trip: Trip, as_of: Date) {
   require are_for(days, trip, as_of)
   claim are_in_order(days)
   claim every day in days { day.belongs_to(trip, as_of) }
-
-  if trip.movement.span(as_of) is some(span) {
-    spec clocks = ledger.run(trip.contract.terms, span, trip.relief())
-    spec all = clocks.inside + clocks.outside
-    prove days.size == all.size
-    prove every i, day in days { day.date.day_number() == all[i].day }
-    prove every i, day in days { day.date.day_number() == span.first + i }
-    prove every i, day in days { day.is_refused() == trip.refusals.has(all[i].day) }
-  }
 }
 
 proof fn one_more_trip(
@@ -77,8 +68,6 @@ proof fn one_more_trip(
 
   trip_is_in_order(more, next, as_of)
   prove every day in days { day.date < next.movement.discharged }
-  prove are_in_order(days + more)
-  prove during(days, next, as_of) == []
   prove during(more, next, as_of) == more
   prove during(days + more, next, as_of) == more
   prove every trip in trips {

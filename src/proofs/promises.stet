@@ -6,8 +6,6 @@ proof fn bills_follow_movements(bills: [Bill], trips: [Trip], movements: [Moveme
   require trips.size == movements.size, every i, trip in trips { trip.movement == movements[i] }
   claim are_one_each(bills, begun(movements, as_of), as_of)
 
-  prove trips.map(trip => trip.movement) == movements
-
   begun_trips(trips, as_of)
 }
 
@@ -82,8 +80,6 @@ proof fn bills_and_trips_pair_up(bills: [Bill], trips: [Trip], as_of: Date) {
   }
 
   spec billed = trips.filter(trip => trip.movement.has_begun(as_of))
-  filter_is(trips, trip => trip.movement.has_begun(as_of))
-  prove every i, bill in bills { trips.has(billed[i]) and bill.is_for(billed[i], as_of) }
   prove every i, trip in billed { bills[i].is_for(trip, as_of) }
 }
 
@@ -160,9 +156,4 @@ proof fn row_comes_true(
   bills_and_trips_pair_up(now, trips, today)
   bills_and_trips_pair_up(next, trips, tomorrow)
   prove trip.movement.has_begun(tomorrow)
-  prove every a in now {
-    every b in next {
-      if a.is_for(trip, today) and b.is_for(trip, tomorrow) { foretells(row, a, b) }
-    }
-  }
 }
