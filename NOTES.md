@@ -24,6 +24,7 @@ SPEC.md is silent on these. Each says what the program does until the owner deci
 - If any record is wrong, nothing is priced. A malformed or unknown field is reported alone, and conflicts between records are all listed at once.
 - These are conflicts, whatever the `--as-of` date: a movement with no contract or with two that tie, a terminal with no calendar, a repeated contract id, a hold or refusal for a container with no movement, and two trips of one container that share a day.
 - So is a hold with no release on a container that has since been returned, because it would excuse all of that container's later trips.
+- A trip that begins during several others is reported once, and if more than two contracts tie, two of them are named.
 - A hold or a refusal on a day outside all of its container's trips has no effect.
 - A container number is capital letters and digits, and its check digit isn't verified. Other names have to match exactly, including case.
 - Both clocks use the calendar of the terminal where the container was discharged.

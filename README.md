@@ -57,22 +57,30 @@ A contract's `terms` have [`gate_out_day`], which is `"inside"` (the default) or
 A trip runs from the day of discharge through the day of return, or through `--as-of` if that's earlier. NOTES.md says which contract wins when several fit, and what else was decided.
 
 ## What's proved, and what's only tested
-Proved, for all terms, dates and relief:
+Proved of `charges`, `rank` and `days`, for all records and dates:
 
-- Every day of a trip is on exactly one clock, and the gate-out day is on the one that the terms name.
-- A refused day is never charged. Nobody is charged before all their free days are used, and only charged days advance the tier.
-- Free, excused and charged days add up to the whole span.
-- Each line is its tier's days times its rate, the lines add up to the bill, and one bill can't overflow.
-- More refused, held or closed days never make a bill larger.
-- If the records are accepted, each trip gets its terminal's calendar, exactly its container's holds and refusals, and the one fitting contract that outranks all others.
-- The ranking has each open trip once, with the dearest next day first. Unless the container leaves the terminal tomorrow, that cost is just what tomorrow's bill adds.
+- Records are refused as invalid exactly when they have one of the conflicts in NOTES.md. Otherwise a call fails only if the statement's total is too large to hold, or if `days` is asked for a container with no movement.
+- Each trip gets its terminal's calendar, exactly its container's holds and refusals, and the one fitting contract that outranks all others.
+- A statement has one bill for each trip that has begun, in the order of the records, with the right container, customer, contract, dates and open or returned state.
+- No day is billed twice. Two bills for one container never share a day, each day of a trip is on exactly one clock, and the gate-out day is on the one that the terms name.
+- A refused day is never charged, and closed and held days are treated as the tariff says. Nobody is charged before all their free days are used, and only charged days advance the tier.
+- A bill's free, excused and charged days add up to the dates that it shows.
+- On each clock, a tier that was reached has one line, which is its days times its rate. The lines add up to the bill, the bills add up to the statement, and one bill can't overflow.
+- Adding refusals, holds or closures never makes any bill larger, as long as the records are still accepted.
+- The ranking has each open container once, with the dearest next day first and ties settled as NOTES.md says. That cost is nothing, or one of the rates of the clock that the container is on. Unless it leaves the terminal tomorrow, that's just what tomorrow's bill adds.
+- `days` has every day of the container's trips so far, once each and in order. The days between a bill's dates add up to that bill's total, and to its free, excused and charged days.
+
+The claims are on the three calls and the functions below them, and in src/promises.stet and src/guarantees.stet. They have their own definitions of a closed, held or excused day, of which contract fits and wins, of an open container and of a conflict, so a slip in the code can't change a claim with it.
+
+The proofs start at a `Records` value and end at the value that a call returns. They're about calls that return or fail, and only the pricing of one trip is proved never to panic. Whether their definitions say what the owner means is for a reader to judge, starting with the open questions in NOTES.md.
 
 Only tested:
 
-- The definitions that those proofs rest on: which days a calendar or a hold covers, what the three settings for closed and held days mean, whether a contract fits and which outranks which, and whether a container is open.
-- That good records are accepted and conflicting ones refused, which includes two trips of one container that overlap.
-- Gathering bills into a statement, ties in the ranking, the `days` listing, and all reading and printing.
+- Reading JSON, including the defaults, and printing tables and JSON.
+- The command line and the exit codes.
+- Which conflicts are listed when records are refused, and their wording.
+- Speed. The built program is run on 100,000 containers and 2,000 contracts, which takes about a second, and on the longest possible trip.
 
-The tests compare all three calls with an independent model on generated records. They also run the built program on 100,000 containers and 2,000 contracts, which takes about a second.
+The tests also compare all three calls with an independent model. Its generated records have two lines, customers, terminals and kinds of equipment, many competing contracts, and up to three trips for each container. The list of conflicts is compared with a model's too, on records that are generated with no care for whether they agree.
 
-Checked at run time: the range of each number and the order of dates as they're read, and that a statement's total fits.
+Checked at run time, as each record is read or built: the range of each number, the order of its tiers and dates, and the spelling of a container number.
