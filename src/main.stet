@@ -1,14 +1,10 @@
 // The command, which reads a file of records and prints what the library makes of them.
 import cli
+import free_days { Records, Today }
 import io
 import json { Json }
 import system
-import ./bill
-import ./free_days
-import ./ranking { Today }
-import ./records { Records }
 import ./report
-import ./trip
 
 // Prices the days that shipping containers spend inside and outside the terminal.
 type Command =
@@ -64,8 +60,9 @@ fn main() -> u8 {
     return match e {
       io.Error(unreadable) => complain(2, ["{unreadable}"])
       json.Error(malformed) => complain(1, ["{malformed}"])
-      trip.InvalidRecords(invalid) => complain(1, invalid.problems.map(problem => problem.text()))
-      bill.TotalTooLarge(too_large) => complain(1, ["{too_large}"])
+      free_days.InvalidRecords(invalid) =>
+        complain(1, invalid.problems.map(problem => problem.text()))
+      free_days.TotalTooLarge(too_large) => complain(1, ["{too_large}"])
       free_days.UnknownContainer(unknown) => complain(1, ["{unknown}"])
     }
   }

@@ -1,10 +1,7 @@
 // The library's results as tables for people to read.
+import free_days { Bill, ClockCharges, Diary, Ranking, Side, Statement }
 import printf
 import unicode
-import ./bill { Bill }
-import ./charges { ClockCharges }
-import ./free_days { Diary, Ranking, Statement }
-import ./ledger { Side }
 
 pub fn statement(statement: Statement) -> Text {
   var text = ""

@@ -26,3 +26,42 @@ END
 
 stet build --dev -o owed
 test "$(./owed)" = 1315.00
+
+# Records can be built in code too, and each call's answer and failure can be taken apart.
+cat > src/main.tests <<'END'
+import billing/free_days { Calendar, Contract, Hold, Movement, Refusal, Tariff, Terms, Tier }
+
+fn january(day: Int) -> Date { Date.parse("2027-01-0{day}") else panic("it's a date") }
+
+test "a caller builds records, and reads every kind of answer" {
+  tariff = Tariff { free_days: 1, tiers: [Tier { from_day: 1, rate: 50 }] }
+  terms = Terms { free_time: :shared(tariff) }
+  var records = Records {
+    currency: "USD",
+    terminals: Map.of_pairs([("North", Calendar { closed_weekdays: [:sunday] })]),
+    contracts: [Contract { id: "general", line: "Azure", valid_from: january(1), terms }],
+    movements: [Movement {
+      container: "A1",
+      line: "Azure",
+      customer: "Acme",
+      terminal: "North",
+      equipment: "40HC",
+      discharged: january(1),
+    }],
+    holds: [Hold { container: "A1", placed: january(2), released: january(2) }],
+    refusals: [Refusal { container: "A1", date: january(4) }],
+  }
+
+  expect free_days.charges(records, january(6)).bills[0].charges.inside.lines[0].amount == 100
+  expect free_days.rank(records, january(6)).containers[0].next_day == 50
+  expect free_days.days(records, january(6), "A1").days.filter_map(day => day.excuse)
+    == [:customs_hold, :terminal_closed, :return_refused]
+  expect free_days.days(records, january(6), "B2") fails free_days.UnknownContainer { .. }
+
+  records.contracts = []
+  expect free_days.rank(records, january(6))
+    fails free_days.InvalidRecords { problems: [:trip_without_contract(_)] }
+}
+END
+
+stet test
