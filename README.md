@@ -23,15 +23,13 @@ Prices the days that a shipping container spends inside the terminal (demurrage)
 Add `--json` for JSON, and give `-` as the file to read standard input. The exit code is 1 if the records are wrong or lack the container, 2 for a bad command line or a file that can't be read, and 3 if output couldn't be written. A closed pipe, as after `| head`, ends the program quietly.
 
 ## The library
-src/free_days.stet has `charges`, `rank` and `days`. They read no files and no clock. Build their `Records` in code, or read them from JSON:
+free_days.stet has `charges`, `rank` and `days`, and names every type that they take, return or fail with. They read no files and no clock. In your own project, run `stet add DIR billing/free_days`, where DIR is this folder. Then build the `Records` in code, or read them from JSON:
 
 ```stet
+import billing/free_days { Money, Records }
 import time { Date }
-import ./free_days
-import ./records { Records }
-import ./tariff { Money }
 
-pub fn amount_owed(source: [u8], as_of: Date) -> Money {
+fn amount_owed(source: [u8], as_of: Date) -> Money {
   free_days.charges(Records.from_json(source), as_of).total
 }
 ```

@@ -24,7 +24,7 @@ pub TotalTooLarge is Shown {
 }
 
 // Says whether every part of the bill is right.
-pub spec fn Bill.is_for(self, trip: Trip, as_of: Date) -> Bool {
+internal spec fn Bill.is_for(self, trip: Trip, as_of: Date) -> Bool {
   @container == trip.movement.container
     and @customer == trip.movement.customer
     and @contract == trip.contract.id

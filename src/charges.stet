@@ -36,7 +36,7 @@ pub spec fn total_cost(entries: [Entry], tariff: Tariff) -> Int {
 }
 
 // Says whether `charges` is a true summary of these days.
-pub spec fn ClockCharges.sums_up(self, entries: [Entry], tariff: Tariff) -> Bool {
+internal spec fn ClockCharges.sums_up(self, entries: [Entry], tariff: Tariff) -> Bool {
   @free_days == entries.count(entry => entry.status is :free)
     and @excused_days == entries.count(entry => entry.status is :excused(_))
     and @charged_days == entries.count(entry => entry.status is :charged(_))
@@ -47,7 +47,7 @@ pub spec fn ClockCharges.sums_up(self, entries: [Entry], tariff: Tariff) -> Bool
     and every i in 1..@lines.size { @lines[i - 1].tier < @lines[i].tier }
 }
 
-pub spec fn Line.sums_up(self, entries: [Entry], tariff: Tariff) -> Bool {
+internal spec fn Line.sums_up(self, entries: [Entry], tariff: Tariff) -> Bool {
   1 <= @tier <= tariff.tiers.size
     and @rate == tariff.tiers[@tier - 1].rate
     and @days == entries.count(entry => entry.status is :charged(index) and index == @tier - 1)

@@ -1,7 +1,7 @@
 // Compares the conflicts that the library reports with a plain list of them, on records that are
 // generated with no care for whether they agree. The list is written from NOTES.md.
 import time { Date }
-import ./free_days
+import ../free_days
 import ./generated { Cargo, Few, Offset, Scope, Terminal, on }
 import ./helpers { a_contract }
 import ./model { best_contracts }

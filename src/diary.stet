@@ -93,7 +93,7 @@ pub spec fn PricedDay.is_refused(self) -> Bool {
   @outcome is :excused and @excuse == :return_refused and @amount == 0
 }
 
-pub spec fn PricedDay.belongs_to(self, trip: Trip, as_of: Date) -> Bool {
+internal spec fn PricedDay.belongs_to(self, trip: Trip, as_of: Date) -> Bool {
   has_date(trip, @date, as_of) and @is_refused() == trip.refusals.has(@date.day_number())
 }
 

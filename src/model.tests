@@ -3,7 +3,7 @@
 import time { Date }
 import ./charges
 import ./contract { Contract }
-import ./free_days
+import ../free_days
 import ./generated { AnyDay, World, on }
 import ./ledger { Side }
 import ./movement { Movement }

@@ -48,7 +48,7 @@ pub fn Movement.is_open(self, as_of: Date) -> Bool {
 
 // Returns the days up to the end of `as_of`, or none if the container hadn't arrived by then. A
 // later gate-out or return hasn't happened yet.
-pub fn Movement.span(self, as_of: Date) -> Span? {
+internal fn Movement.span(self, as_of: Date) -> Span? {
   claim (result is none) == (as_of.day_number() < @discharged.day_number())
   claim if result is some(span) {
     span.first == @discharged.day_number()

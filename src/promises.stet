@@ -6,7 +6,7 @@ import time { Date }
 import ./agreement { are_apart }
 import ./bill { Bill }
 import ./diary { Figure, PricedDay }
-import ./free_days
+import ../free_days
 import ./guarantees
 import ./movement { Movement }
 import ./ranking { OpenContainer, Today }

@@ -19,7 +19,7 @@ pub data OpenContainer {
 }
 
 // Says whether every part of this row is right.
-pub spec fn OpenContainer.is_for(self, trip: Trip, today: Today) -> Bool {
+internal spec fn OpenContainer.is_for(self, trip: Trip, today: Today) -> Bool {
   terms = trip.contract.terms
   has_left = trip.movement.gate_out is some(left) and left <= today
 

@@ -26,7 +26,9 @@ pub data Records {
 pub Records is Json
 
 // An unknown field is an error, since a misspelled one would silently change a bill.
-pub fn Records.from_json(source: [u8]) -> Records { json.decode_strict<Records>(source) }
+pub fn Records.from_json(source: [u8]) -> Records fails json.Error {
+  json.decode_strict<Records>(source)
+}
 
 // Each of these could make a bill wrong, so nothing is priced until it's mended.
 pub type Problem =

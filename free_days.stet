@@ -1,19 +1,65 @@
 // The library's entry points. Each one prices the records as they stood at the end of `as_of`, and
 // fails with InvalidRecords if they disagree with each other or leave a movement without terms.
+
+pub module
+
 import json { Json }
 import time { Date }
-import ./agreement
-import ./bill { Bill }
-import ./diary { PricedDay }
-import ./ranking { OpenContainer, Today }
-import ./records { Records }
-import ./tariff { Money }
-import ./trip
+import ./src/agreement
+import ./src/bill
+import ./src/charges as pricing
+import ./src/clock
+import ./src/contract
+import ./src/diary
+import ./src/ledger
+import ./src/movement
+import ./src/ranking
+import ./src/records as input
+import ./src/relief
+import ./src/tariff
+import ./src/trip
+
+// What a caller supplies.
+pub type Records = input.Records
+pub type Hold = input.Hold
+pub type Refusal = input.Refusal
+pub type Movement = movement.Movement
+pub type ContainerNumber = movement.ContainerNumber
+pub type Calendar = relief.Calendar
+pub type Weekday = relief.Weekday
+pub type Contract = contract.Contract
+pub type Terms = ledger.Terms
+pub type FreeTime = ledger.FreeTime
+pub type SeparateTariffs = ledger.SeparateTariffs
+pub type Side = ledger.Side
+pub type Tariff = tariff.Tariff
+pub type Treatment = tariff.Treatment
+pub type DayCount = tariff.DayCount
+pub type Tiers = tariff.Tiers
+pub type Tier = tariff.Tier
+pub type Rate = tariff.Rate
+pub type Money = tariff.Money
+pub type Today = ranking.Today
+
+// The parts of the answers.
+pub type Bill = bill.Bill
+pub type Charges = pricing.Charges
+pub type ClockCharges = pricing.ClockCharges
+pub type Line = pricing.Line
+pub type OpenContainer = ranking.OpenContainer
+pub type PricedDay = diary.PricedDay
+pub type Outcome = diary.Outcome
+pub type Excuse = clock.Excuse
+
+// Why a call fails.
+pub type InvalidRecords = trip.InvalidRecords
+pub type Problem = input.Problem
+pub type TotalTooLarge = bill.TotalTooLarge
 
 pub data Statement is Json { as_of: Date, currency: Text, bills: List<Bill>, total: Money }
 
 // Returns a bill for each movement that had begun, in the order of the records.
-pub fn charges(records: Records, as_of: Date) -> Statement {
+pub fn charges(records: Records, as_of: Date) -> Statement fails InvalidRecords | TotalTooLarge {
   claim (fails trip.InvalidRecords) == not trip.can_be_priced(records)
   claim if succeeds {
     result.as_of == as_of
@@ -33,7 +79,7 @@ pub fn charges(records: Records, as_of: Date) -> Statement {
 pub data Ranking is Json { as_of: Date, currency: Text, containers: List<OpenContainer> }
 
 // Returns the containers that aren't back yet, starting with the one whose next day costs most.
-pub fn rank(records: Records, as_of: Today) -> Ranking {
+pub fn rank(records: Records, as_of: Today) -> Ranking fails InvalidRecords {
   claim succeeds == trip.can_be_priced(records)
   claim if succeeds {
     result.as_of == as_of
@@ -55,7 +101,8 @@ pub UnknownContainer is Shown {
 }
 
 // Returns every day of every trip that one container had begun, in order of date.
-pub fn days(records: Records, as_of: Date, container: Str) -> Diary {
+pub fn days(records: Records, as_of: Date, container: Str) -> Diary
+    fails InvalidRecords | UnknownContainer {
   claim (fails trip.InvalidRecords) == not trip.can_be_priced(records)
   claim succeeds
     == (trip.can_be_priced(records) and agreement.is_known(container, records.movements))

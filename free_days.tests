@@ -1,5 +1,5 @@
-import ./helpers { a_movement, a_round_trip, date, records_of }
-import ./movement { Movement }
+import ./src/helpers { a_movement, a_round_trip, date, records_of }
+import ./src/movement { Movement }
 
 test "a statement has closed and open trips, and leaves out those still to come" {
   records = records_of([
