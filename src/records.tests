@@ -74,6 +74,11 @@ test "any good records read back as they were written" (world: World) {
   expect Records.from_json(json.encode(records)) == records
 }
 
+test "a date may be closed twice, as for a holiday and a strike" {
+  twice = example.replace(`["2027-01-01"]`, `["2027-01-01", "2027-01-01"]`)
+  expect Records.from_json(twice) == Records.from_json(example)
+}
+
 test "a misspelled or repeated name is refused" {
   expect read_error(`"refusals"`, `"refusal"`)
     == "line 60: refusal isn't allowed here. Did you mean refusals?"
