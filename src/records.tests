@@ -1,4 +1,5 @@
-import ./generated { World }
+import ../free_days
+import ./generated { AnyDay, World, on }
 import ./helpers { a_contract, a_movement, a_round_trip, date, records_of }
 
 fn messages(records: Records) -> List<Text> { records.conflicts().map(problem => "{problem}") }
@@ -77,6 +78,33 @@ test "any good records read back as they were written" (world: World) {
 test "a date may be closed twice, as for a holiday and a strike" {
   twice = example.replace(`["2027-01-01"]`, `["2027-01-01", "2027-01-01"]`)
   expect Records.from_json(twice) == Records.from_json(example)
+}
+
+// Repeats the items of each list called `name`, which can't have lists inside it.
+fn with_items_twice(source: Str, name: Str) -> Text {
+  opening = "\"{name}\":["
+  var parts = source.split_text(opening).map(part => Text(part))
+  for edit part in parts[1..] {
+    (items, _) = part.cut(']')
+    if not items.is_empty() { part = "{items},{part}" }
+  }
+
+  parts.join(opening)
+}
+
+test "a closure, hold or refusal that's in the file twice counts once" (
+  world: World,
+  as_of: AnyDay,
+) {
+  records = world.records()
+  var source = json.encode(records)
+  for name in ["closed_weekdays", "closed_dates", "holds", "refusals"] {
+    source = with_items_twice(source, name)
+  }
+
+  repeated = Records.from_json(source)
+  expect repeated.holds.size == 2 * records.holds.size
+  expect free_days.charges(repeated, on(as_of)) == free_days.charges(records, on(as_of))
 }
 
 test "a misspelled or repeated name is refused" {
