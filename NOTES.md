@@ -28,7 +28,7 @@ SPEC.md is silent on these. Each says what the program does until the owner deci
 - A hold or a refusal on a day outside all of its container's trips has no effect.
 - A container number is capital letters and digits, and its check digit isn't verified. Other names have to match exactly, including case.
 - Both clocks use the calendar of the terminal where the container was discharged.
-- A day with several excuses is excused once. It's shown as a refusal if it is one, then as a hold, then as a closure.
+- A closure, hold or refusal may be listed twice. A day with several excuses is excused once. It's shown as a refusal if it is one, then as a hold, then as a closure.
 - Under `excused_in_free_time`, a closed or held day straight after the last free day is charged.
 - A gate-out or return after `--as-of` is ignored, and a container that's discharged after it is left out.
 - The next day's cost supposes that the container stays where it is, that an unreleased hold goes on, and that closures and refusals on record for tomorrow stand.

@@ -110,6 +110,8 @@ test "a closure, hold or refusal that's in the file twice counts once" (
 test "a misspelled or repeated name is refused" {
   expect read_error(`"refusals"`, `"refusal"`)
     == "line 60: refusal isn't allowed here. Did you mean refusals?"
+  expect read_error(`"closed_dates"`, `"closed_date"`)
+    == `"terminals.*": line 4: closed_date isn't allowed here. Did you mean closed_dates?`
   expect read_error(`"terminals": {`, `"terminals": { "North Quay": {},`)
     == `"terminals.*, line 5": appears twice`
 }

@@ -8,6 +8,19 @@ pub type Weekday = monday | tuesday | wednesday | thursday | friday | saturday |
 
 pub data Calendar { closed_weekdays: List<Weekday> = [], closed_dates: Set<Date> = Set() }
 
+// A file may list a date twice, which a Set's reader would refuse.
+pub data ListedCalendar { closed_weekdays: List<Weekday> = [], closed_dates: List<Date> = [] }
+
+pub Calendar is StandIn {
+  fn stand_in(self) -> ListedCalendar {
+    ListedCalendar { closed_weekdays: @closed_weekdays, closed_dates: @closed_dates.keys() }
+  }
+
+  fn from_stand_in(take listed: ListedCalendar) -> Calendar? {
+    Calendar { closed_weekdays: listed.closed_weekdays, closed_dates: Set.of(listed.closed_dates) }
+  }
+}
+
 // The spec functions here say what the records mean, for claims. They share nothing with the code,
 // so that one slip can't change both.
 pub spec fn Calendar.closes(self, day: Day) -> Bool {
