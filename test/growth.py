@@ -37,4 +37,5 @@ def contracts_are_found_quickly(field):
     assert large < 200 * small, field
 
 
-contracts_are_found_quickly("customer")
+for field in CARGO:
+    contracts_are_found_quickly(field)
