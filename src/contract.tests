@@ -3,6 +3,10 @@ import ./helpers { a_contract, a_movement, date }
 const general = a_contract()
 const arrival = a_movement("2027-01-04")
 
+fn choose(contracts: [Contract], movement: Movement) -> Choice {
+  Catalog(contracts).choose(movement)
+}
+
 test "a contract for someone or something else doesn't apply" {
   others = [
     Contract { ..general, line: "Coral" },

@@ -1,6 +1,6 @@
 // Matches each movement with its contract, its terminal's calendar, its holds and its refusals.
 import ./agreement
-import ./contract { Contract }
+import ./contract { Catalog, Contract }
 import ./movement { Movement }
 import ./records { Hold, Problem, Records, Refusal }
 import ./relief { Calendar, Day, HeldDays, Relief }
@@ -46,6 +46,7 @@ pub fn match_up(records: Records) -> List<Trip> {
       and every i, trip in result { trip.is_for(records.movements[i], records) }
   }
 
+  catalog = Catalog(records.contracts)
   holds = records.holds.group_by(hold => hold.container)
   refusals = records.refusals.group_by(refusal => refusal.container)
   var trips = List<Trip>(), problems = records.conflicts()
@@ -61,7 +62,7 @@ pub fn match_up(records: Records) -> List<Trip> {
       problems.push(:trip_without_calendar(movement))
     }
 
-    index = find_contract(records.contracts, movement) catch problem {
+    index = find_contract(catalog, movement) catch problem {
       problems.push(problem)
       continue
     }
@@ -102,14 +103,16 @@ pub spec fn of_container(trips: [Trip], container: Str) -> [Trip] {
 }
 
 // Returns the index of the contract that applies.
-fn find_contract(contracts: [Contract], movement: Movement) -> Size {
+fn find_contract(catalog: Catalog, movement: Movement) -> Size {
+  spec contracts = catalog.contracts
   claim succeeds == any index in 0..contracts.size { contract.applies(contracts, index, movement) }
   claim if succeeds { contract.applies(contracts, result, movement) }
 
-  match contract.choose(contracts, movement) {
+  match catalog.choose(movement) {
     :chosen(best) => best
     :no_contract => fail Problem.trip_without_contract(movement)
-    :tie(a, b) => fail Problem.contracts_tie(movement, contracts[a].id, contracts[b].id)
+    :tie(a, b) =>
+      fail Problem.contracts_tie(movement, catalog.contracts[a].id, catalog.contracts[b].id)
   }
 }
 
