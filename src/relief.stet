@@ -24,9 +24,20 @@ pub Calendar is StandIn {
 // The spec functions here say what the records mean, for claims. They share nothing with the code,
 // so that one slip can't change both.
 pub spec fn Calendar.closes(self, day: Day) -> Bool {
-  // Day 4, which is 1970-01-05, was a Monday.
-  (any weekday in @closed_weekdays { Int(weekday) == (day - 4).floor_mod(7) })
-    or @closed_dates.has(Date.from_day_number(day))
+  @closed_weekdays.has(weekday_of(day)) or @closed_dates.has(Date.from_day_number(day))
+}
+
+// Day 0, which is 1970-01-01, was a Thursday.
+spec fn weekday_of(day: Day) -> Weekday {
+  match Int(day).floor_mod(7) {
+    0 => :thursday
+    1 => :friday
+    2 => :saturday
+    3 => :sunday
+    4 => :monday
+    5 => :tuesday
+    else => :wednesday
+  }
 }
 
 pub fn Calendar.is_closed(self, day: Day) -> Bool {

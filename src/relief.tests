@@ -12,6 +12,15 @@ test "a terminal is closed on its weekdays and on its dates" {
     == [false, true, true, true, false]
 }
 
+test "each weekday closes its own day" {
+  week: List<Weekday> = [:monday, :tuesday, :wednesday, :thursday, :friday, :saturday, :sunday]
+  monday = day(each("2027-01-04", "1969-12-29"))
+  for i, weekday in week {
+    calendar = Calendar { closed_weekdays: [weekday] }
+    for offset in 0..7 { expect calendar.is_closed(monday + offset) == (offset == i) }
+  }
+}
+
 test "a hold covers both of its ends, and lasts until it's released" {
   calendar = Calendar {}
   holds = [
