@@ -58,6 +58,7 @@ A trip runs from the day of discharge through the day of return, or through `--a
 Proved of `charges`, `rank` and `days`, for all records and dates:
 
 - Records are refused as invalid exactly when they have one of the conflicts in NOTES.md. Otherwise a call fails only if the statement's total is too large to hold, or if `days` is asked for a container with no movement.
+- No call panics.
 - Each trip gets its terminal's calendar, exactly its container's holds and refusals, and the one fitting contract that outranks all others.
 - A statement has one bill for each trip that has begun, in the order of the records, with the right container, customer, contract, dates and open or returned state.
 - No day is billed twice. Two bills for one container never share a day, each day of a trip is on exactly one clock, and the gate-out day is on the one that the terms name.
@@ -70,7 +71,7 @@ Proved of `charges`, `rank` and `days`, for all records and dates:
 
 The claims are on the three calls and the functions below them, and in src/promises.stet and src/guarantees.stet. They have their own definitions of a closed, held or excused day, of which contract fits and wins, of an open container and of a conflict, so a slip in the code can't change a claim with it.
 
-The proofs start at a `Records` value and end at the value that a call returns. They're about calls that return or fail, and only the pricing of one trip is proved never to panic. Whether their definitions say what the owner means is for a reader to judge, starting with the open questions in NOTES.md.
+The proofs start at a `Records` value and end at the value that a call returns. They don't cover running out of time or memory. Whether their definitions say what the owner means is for a reader to judge, starting with the open questions in NOTES.md.
 
 Only tested:
 

@@ -60,6 +60,7 @@ pub data Statement is Json { as_of: Date, currency: Text, bills: List<Bill>, tot
 
 // Returns a bill for each movement that had begun, in the order of the records.
 pub fn charges(records: Records, as_of: Date) -> Statement fails InvalidRecords | TotalTooLarge {
+  claim never panics
   claim (fails trip.InvalidRecords) == not trip.can_be_priced(records)
   claim if succeeds {
     result.as_of == as_of
@@ -80,6 +81,7 @@ pub data Ranking is Json { as_of: Date, currency: Text, containers: List<OpenCon
 
 // Returns the containers that aren't back yet, starting with the one whose next day costs most.
 pub fn rank(records: Records, as_of: Today) -> Ranking fails InvalidRecords {
+  claim never panics
   claim succeeds == trip.can_be_priced(records)
   claim if succeeds {
     result.as_of == as_of
@@ -103,6 +105,7 @@ pub UnknownContainer is Shown {
 // Returns every day of every trip that one container had begun, in order of date.
 pub fn days(records: Records, as_of: Date, container: Str) -> Diary
     fails InvalidRecords | UnknownContainer {
+  claim never panics
   claim (fails trip.InvalidRecords) == not trip.can_be_priced(records)
   claim succeeds
     == (trip.can_be_priced(records) and agreement.is_known(container, records.movements))
