@@ -9,7 +9,11 @@ SPEC.md is silent on these. Each says what the program does until the owner deci
 4. **Under a shared allowance, do the tiers start again at the gate?** No. There's one ladder of rates, and the outside clock carries on where the inside one stopped.
 5. **Which terms apply?** Those in force on the day of discharge, for the whole trip. A contract that names the customer beats one that names the terminal, which beats one that names the equipment. Then the latest start wins. A tie is an error.
 6. **What about a refusal dated while the container was still inside, or on the day it came back?** The day is excused, since the spec says "never charged".
-7. **Is "another day" tomorrow, or the next day that's charged?** Tomorrow. So a container whose tomorrow is free or excused ranks at 0.00.
+7. **Is "another day" tomorrow, or the next day that's charged?** Tomorrow. So a container whose tomorrow is free or excused ranks at 0.00, and on the eve of an excused weekend they all may.
+8. **Should the ranking use a gate-out that's on record for tomorrow?** It doesn't. If the terms put that day on the outside clock, the ranking can show an inside rate for a day that turns out to be free.
+9. **Does a hold with no release go on after the container has left the terminal?** Yes, and so does one that was placed long before it arrived. So a release that nobody recorded excuses every later day, with no warning, until the return is recorded and the records are refused. It could end at the gate-out, or be a conflict from then on.
+10. **Should a name that matches no contract be an error?** It isn't. A movement for `ACME` gets the line's general terms, and not those for `Acme`, and a contract for the customer `""` isn't for everyone. Catching a misspelling would take a list of customers and of equipment.
+11. **Do the day of discharge and the day of return count?** Both do. Some lines start free time on the day after discharge, which a contract can't say here.
 
 ## Rules that must always hold
 1. No day is billed twice. The day a container leaves the terminal is on one clock only.
@@ -18,7 +22,7 @@ SPEC.md is silent on these. Each says what the program does until the owner deci
 4. I get all my free days before I pay, and then each day costs its tier's rate. The tiers add up to the total.
 5. Reporting a refusal, a hold or a closure never makes my bill larger.
 6. I'm billed under the contract that fits my container best, and never under a guess.
-7. The ranking has every open container, dearest first, at what one more day would really add to its bill.
+7. The ranking has every open container, dearest first, at what one more day where it is would really add to its bill.
 
 ## Other rules
 - If any record is wrong, nothing is priced. A malformed or unknown field is reported alone, and conflicts between records are all listed at once.

@@ -76,10 +76,10 @@ The proofs start at a `Records` value and end at the value that a call returns. 
 Only tested:
 
 - Reading JSON, including the defaults, and printing tables and JSON.
-- The command line and the exit codes.
+- The command line and the exit codes, and adding the library to another program.
 - Which conflicts are listed when records are refused, and their wording.
-- Speed. The built program is run on 100,000 containers and 2,000 contracts, which takes about a second, and on the longest possible trip.
+- Speed. The built program is run on 100,000 containers and 2,000 contracts, which takes under a second, on 64,000 containers with a contract each, and on the longest possible trip. Days are priced one at a time, so an `--as-of` in the year 9999 takes about 30 ms for each open container, and `days` then needs about 1 GB.
 
 The tests also compare all three calls with an independent model. Its generated records have two lines, customers, terminals and kinds of equipment, many competing contracts, and up to three trips for each container. The list of conflicts is compared with a model's too, on records that are generated with no care for whether they agree.
 
-Checked at run time, as each record is read or built: the range of each number, the order of its tiers and dates, and the spelling of a container number.
+Checked at run time, as each record is read or built: the range of each number, the order of its tiers and dates, and the spelling of a container number. Reading a bad one fails, and building one in code panics.
