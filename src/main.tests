@@ -151,3 +151,15 @@ test "a name can't add a line to a report" {
     expect result.stdout.contains("Bolt\u{fffd}Paid") and not result.stdout.contains("\nPaid")
   })
 }
+
+test "a hold whose release was forgotten doesn't wipe out a bill" {
+  with_tool(() => {
+    command = "{each("charges", "rank", "days AZRU2000022")} - --as-of 2027-01-07"
+    forgotten = `"holds": [{ "container": "AZRU2000022", "placed": "2026-12-26" }, `
+    expect run_edited(command, `"holds": [`, forgotten) == CommandResult {
+      exit_code: 1,
+      stderr: "free-days: AZRU2000022: left the terminal, but its hold from 2026-12-26 was never "
+        + "released\n",
+    }
+  })
+}
