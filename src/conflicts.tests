@@ -84,8 +84,8 @@ fn expected_conflicts(records: Records) -> List<Text> {
   for hold in records.holds {
     trips = records.movements.filter(movement => movement.container == hold.container)
     if trips.is_empty() { found.push("stray hold {hold.container} {hold.placed}") }
-    if hold.released is none
-        and trips.filter_map(t => t.returned).any(back => back >= hold.placed) {
+    moves = trips.filter_map(trip => trip.gate_out) + trips.filter_map(trip => trip.returned)
+    if hold.released is none and moves.any(date => date >= hold.placed) {
       found.push("endless hold {hold.container} {hold.placed}")
     }
   }

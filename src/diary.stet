@@ -94,7 +94,9 @@ pub spec fn PricedDay.is_refused(self) -> Bool {
 }
 
 internal spec fn PricedDay.belongs_to(self, trip: Trip, as_of: Date) -> Bool {
-  has_date(trip, @date, as_of) and @is_refused() == trip.refusals.has(@date.day_number())
+  has_date(trip, @date, as_of)
+    and @is_refused() == trip.refusals.has(@date.day_number())
+    and if @excuse == :customs_hold { trip.relief().has_hold_on(@date.day_number()) }
 }
 
 // Says whether these are all the days of these trips so far, each once and in order of date.

@@ -140,6 +140,48 @@ pub proof fn every_refusal_is_honored(records: Records, as_of: Date, container: 
   }
 }
 
+// Says whether the container left the terminal or came back on one of these days.
+spec fn moves_between(first: Date, last: Date, container: Str, movements: [Movement]) -> Bool {
+  any movement in movements {
+    movement.container == container
+      and ((movement.gate_out is some(left) and first <= left <= last)
+        or (movement.returned is some(back) and first <= back <= last))
+  }
+}
+
+// Says whether the records show that the container was still held on this date, either by a later
+// release or because it hasn't moved since.
+spec fn was_held(records: Records, container: Str, date: Date) -> Bool {
+  any hold in records.holds {
+    hold.container == container and hold.placed <= date and match hold.released {
+      some(released) => date <= released
+      none => not moves_between(hold.placed, date, container, records.movements)
+    }
+  }
+}
+
+// Since the days add up to the bills, no bill loses a day to a hold that's over.
+pub proof fn only_held_days_are_excused_as_held(records: Records, as_of: Date, container: Str) {
+  claim if free_days.days(records, as_of, container) returns listing {
+    every day in listing.days {
+      if day.excuse == :customs_hold { was_held(records, container, day.date) }
+    }
+  }
+
+  if free_days.days(records, as_of, container) returns listing {
+    spec trips = trip.match_up(records)
+    prove every day in listing.days {
+      every i, matched in trips {
+        if matched.relief().has_hold_on(day.date.day_number()) {
+          was_held(records, matched.movement.container, day.date)
+        }
+      }
+    } by {
+      has_real_holds(matched, records.movements[i], records, day.date)
+    }
+  }
+}
+
 // Says whether `more` is `less`, perhaps with further refusals, holds and closures.
 spec fn reports_more(more: Records, less: Records) -> Bool {
   more.contracts == less.contracts

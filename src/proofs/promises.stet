@@ -88,6 +88,13 @@ proof fn has_own_refusals(trip: Trip, movement: Movement, records: Records, date
   claim trip.refusals.has(date.day_number()) == was_refused(records, movement.container, date)
 }
 
+proof fn has_real_holds(trip: Trip, movement: Movement, records: Records, date: Date) {
+  require agreement.agree(records), trip.is_for(movement, records)
+  claim if trip.relief().has_hold_on(date.day_number()) {
+    was_held(records, movement.container, date)
+  }
+}
+
 spec fn has_more_relief(a: Trip, b: Trip) -> Bool {
   opaque
   a.movement == b.movement
