@@ -11,7 +11,6 @@ SPEC.md is silent on these. Each says what the program does until the owner deci
 6. **What about a refusal dated while the container was still inside, or on the day it came back?** The day is excused, since the spec says "never charged".
 7. **Is "another day" tomorrow, or the next day that's charged?** Tomorrow. So a container whose tomorrow is free or excused ranks at 0.00, and on the eve of an excused weekend they all may.
 8. **Should the ranking use a gate-out that's on record for tomorrow?** It doesn't. If the terms put that day on the outside clock, the ranking can show an inside rate for a day that turns out to be free.
-9. **Does a hold with no release go on after the container has left the terminal?** Yes, and so does one that was placed long before it arrived. So a release that nobody recorded excuses every later day, with no warning, until the return is recorded and the records are refused. It could end at the gate-out, or be a conflict from then on.
 10. **Should a name that matches no contract be an error?** It isn't. A movement for `ACME` gets the line's general terms, and not those for `Acme`, and a contract for the customer `""` isn't for everyone. Catching a misspelling would take a list of customers and of equipment.
 11. **Do the day of discharge and the day of return count?** Both do. Some lines start free time on the day after discharge, which a contract can't say here.
 
@@ -23,11 +22,12 @@ SPEC.md is silent on these. Each says what the program does until the owner deci
 5. Reporting a refusal, a hold or a closure never makes my bill larger.
 6. I'm billed under the contract that fits my container best, and never under a guess.
 7. The ranking has every open container, dearest first, at what one more day where it is would really add to its bill.
+8. A hold with no release never excuses a day once its container has moved.
 
 ## Other rules
 - If any record is wrong, nothing is priced. A malformed or unknown field is reported alone, and conflicts between records are all listed at once.
 - These are conflicts, whatever the `--as-of` date: a movement with no contract or with two that tie, a terminal with no calendar, a repeated contract id, a hold or refusal for a container with no movement, and two trips of one container that share a day.
-- So is a hold with no release on a container that has since been returned, because it would excuse all of that container's later trips.
+- So is a hold with no release, if its container has a gate-out or a return on or after the day it was placed. Any other hold stands, even one that was placed before the discharge or after the gate-out, or released after the gate-out.
 - A trip that begins during several others is reported once, and if more than two contracts tie, two of them are named.
 - A hold or a refusal on a day outside all of its container's trips has no effect.
 - A container number is capital letters and digits, and its check digit isn't verified. Other names have to match exactly, including case.

@@ -63,6 +63,7 @@ Proved of `charges`, `rank` and `days`, for all records and dates:
 - A statement has one bill for each trip that has begun, in the order of the records, with the right container, customer, contract, dates and open or returned state.
 - No day is billed twice. Two bills for one container never share a day, each day of a trip is on exactly one clock, and the gate-out day is on the one that the terms name.
 - A refused day is never charged, and closed and held days are treated as the tariff says. Nobody is charged before all their free days are used, and only charged days advance the tier.
+- A day is excused as held only if a hold on record covers it, and that hold either has a release or its container hasn't moved since it was placed.
 - A bill's free, excused and charged days add up to the dates that it shows.
 - On each clock, a tier that was reached has one line, which is its days times its rate. The lines add up to the bill, the bills add up to the statement, and one bill can't overflow.
 - Adding refusals, holds or closures never makes any bill larger, as long as the records are still accepted.

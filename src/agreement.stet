@@ -39,11 +39,12 @@ pub spec fn is_known(container: Str, trips: [Movement]) -> Bool {
   any trip in trips { trip.container == container }
 }
 
-// A container can't have come back while it was still held.
+// A container can't have left the terminal or come back while it was still held.
 pub spec fn is_plausible(hold: Hold, trips: [Movement]) -> Bool {
   is_known(hold.container, trips) and every trip in trips {
-    if trip.container == hold.container and trip.returned is some(returned) {
-      hold.released is not none or returned < hold.placed
+    if trip.container == hold.container and hold.released is none {
+      (if trip.gate_out is some(left) { left < hold.placed })
+        and (if trip.returned is some(returned) { returned < hold.placed })
     }
   }
 }

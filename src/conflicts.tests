@@ -109,7 +109,8 @@ fn describe(problem: Problem, records: Records) -> Text {
       "overlap {name_of(later)}"
     }
     :hold_without_trip(hold) => "stray hold {hold.container} {hold.placed}"
-    :hold_never_released(hold) => "endless hold {hold.container} {hold.placed}"
+    :hold_never_released(hold) | :left_while_held(hold) =>
+      "endless hold {hold.container} {hold.placed}"
     :refusal_without_trip(refusal) => "stray refusal {refusal.container} {refusal.date}"
     :trip_without_calendar(movement) => "no calendar {name_of(movement)}"
     :trip_without_contract(movement) => "no contract {name_of(movement)}"

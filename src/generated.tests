@@ -173,8 +173,10 @@ pub fn World.records(self) -> Records {
       }
 
       for (placed, length) in trip.holds {
-        // A hold that outlasts the return has to have a release, or the records are refused.
-        lasts: Int? = if returned is none { length.map(days => Int(days)) } else { length else 99 }
+        // A hold that outlasts a move has to have a release, or the records are refused.
+        moves =
+          returned is not none or (gate_out is some(left) and placed <= trip.discharged + left)
+        lasts: Int? = if moves { length else 99 } else { length.map(days => Int(days)) }
         released = lasts.map(days => on(start + placed + days))
         holds.push(Hold { container, placed: on(start + placed), released })
       }

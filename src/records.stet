@@ -37,6 +37,7 @@ pub type Problem =
   | trips_overlap(earlier: Movement, later: Movement)
   | hold_without_trip(Hold)
   | hold_never_released(Hold)
+  | left_while_held(Hold)
   | refusal_without_trip(Refusal)
   | trip_without_calendar(Movement)
   | trip_without_contract(Movement)
@@ -52,6 +53,8 @@ pub Problem is Shown {
       :hold_without_trip(hold) => "{hold.container}: held from {hold.placed}, but has no movement"
       :hold_never_released(hold) =>
         "{hold.container}: returned, but its hold from {hold.placed} was never released"
+      :left_while_held(hold) =>
+        "{hold.container}: left the terminal, but its hold from {hold.placed} was never released"
       :refusal_without_trip(refusal) =>
         "{refusal.container}: refused on {refusal.date}, but has no movement"
       :trip_without_calendar(trip) => "{name_of(trip)}: {trip.terminal} has no calendar"
@@ -90,9 +93,14 @@ pub fn Records.conflicts(self) -> List<Problem> {
       continue
     }
 
-    // Such a hold would excuse every day of the container's later trips.
-    was_returned = trips.any(trip => trip.returned is some(returned) and hold.placed <= returned)
-    if hold.released is none and was_returned { bad_holds.push(:hold_never_released(hold)) }
+    if hold.released is not none { continue }
+
+    // A container that has moved isn't held any more, yet the hold would excuse every later day.
+    if trips.any(trip => trip.returned is some(returned) and hold.placed <= returned) {
+      bad_holds.push(:hold_never_released(hold))
+    } else if trips.any(trip => trip.gate_out is some(left) and hold.placed <= left) {
+      bad_holds.push(:left_while_held(hold))
+    }
   }
 
   // A mistyped number here would leave a refused day on somebody's bill.

@@ -55,6 +55,20 @@ test "a hold that was never released can't spill into the next trip" {
   expect messages(records) == []
 }
 
+test "a hold needs a release if its container left on or after the day it was placed" {
+  var records = records_of([Movement { ..a_movement("2027-01-04"), gate_out: date("2027-01-08") }])
+  placed = date(each("2026-12-01", "2027-01-07", "2027-01-08"))
+  records.holds = [Hold { container: "A1", placed }]
+  expect messages(records)
+    == ["A1: left the terminal, but its hold from {placed} was never released"]
+
+  records.holds = [
+    Hold { container: "A1", placed, released: date("2027-01-20") },
+    Hold { container: "A1", placed: date("2027-01-09") },
+  ]
+  expect messages(records) == []
+}
+
 const example: [u8] = embed "../example/records.json"
 
 // Returns what's wrong with the example once `before` is replaced by `after`.
