@@ -45,6 +45,10 @@ fn amount_owed(source: [u8], as_of: Date) -> Money {
 | `movements` | For each trip: `container`, `line`, `customer`, `terminal`, `equipment`, `discharged`, [`gate_out`], [`returned`] |
 | [`holds`] | `container`, `placed`, [`released`] |
 | [`refusals`] | `container`, and the `date` for which its return was refused |
+| [`customers`] | The name of every customer |
+| [`equipment`] | The name of every kind of equipment |
+
+If you give `customers` or `equipment`, records with such a name that isn't on the list are refused. **Without a list, a misspelling isn't caught:** a movement for `ACME` gets the line's general terms, and not those for `Acme`.
 
 A contract's `terms` have [`gate_out_day`], which is `"inside"` (the default) or `"outside"`, and `free_time`, which is `{"shared": TARIFF}` or `{"separate": {"inside": TARIFF, "outside": TARIFF}}`. A tariff has:
 

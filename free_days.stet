@@ -54,6 +54,7 @@ pub type Excuse = clock.Excuse
 // Why a call fails.
 pub type InvalidRecords = trip.InvalidRecords
 pub type Problem = input.Problem
+pub type NameKind = input.NameKind
 pub type TotalTooLarge = bill.TotalTooLarge
 
 pub data Statement is Json { as_of: Date, currency: Text, bills: List<Bill>, total: Money }

@@ -7,6 +7,8 @@ import ./relief { Calendar }
 
 pub spec fn agree(records: Records) -> Bool {
   are_usable(records.contracts, records.terminals)
+    and has_good_customers(records)
+    and has_good_equipment(records)
     and are_apart(records.movements)
     and (every hold in records.holds { is_plausible(hold, records.movements) })
     and every refusal in records.refusals { is_known(refusal.container, records.movements) }
@@ -18,6 +20,22 @@ pub spec fn are_usable(contracts: [Contract], terminals: Map<Text, Calendar>) ->
     (every i in 0..at { contracts[i].id != contract.id })
       and if contract.terminal is some(terminal) { terminals.has(terminal) }
   }
+}
+
+pub spec fn has_good_customers(records: Records) -> Bool {
+  (every contract in records.contracts {
+    if contract.customer is some(name) { name != "" and allows(records.customers, name) }
+  }) and every trip in records.movements { allows(records.customers, trip.customer) }
+}
+
+pub spec fn has_good_equipment(records: Records) -> Bool {
+  (every contract in records.contracts {
+    if contract.equipment is some(name) { name != "" and allows(records.equipment, name) }
+  }) and every trip in records.movements { allows(records.equipment, trip.equipment) }
+}
+
+spec fn allows(list: List<Text>?, name: Text) -> Bool {
+  if list is some(names) { names.has(name) } else { true }
 }
 
 // Says whether no two trips of one container share a day.

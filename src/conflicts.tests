@@ -1,12 +1,13 @@
 // Compares the conflicts that the library reports with a plain list of them, on records that are
 // generated with no care for whether they agree. The list is written from NOTES.md.
 import time { Date }
+import ./contract { Contract }
 import ../free_days
-import ./generated { Cargo, Few, Offset, Scope, Terminal, on }
+import ./generated { Cargo, Customer, Equipment, Few, Offset, Scope, Terminal, on }
 import ./helpers { a_contract }
 import ./model { best_contracts }
 import ./movement { Movement }
-import ./records { Hold, Problem, Records, Refusal }
+import ./records { Hold, NameKind, Problem, Records, Refusal }
 import ./relief { Calendar }
 
 type Number = a1 | b2 | c3
@@ -17,6 +18,16 @@ data CarelessWorld {
   movements: List<(Number, Cargo, Offset, Few?, Few?)>,
   holds: List<(Number, Offset, Few?)>,
   refusals: List<(Number, Offset)>,
+  customers: List<Customer>?,
+  equipment: List<Equipment>?,
+  empty_name: NameKind?,
+}
+
+// With `empty_name`, the customer bolt or the equipment reefer is called "" wherever it appears.
+fn CarelessWorld.spell(self, name: Str) -> Text {
+  is_empty = (@empty_name == :customer and name == "bolt")
+    or (@empty_name == :equipment and name == "reefer")
+  if is_empty { "" } else { name }
 }
 
 fn CarelessWorld.records(self) -> Records {
@@ -24,10 +35,18 @@ fn CarelessWorld.records(self) -> Records {
   Records {
     currency: "USD",
     terminals: Map.of(known, terminal => (Text(terminal.name), Calendar {})),
-    contracts: @contracts.map(((id, scope)) => scope.contract("{id}", a_contract().terms)),
+    contracts: @contracts.map(((id, scope)) => Contract {
+      ..scope.contract("{id}", a_contract().terms),
+      customer: scope.customer.map(customer => @spell(customer.name)),
+      equipment: scope.equipment.map(equipment => @spell(equipment.name)),
+    }),
     movements: @movements.map(((number, cargo, discharged, gate_out, returned)) => {
       back: Few? = if gate_out is none { none } else { returned }
-      cargo.movement(number.name.upper_ascii(), discharged, gate_out, back)
+      Movement {
+        ..cargo.movement(number.name.upper_ascii(), discharged, gate_out, back),
+        customer: @spell(cargo.customer.name),
+        equipment: @spell(cargo.equipment.name),
+      }
     }),
     holds: @holds.map(((number, placed, length)) => Hold {
       container: number.name.upper_ascii(),
@@ -37,6 +56,8 @@ fn CarelessWorld.records(self) -> Records {
     refusals: @refusals.map(((number, day)) => {
       Refusal { container: number.name.upper_ascii(), date: on(day) }
     }),
+    customers: @customers.map(list => list.map(customer => @spell(customer.name))),
+    equipment: @equipment.map(list => list.map(equipment => @spell(equipment.name))),
   }
 }
 
@@ -45,6 +66,10 @@ fn has_day(movement: Movement, date: Date) -> Bool {
 }
 
 fn name_of(movement: Movement) -> Text { "{movement.container} {movement.discharged}" }
+
+fn is_unlisted(name: Text, list: List<Text>?) -> Bool {
+  list is some(names) and not names.has(name)
+}
 
 fn expected_conflicts(records: Records) -> List<Text> {
   var found = List<Text>()
@@ -56,11 +81,29 @@ fn expected_conflicts(records: Records) -> List<Text> {
     if contract.terminal is some(name) and not records.terminals.has(name) {
       found.push("no calendar for {contract.id}")
     }
+
+    if contract.customer == "" { found.push("empty customer in {contract.id}") }
+    if contract.customer is some(name) and name != "" and is_unlisted(name, records.customers) {
+      found.push("unlisted customer {name} in {contract.id}")
+    }
+
+    if contract.equipment == "" { found.push("empty equipment in {contract.id}") }
+    if contract.equipment is some(name) and name != "" and is_unlisted(name, records.equipment) {
+      found.push("unlisted equipment {name} in {contract.id}")
+    }
   }
 
   for index, movement in records.movements {
     if not records.terminals.has(movement.terminal) {
       found.push("no calendar {name_of(movement)}")
+    }
+
+    if is_unlisted(movement.customer, records.customers) {
+      found.push("unlisted customer {movement.customer} {name_of(movement)}")
+    }
+
+    if is_unlisted(movement.equipment, records.equipment) {
+      found.push("unlisted equipment {movement.equipment} {name_of(movement)}")
     }
 
     best = best_contracts(records, movement)
@@ -104,6 +147,10 @@ fn describe(problem: Problem, records: Records) -> Text {
   match problem {
     :repeated_contract(id) => "repeated {id}"
     :contract_without_calendar(id, _) => "no calendar for {id}"
+    :contract_with_empty_name(id, kind) => "empty {kind.name} in {id}"
+    :contract_with_unlisted_name(id, kind, name) => "unlisted {kind.name} {name} in {id}"
+    :trip_with_unlisted_name(movement, kind, name) =>
+      "unlisted {kind.name} {name} {name_of(movement)}"
     :trips_overlap(earlier, later) => {
       expect earlier.container == later.container and has_day(earlier, later.discharged)
       "overlap {name_of(later)}"

@@ -163,3 +163,20 @@ test "a hold whose release was forgotten doesn't wipe out a bill" {
     }
   })
 }
+
+test "a misspelled customer is refused if the customers are listed" {
+  with_tool(() => {
+    command = "{each("charges", "rank", "days AZRU2000022")} - --as-of 2027-01-07"
+    misspelled = example.utf8_lossy().replace(`"Acme", "terminal"`, `"ACME", "terminal"`)
+    input = misspelled.replace(`"holds"`, `"customers": ["Acme", "Bolt"], "holds"`)
+    expect run_command(command, input: input) == CommandResult {
+      exit_code: 1,
+      stderr: "free-days: AZRU2000022, discharged 2026-12-24: the customer \"ACME\" isn't on the "
+        + "list\n",
+    }
+
+    for no_list in [misspelled, misspelled.replace(`"holds"`, `"customers": null, "holds"`)] {
+      expect run_command(command, input: no_list).exit_code == 0
+    }
+  })
+}

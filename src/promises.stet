@@ -115,6 +115,25 @@ pub proof fn days_add_up_to_the_bills(records: Records, as_of: Date, container: 
   }
 }
 
+// Says whether the trip and its contract have only names that are on the lists that were given.
+spec fn has_listed_names(trip: Trip, records: Records) -> Bool {
+  (if records.customers is some(names) {
+    names.has(trip.movement.customer)
+      and if trip.contract.customer is some(name) { names.has(name) }
+  })
+    and if records.equipment is some(names) {
+      names.has(trip.movement.equipment)
+        and if trip.contract.equipment is some(name) { names.has(name) }
+    }
+}
+
+// Each of the three calls claims that its answer is for these trips.
+pub proof fn only_listed_names_are_priced(records: Records) {
+  claim if trip.match_up(records) returns trips {
+    every matched in trips { has_listed_names(matched, records) }
+  }
+}
+
 spec fn was_refused(records: Records, container: Str, date: Date) -> Bool {
   any refusal in records.refusals { refusal.container == container and refusal.date == date }
 }

@@ -13,7 +13,8 @@ pub data Hold { container: ContainerNumber, placed: Date, released: Date? = none
 // `date` is the day for which a return appointment was refused.
 pub data Refusal { container: ContainerNumber, date: Date }
 
-// Every rate is in `currency`. The lists may be in any order.
+// Every rate is in `currency`. The lists may be in any order. If `customers` or `equipment` is
+// given, movements and contracts may only use the names in it.
 pub data Records {
   currency: Text,
   terminals: Map<Text, Calendar>,
@@ -21,6 +22,8 @@ pub data Records {
   movements: List<Movement>,
   holds: List<Hold> = [],
   refusals: List<Refusal> = [],
+  customers: List<Text>? = none,
+  equipment: List<Text>? = none,
 }
 
 pub Records is Json
@@ -30,10 +33,15 @@ pub fn Records.from_json(source: [u8]) -> Records fails json.Error {
   json.decode_strict<Records>(source)
 }
 
+pub type NameKind = customer | equipment
+
 // Each of these could make a bill wrong, so nothing is priced until it's mended.
 pub type Problem =
   | repeated_contract(id: Text)
   | contract_without_calendar(id: Text, terminal: Text)
+  | contract_with_empty_name(id: Text, kind: NameKind)
+  | contract_with_unlisted_name(id: Text, kind: NameKind, name: Text)
+  | trip_with_unlisted_name(Movement, kind: NameKind, name: Text)
   | trips_overlap(earlier: Movement, later: Movement)
   | hold_without_trip(Hold)
   | hold_never_released(Hold)
@@ -48,6 +56,12 @@ pub Problem is Shown {
     match self {
       :repeated_contract(id) => "more than one contract has the id {id}"
       :contract_without_calendar(id, terminal) => "contract {id}: {terminal} has no calendar"
+      :contract_with_empty_name(id, kind) =>
+        "contract {id}: its {kind.name} is empty, so name one or leave the field out"
+      :contract_with_unlisted_name(id, kind, name) =>
+        "contract {id}: the {kind.name} \"{name}\" isn't on the list"
+      :trip_with_unlisted_name(trip, kind, name) =>
+        "{name_of(trip)}: the {kind.name} \"{name}\" isn't on the list"
       :trips_overlap(earlier, later) =>
         "{name_of(later)}: overlaps its trip from {earlier.discharged}"
       :hold_without_trip(hold) => "{hold.container}: held from {hold.placed}, but has no movement"
@@ -107,6 +121,8 @@ pub fn Records.conflicts(self) -> List<Problem> {
   strays = @refusals.filter(refusal => not trips_by_container.has(refusal.container))
 
   contract_conflicts(@contracts, @terminals)
+    + @name_conflicts(:customer)
+    + @name_conflicts(:equipment)
     + overlapping
     + bad_holds
     + strays.map(refusal => Problem.refusal_without_trip(refusal))
@@ -127,6 +143,35 @@ fn contract_conflicts(contracts: [Contract], terminals: Map<Text, Calendar>) -> 
     ids.add(contract.id)
     if contract.terminal is some(terminal) and not terminals.has(terminal) {
       problems.push(:contract_without_calendar(contract.id, terminal))
+    }
+  }
+
+  problems
+}
+
+// A misspelled or empty name would put a movement under the wrong contract.
+fn Records.name_conflicts(self, kind: NameKind) -> List<Problem> {
+  claim result.is_empty() == match kind {
+    :customer => agreement.has_good_customers(self)
+    :equipment => agreement.has_good_equipment(self)
+  }
+
+  list = if kind is :customer { @customers } else { @equipment }
+  listed = list.map(names => Set.of(names))
+  var problems = List<Problem>()
+  for contract in @contracts {
+    name = (if kind is :customer { contract.customer } else { contract.equipment }) else continue
+    if name.is_empty() {
+      problems.push(:contract_with_empty_name(contract.id, kind))
+    } else if listed is some(names) and not names.has(name) {
+      problems.push(:contract_with_unlisted_name(contract.id, kind, name))
+    }
+  }
+
+  for trip in @movements {
+    name = if kind is :customer { trip.customer } else { trip.equipment }
+    if listed is some(names) and not names.has(name) {
+      problems.push(:trip_with_unlisted_name(trip, kind, name))
     }
   }
 

@@ -30,6 +30,45 @@ test "contracts need their own ids, and terminals that exist" {
     == ["more than one contract has the id general", "contract general: Nroth has no calendar"]
 }
 
+test "where there's a list, even an empty one, each name has to be on it exactly" {
+  var records = records_of([a_movement("2027-01-04")])
+  records.contracts.push(Contract {
+    ..a_contract(),
+    id: "cold",
+    customer: "Bolt",
+    equipment: "40RF",
+  })
+
+  expect messages(records) == []
+
+  records.customers = ["Bolt", "Acme", "Bolt", "Crane"]
+  expect messages(records) == []
+
+  records.customers = ["ACME", "Bolt "]
+  records.equipment = []
+  expect messages(records) == [
+    `contract cold: the customer "Bolt" isn't on the list`,
+    `A1, discharged 2027-01-04: the customer "Acme" isn't on the list`,
+    `contract cold: the equipment "40RF" isn't on the list`,
+    `A1, discharged 2027-01-04: the equipment "40HC" isn't on the list`,
+  ]
+}
+
+test "a contract's customer or equipment can't be empty, list or no list" {
+  list = each<List<Text>?>(none, [], [""])
+  contracts = [Contract { ..a_contract(), customer: "", equipment: "" }]
+  expect messages(Records { ..records_of([]), contracts, customers: list, equipment: list }) == [
+    "contract general: its customer is empty, so name one or leave the field out",
+    "contract general: its equipment is empty, so name one or leave the field out",
+  ]
+}
+
+test "listing the right names changes no bill" (world: World, as_of: AnyDay) {
+  records = world.records()
+  listed = Records { ..records, customers: ["acme", "bolt"], equipment: ["dry", "reefer"] }
+  expect free_days.charges(listed, on(as_of)) == free_days.charges(records, on(as_of))
+}
+
 test "holds and refusals have to name a known container" {
   records = Records {
     ..records_of([a_movement("2027-01-04")]),

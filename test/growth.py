@@ -20,6 +20,8 @@ def cpu_seconds(field, count):
         "movements": [{"container": f"C{n}", **CARGO, field: name, "discharged": "2027-01-07"}
                       for n, name in enumerate(names)],
     }
+    records["customers"] = ["Acme", *names]
+    records["equipment"] = ["40HC", *names]
     before = resource.getrusage(resource.RUSAGE_CHILDREN)
     output = subprocess.run([os.environ["PROGRAM"], "charges", "-", "--as-of", "2027-01-07", "--json"],
                             input=json.dumps(records), text=True, check=True, stdout=subprocess.PIPE)
