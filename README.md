@@ -50,7 +50,13 @@ fn amount_owed(source: [u8], as_of: Date) -> Money {
 
 If you give `customers` or `equipment`, records with such a name that isn't on the list are refused. **Without a list, a misspelling isn't caught:** a movement for `ACME` gets the line's general terms, and not those for `Acme`.
 
-A contract's `terms` have [`gate_out_day`], which is `"inside"` (the default) or `"outside"`, and `free_time`, which is `{"shared": TARIFF}` or `{"separate": {"inside": TARIFF, "outside": TARIFF}}`. A tariff has:
+A contract's `terms` have:
+
+- `free_time`, which is `{"shared": TARIFF}` or `{"separate": {"inside": TARIFF, "outside": TARIFF}}`.
+- [`gate_out_day`], which is `"inside"` (the default) or `"outside"`.
+- [`discharge_day`], which is `"counted"` (the default), or `"excused"` for a line that starts counting on the day after.
+
+A tariff has:
 
 - `free_days`.
 - `tiers`, each with a `from_day` and a daily `rate`. `from_day` counts charged days only, so the first tier is from day 1.

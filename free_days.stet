@@ -32,6 +32,7 @@ pub type Terms = ledger.Terms
 pub type FreeTime = ledger.FreeTime
 pub type SeparateTariffs = ledger.SeparateTariffs
 pub type Side = ledger.Side
+pub type DischargeDay = ledger.DischargeDay
 pub type Tariff = tariff.Tariff
 pub type Treatment = tariff.Treatment
 pub type DayCount = tariff.DayCount

@@ -38,3 +38,16 @@ test "a diary has the days of each trip so far, in order" {
   expect days(records, date("2026-12-31"), "A1").days == []
   expect days(records, date("2027-01-08"), "C3") fails UnknownContainer { container: "C3" }
 }
+
+test "an excused day of discharge is on the clock that has it, even if it's the day of return" {
+  var records =
+    records_of([a_round_trip("2027-01-01", "2027-01-01"), a_round_trip("2027-01-04", "2027-01-07")])
+  side = each(Side.all)
+  records.contracts[0].terms.discharge_day = :excused
+  records.contracts[0].terms.gate_out_day = side
+
+  listing = days(records, date("2027-01-10"), "A1").days
+  expect listing.filter(d => d.excuse == :discharge_day).map(d => (d.date.day, d.side))
+    == [(1, side), (4, side)]
+  expect listing.map(d => d.outcome) == [:excused, :excused, :free, :free, :charged]
+}

@@ -2,7 +2,7 @@
 import ./relief { Day, Relief }
 import ./tariff { Tariff }
 
-pub type Excuse = return_refused | customs_hold | terminal_closed
+pub type Excuse = return_refused | customs_hold | terminal_closed | discharge_day
 
 // `tier` is an index into the tariff's tiers.
 pub type Status = free | excused(Excuse) | charged(tier: Size)
@@ -23,12 +23,14 @@ pub spec fn is_right(entry: Entry, tariff: Tariff, relief: Relief, counted: Int)
   is_refused = relief.refusals.has(entry.day)
   is_held = relief.has_hold_on(entry.day) and tariff.held_days.relieves(has_free_time)
   is_closed = relief.calendar.closes(entry.day) and tariff.closed_days.relieves(has_free_time)
-  is_excused = is_refused or is_held or is_closed
+  is_discharge = relief.excused_discharge == entry.day
+  is_excused = is_refused or is_held or is_closed or is_discharge
 
   match entry.status {
     :excused(:return_refused) => is_refused
     :excused(:customs_hold) => is_held and not is_refused
     :excused(:terminal_closed) => is_closed and not is_held and not is_refused
+    :excused(:discharge_day) => is_discharge and not is_closed and not is_held and not is_refused
     :free => not is_excused and has_free_time
     :charged(tier) => not is_excused and not has_free_time and tariff.is_in_tier(nth, tier)
   }
@@ -69,6 +71,8 @@ fn status_of(day: Day, tariff: Tariff, relief: Relief, counted: Int) -> Status {
     :excused(:customs_hold)
   } else if tariff.closed_days.excuses(has_free_time) and relief.calendar.is_closed(day) {
     :excused(:terminal_closed)
+  } else if relief.excused_discharge == day {
+    :excused(:discharge_day)
   } else if has_free_time {
     :free
   } else {

@@ -11,8 +11,9 @@ fn eleven_days(
   calendar: Calendar,
   holds: [HeldDays] = [],
   refusals: [Day] = [],
+  excused_discharge: Day? = none,
 ) -> Text {
-  picture(run(tariff, Relief { calendar, holds, refusals }, 0, 11, 0))
+  picture(run(tariff, Relief { calendar, holds, refusals, excused_discharge }, 0, 11, 0))
 }
 
 test "the free days come first, and then each tier" {
@@ -50,6 +51,23 @@ test "held days are treated as the tariff says" {
 test "a day with several excuses is excused once" {
   holds = [HeldDays { first: 2, last: 3 }, HeldDays { first: 3, last: 4 }]
   expect eleven_days(two_tiers(3), weekends_off, holds, refusals: [2]) == "ffRHHf112CC"
+}
+
+test "an excused day of discharge uses no free time and doesn't advance the tier" {
+  expect eleven_days(two_tiers(3), always_open, excused_discharge: 0) == "Dfff1122222"
+  expect eleven_days(two_tiers(0), always_open, excused_discharge: 0) == "D1122222222"
+}
+
+test "a day of discharge that's excused already gains nothing, and keeps its other excuse" {
+  thursdays_off = Calendar { closed_weekdays: [:thursday] }
+  holds = [HeldDays { first: -3, last: 0 }]
+  tariff = two_tiers(2)
+  expect eleven_days(tariff, always_open, refusals: [0], excused_discharge: 0) == "Rff11222222"
+  expect eleven_days(tariff, always_open, holds, excused_discharge: 0) == "Hff11222222"
+  expect eleven_days(tariff, thursdays_off, excused_discharge: 0) == "Cff1122C222"
+
+  strict = Tariff { ..tariff, closed_days: :counted, held_days: :counted }
+  expect eleven_days(strict, thursdays_off, holds, excused_discharge: 0) == "Dff11222222"
 }
 
 test "a clock carries on from the days that were counted already" {

@@ -156,6 +156,15 @@ pub fn for_trip(trip: Trip, as_of: Date) -> List<PricedDay> {
     trip_is_in_order(result, trip, as_of)
   }
 
+  // The day of discharge costs nothing if the terms excuse it, and no other day has that excuse.
+  claim every day in result {
+    if trip.contract.terms.discharge_day is :excused and day.date == trip.movement.discharged {
+      day.outcome is :excused and day.amount == 0
+    } else {
+      day.excuse != :discharge_day
+    }
+  }
+
   claim every figure: Figure { figure.of_days(result) == figure.of_trip(trip, as_of) } by {
     trip_adds_up(result, trip, as_of, figure)
   }

@@ -3,7 +3,7 @@
 import time { Date }
 import ./contract { Contract }
 import ./helpers { date }
-import ./ledger { FreeTime, SeparateTariffs, Side, Terms }
+import ./ledger { DischargeDay, FreeTime, SeparateTariffs, Side, Terms }
 import ./movement { Movement }
 import ./records { Hold, Records, Refusal }
 import ./relief { Calendar, Weekday }
@@ -42,7 +42,12 @@ fn TariffSketch.build(self) -> Tariff {
   Tariff { free_days: @free_days, tiers, closed_days: @closed_days, held_days: @held_days }
 }
 
-data TermsSketch { inside: TariffSketch, outside: TariffSketch?, gate_out_day: Side }
+data TermsSketch {
+  inside: TariffSketch,
+  outside: TariffSketch?,
+  gate_out_day: Side,
+  discharge_day: DischargeDay,
+}
 
 fn TermsSketch.build(self) -> Terms {
   inside = @inside.build()
@@ -51,7 +56,7 @@ fn TermsSketch.build(self) -> Terms {
     some(outside) => :separate(SeparateTariffs { inside, outside: outside.build() })
   }
 
-  Terms { free_time, gate_out_day: @gate_out_day }
+  Terms { free_time, gate_out_day: @gate_out_day, discharge_day: @discharge_day }
 }
 
 // Whom a contract is for, and when.

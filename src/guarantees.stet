@@ -59,12 +59,14 @@ proof fn right_is_fair(entries: [Entry], tariff: Tariff, relief: Relief) {
   }
 }
 
-// Says whether `more` has every refusal, held day and closed day that `less` has.
+// Says whether `more` has every refusal, held day, closed day and excused discharge that `less`
+// has.
 pub spec fn covers(more: Relief, less: Relief) -> Bool {
   every day: Day {
     (if less.refusals.has(day) { more.refusals.has(day) })
       and (if less.has_hold_on(day) { more.has_hold_on(day) })
       and (if less.calendar.closes(day) { more.calendar.closes(day) })
+      and (if less.excused_discharge == day { more.excused_discharge == day })
   }
 }
 

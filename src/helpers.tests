@@ -16,14 +16,15 @@ pub fn two_tiers(free_days: Int) -> Tariff {
   Tariff { free_days, tiers: [Tier { from_day: 1, rate: 50 }, Tier { from_day: 3, rate: 120 }] }
 }
 
-// Draws each day as a character: f if it's free, its tier's number if it's charged, and R, H or C
-// if it's excused by a refusal, a hold or a closure.
+// Draws each day as a character: f if it's free, its tier's number if it's charged, and R, H, C
+// or D if it's excused by a refusal, a hold or a closure, or as the day of discharge.
 pub fn picture(entries: [Entry]) -> Text {
   marks = entries.map(entry => match entry.status {
     :free => Text("f")
     :excused(:return_refused) => "R"
     :excused(:customs_hold) => "H"
     :excused(:terminal_closed) => "C"
+    :excused(:discharge_day) => "D"
     :charged(tier) => "{tier + 1}"
   })
 

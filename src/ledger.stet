@@ -11,7 +11,13 @@ pub data SeparateTariffs { inside: Tariff, outside: Tariff }
 // With a shared tariff, the outside clock carries on from where the inside one stopped.
 pub type FreeTime = separate(SeparateTariffs) | shared(Tariff)
 
-pub data Terms { free_time: FreeTime, gate_out_day: Side = :inside }
+pub type DischargeDay = counted | excused
+
+pub data Terms {
+  free_time: FreeTime,
+  gate_out_day: Side = :inside,
+  discharge_day: DischargeDay = :counted,
+}
 
 pub fn Terms.tariff(self, side: Side) -> read Tariff {
   claim match @free_time {

@@ -180,3 +180,14 @@ test "a misspelled customer is refused if the customers are listed" {
     }
   })
 }
+
+test "days names an excused day of discharge" {
+  with_tool(() => {
+    command = "days AZRU2000022 - --as-of 2026-12-24"
+    terms = `"discharge_day": "excused", "gate_out_day"`
+    expect run_edited(command, `"gate_out_day"`, terms).stdout
+      .ends_with("2026-12-24  inside  excused: discharge day    0.00\n")
+    expect run_edited("{command} --json", `"gate_out_day"`, terms).stdout
+      .contains(`"outcome":"excused","excuse":"discharge_day","amount":0.00`)
+  })
+}

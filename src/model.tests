@@ -70,6 +70,8 @@ fn model(records: Records, trip: Movement, today: Date, last: Date) -> List<Mode
     has_free_time = earlier.count(past => past.kind == "free") < tariff.free_days
     if excuse_for(records, trip, date, tariff, has_free_time) is some(excuse) {
       days.push(ModelDay { date, side, kind: "excused", excuse })
+    } else if days.is_empty() and terms.discharge_day is :excused {
+      days.push(ModelDay { date, side, kind: "excused", excuse: "discharge_day" })
     } else if has_free_time {
       days.push(ModelDay { date, side, kind: "free" })
     } else {

@@ -1,4 +1,4 @@
-// The days that may be excused: a terminal's closures, customs holds and refused returns.
+// The days that may be excused: closures, customs holds, refused returns and the day of discharge.
 import time { Date }
 
 // The clocks count in day numbers. Dates are for what's read and shown.
@@ -51,7 +51,12 @@ pub fn Calendar.is_closed(self, day: Day) -> Bool {
 pub data HeldDays { first: Day, last: Day? }
 
 // All that's on record for one container. The records may overlap, and are in any order.
-pub data Relief { calendar: read Calendar, holds: [HeldDays], refusals: [Day] }
+pub data Relief {
+  calendar: read Calendar,
+  holds: [HeldDays],
+  refusals: [Day],
+  excused_discharge: Day? = none,  // the day of discharge, if the terms excuse it
+}
 
 pub spec fn Relief.has_hold_on(self, day: Day) -> Bool {
   any hold in @holds { hold.first <= day <= (hold.last else day) }

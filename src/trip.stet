@@ -17,8 +17,18 @@ pub data Trip {
 pub fn Trip.relief(self) -> Relief {
   claim identical(result.calendar, @calendar)
   claim result.holds == @holds and result.refusals == @refusals
+  claim match @contract.terms.discharge_day {
+    :counted => result.excused_discharge is none
+    :excused => result.excused_discharge == @movement.discharged.day_number()
+  }
 
-  Relief { calendar: @calendar, holds: @holds, refusals: @refusals }
+  is_excused = @contract.terms.discharge_day is :excused
+  Relief {
+    calendar: @calendar,
+    holds: @holds,
+    refusals: @refusals,
+    excused_discharge: if is_excused { @movement.discharged.day_number() } else { none },
+  }
 }
 
 pub data InvalidRecords { problems: List<Problem> }
