@@ -20,6 +20,12 @@ Prices the days that a shipping container spends inside the terminal (demurrage)
                tier 2: 2 days at 92.50       185.00
       total                                  790.00
 
+`rank` shows what tomorrow would add to each bill, and the first of the next 60 days that would add anything, or `-` if none would.
+
+    container    customer  clock    so far  next day  next charge  amount
+    AZRU3000033  Bolt      inside   225.00    150.00  2027-01-08   150.00
+    AZRU2000022  Acme      outside  300.00    110.00  2027-01-08   110.00
+
 Add `--json` for JSON, and give `-` as the file to read standard input. The exit code is 1 if the records are wrong or lack the container, 2 for a bad command line or a file that can't be read, and 3 if output couldn't be written. A closed pipe, as after `| head`, ends the program quietly.
 
 ## The library

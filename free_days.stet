@@ -48,6 +48,7 @@ pub type Charges = pricing.Charges
 pub type ClockCharges = pricing.ClockCharges
 pub type Line = pricing.Line
 pub type OpenContainer = ranking.OpenContainer
+pub type NextCharge = ranking.NextCharge
 pub type PricedDay = diary.PricedDay
 pub type Outcome = diary.Outcome
 pub type Excuse = clock.Excuse

@@ -48,9 +48,9 @@ test "charges prints each bill by clock and tier" {
 test "rank prints the open containers" {
   stdout = """
     Open containers as of 2027-01-07, in USD
-    container    customer  clock    so far  next day
-    AZRU3000033  Bolt      inside   225.00    150.00
-    AZRU2000022  Acme      outside  300.00    110.00
+    container    customer  clock    so far  next day  next charge  amount
+    AZRU3000033  Bolt      inside   225.00    150.00  2027-01-08   150.00
+    AZRU2000022  Acme      outside  300.00    110.00  2027-01-08   110.00
 
     """
   with_tool(() => {
@@ -99,7 +99,8 @@ test "each command can print JSON" {
 
     expect run_command("rank records.json --as-of 2026-12-18 --json").stdout
       == `{"as_of":"2026-12-18","currency":"USD","containers":[{"container":"AZRU1000011",`
-        + `"customer":"Bolt","side":"inside","so_far":75.00,"next_day":75.00}]}`
+        + `"customer":"Bolt","side":"inside","so_far":75.00,"next_day":75.00,`
+        + `"next_charge":{"date":"2026-12-19","amount":75.00}}]}`
         + "\n"
 
     expect run_command("days AZRU1000011 records.json --as-of 2026-12-29 --json").stdout.ends_with(

@@ -7,9 +7,10 @@ import ../free_days
 import ./generated { AnyDay, World, on }
 import ./ledger { Side }
 import ./movement { Movement }
+import ./ranking { NextCharge, OpenContainer }
 import ./records { Records }
 import ./relief { Weekday }
-import ./tariff { Tariff, Treatment }
+import ./tariff { Money, Tariff, Treatment }
 
 // Starts with the contracts that fit, and narrows them down by one rule at a time.
 pub fn best_contracts(records: Records, trip: Movement) -> List<Contract> {
@@ -154,21 +155,26 @@ test "the statement agrees with the model" (world: World, as_of: AnyDay) {
 test "the ranking agrees with the model" (world: World, as_of: AnyDay) {
   records = world.records()
   today = on(as_of)
-  var expected = List<(Int, Int, Text, Text, Side)>()
+  var expected = List<OpenContainer>()
   for trip in records.movements {
     if trip.discharged > today or is_back(trip, today) { continue }
 
-    days = model(records, trip, today, last: on(as_of + 1))
-    next = days[days.size - 1]
-    so_far = days.sum(day => day.cents) - next.cents
-    expected.push((-next.cents, -so_far, trip.container, trip.customer, next.side))
+    days = model(records, trip, today, last: on(as_of + 60))
+    ahead = days.filter(day => day.date > today)
+    expected.push(OpenContainer {
+      container: trip.container,
+      customer: trip.customer,
+      side: ahead[0].side,
+      so_far: Money.units(days.filter(day => day.date <= today).sum(day => day.cents)),
+      next_day: Money.units(ahead[0].cents),
+      next_charge: ahead
+        .first_where(day => day.cents > 0)
+        .map(day => NextCharge { date: day.date, amount: Money.units(day.cents) }),
+    })
   }
 
-  ranked = free_days.rank(records, today).containers.map(open => {
-    (-open.next_day.units, -open.so_far.units, open.container, open.customer, open.side)
-  })
-
-  expect ranked == expected.sorted_by(row => (row.0, row.1, row.2))
+  expect free_days.rank(records, today).containers
+    == expected.sorted_by(row => (-row.next_day.units, -row.so_far.units, row.container))
 }
 
 test "a diary agrees with the model" (world: World, as_of: AnyDay) {

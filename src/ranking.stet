@@ -2,20 +2,28 @@
 import time { Date }
 import ./bill
 import ./charges
-import ./ledger { Side, Span }
+import ./ledger { Side, Span, Terms }
+import ./relief { Relief }
 import ./tariff { Money }
 import ./trip { Trip }
 
-// The calendar's last date has no next day to price.
-pub type Today = Date where it.day_number() < 2_932_896, "must be before 9999-12-31"
+const days_ahead = 60       // how far to look for the next charge
+const last_day = 2_932_896  // 9999-12-31
 
-// `next_day` is what tomorrow adds to `so_far`, if the container stays where it is.
+// The calendar's last date has no next day to price.
+pub type Today = Date where it.day_number() < last_day, "must be before 9999-12-31"
+
+pub data NextCharge { date: Date, amount: Money }
+
+// If the container stays where it is, `next_day` is what tomorrow adds to `so_far`, and
+// `next_charge` is the first of the next 60 days that adds anything.
 pub data OpenContainer {
   container: Text,
   customer: Text,
   side: Side,
   so_far: Money,
   next_day: Money,
+  next_charge: NextCharge? = none,
 }
 
 // Says whether every part of this row is right.
@@ -80,15 +88,33 @@ fn if_open(trip: Trip, today: Today) -> OpenContainer? {
   if not movement.is_open(today) { return none }
 
   span = try movement.span(today)
-  so_far = charges.price(trip.contract.terms, span, trip.relief()).total
-  longer = charges.price(trip.contract.terms, Span { ..span, last: span.last + 1 }, trip.relief())
+  next_charge = first_charge_after(span, trip.contract.terms, trip.relief())
   OpenContainer {
     container: movement.container,
     customer: movement.customer,
     side: if span.gate_out is none { :inside } else { :outside },
-    so_far,
-    next_day: longer.total - so_far,
+    so_far: charges.price(trip.contract.terms, span, trip.relief()).total,
+    next_day: match next_charge {
+      some(charge) if charge.date.day_number() == span.last + 1 => charge.amount
+      else => 0
+    },
+    next_charge,
   }
+}
+
+// Runs the clocks on past the end of the span, with the container left where it is.
+fn first_charge_after(span: Span, terms: Terms, relief: Relief) -> NextCharge? {
+  longer = Span { ..span, last: min(span.last + days_ahead, last_day) }
+  days = ledger.run(terms, longer, relief)
+  entries = if span.gate_out is none { days.inside } else { days.outside }
+  tariff = terms.tariff(if span.gate_out is none { :inside } else { :outside })
+  for entry in entries.last_items(longer.last - span.last) {
+    if entry.status is :charged(index) and tariff.tiers[index].rate > 0 {
+      return NextCharge { date: Date.from_day_number(entry.day), amount: tariff.tiers[index].rate }
+    }
+  }
+
+  none
 }
 
 // Unless the container leaves the terminal tomorrow, the forecast is what tomorrow's bill adds.

@@ -2,6 +2,7 @@ import ./helpers { a_movement, a_round_trip, date, records_of, two_tiers }
 import ./ledger { SeparateTariffs }
 import ./movement { Movement }
 import ./records { Hold, Records, Refusal }
+import ./tariff { Tariff, Tier }
 
 fn arrival(container: Str, discharged: Str) -> Movement {
   Movement { ..a_movement(discharged), container }
@@ -10,6 +11,13 @@ fn arrival(container: Str, discharged: Str) -> Movement {
 fn ranked(records: Records) -> List<Text> {
   rank(trip.match_up(records), date("2027-01-10")).map(open => {
     "{open.container} {open.side.name} {open.so_far} +{open.next_day}"
+  })
+}
+
+fn next_charges(records: Records, today: Str = "2027-01-10") -> List<Text> {
+  rank(trip.match_up(records), date(today)).map(open => match open.next_charge {
+    some(charge) => "{open.container} {charge.date} {charge.amount}"
+    none => "{open.container} none"
   })
 }
 
@@ -61,4 +69,39 @@ test "every date but the last can be ranked" {
   expect Today.of(date("9999-12-31")) is none
   records = records_of([a_movement("9999-12-28")])
   expect rank(trip.match_up(records), date("9999-12-30"))[0].next_day == 50
+}
+
+test "the next charge skips days that are free, excused or at a rate of nothing" {
+  var records = records_of([a_movement("2027-01-10")])
+  expect next_charges(records) == ["A1 2027-01-12 50.00"]
+
+  records.refusals = [Refusal { container: "A1", date: date("2027-01-12") }]
+  expect next_charges(records) == ["A1 2027-01-13 50.00"]
+
+  tiers = [Tier { from_day: 1, rate: 0 }, Tier { from_day: 3, rate: 0.01 }]
+  records.contracts[0].terms.free_time = :shared(Tariff { free_days: 2, tiers })
+  expect next_charges(records) == ["A1 2027-01-15 0.01"]
+
+  records.holds = [Hold { container: "A1", placed: date("2027-01-15") }]
+  expect next_charges(records) == ["A1 none"]
+}
+
+test "the next charge takes no notice of later moves" {
+  leaving = Movement {
+    ..a_movement("2027-01-10"),
+    gate_out: date("2027-01-11"),
+    returned: date("2027-01-11"),
+  }
+
+  expect next_charges(records_of([leaving])) == ["A1 2027-01-12 50.00"]
+}
+
+test "the next charge is within 60 days, and within the calendar" {
+  var records = records_of([a_movement("2027-01-10")])
+  records.contracts[0].terms.free_time = :shared(two_tiers(61))
+  expect next_charges(records, "2027-01-10") == ["A1 none"]
+  expect next_charges(records, "2027-01-11") == ["A1 2027-03-12 50.00"]
+
+  late = records_of([arrival("A1", "9999-12-29"), arrival("B2", "9999-12-30")])
+  expect next_charges(late, "9999-12-30") == ["A1 9999-12-31 50.00", "B2 none"]
 }

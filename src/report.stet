@@ -33,13 +33,23 @@ fn clock_rows(side: Side, clock: ClockCharges) -> List<List<Text>> {
 }
 
 pub fn ranking(ranking: Ranking) -> Text {
-  var rows: List<List<Text>> = [["container", "customer", "clock", "so far", "next day"]]
+  var rows: List<List<Text>> = [
+    ["container", "customer", "clock", "so far", "next day", "next charge", "amount"],
+  ]
   for open in ranking.containers {
-    rows.push([open.container, open.customer, open.side.name, "{open.so_far}", "{open.next_day}"])
+    rows.push([
+      open.container,
+      open.customer,
+      open.side.name,
+      "{open.so_far}",
+      "{open.next_day}",
+      if open.next_charge is some(charge) { "{charge.date}" } else { "-" },
+      if open.next_charge is some(charge) { "{charge.amount}" } else { "-" },
+    ])
   }
 
   title = printable("Open containers as of {ranking.as_of}, in {ranking.currency}")
-  "{title}\n{unicode.format_table(rows, [:left, :left, :left, :right, :right])}"
+  "{title}\n{unicode.format_table(rows, [:left, :left, :left, :right, :right, :left, :right])}"
 }
 
 pub fn diary(diary: Diary) -> Text {

@@ -70,7 +70,7 @@ def the_longest_trip():
     total = price(3_652_424)
 
     assert run("charges", *arguments).endswith(f": {total}.00 USD\n")
-    assert run("rank", *arguments).split()[-2:] == [f"{total}.00", "100.00"]
+    assert run("rank", *arguments).split()[-4:] == [f"{total}.00", "100.00", "9999-12-31", "100.00"]
     assert run("days", "C1", *arguments).count("\n") == 2 + 3_652_424
 
 

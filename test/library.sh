@@ -54,6 +54,8 @@ test "a caller builds records, and reads every kind of answer" {
 
   expect free_days.charges(records, january(6)).bills[0].charges.inside.lines[0].amount == 100
   expect free_days.rank(records, january(6)).containers[0].next_day == 50
+  expect free_days.rank(records, january(2)).containers[0].next_charge
+    == free_days.NextCharge { date: january(5), amount: 50 }
   expect free_days.days(records, january(6), "A1").days.filter_map(day => day.excuse)
     == [:customs_hold, :terminal_closed, :return_refused]
   expect free_days.days(records, january(6), "B2") fails free_days.UnknownContainer { .. }
