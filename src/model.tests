@@ -173,8 +173,14 @@ test "the ranking agrees with the model" (world: World, as_of: AnyDay) {
     })
   }
 
-  expect free_days.rank(records, today).containers
-    == expected.sorted_by(row => (-row.next_day.units, -row.so_far.units, row.container))
+  // Sorts are stable, so the rule that matters most goes last.
+  expected.sort_by(row => row.container)
+  expected.sort_by(row => -row.so_far.units)
+  expected.sort_by(row => -(row.next_charge?.amount else 0).units)
+  expected.sort_by(row => row.next_charge?.date else today)
+  expected.sort_by(row => row.next_charge is none)
+  expected.sort_by(row => -row.next_day.units)
+  expect free_days.rank(records, today).containers == expected
 }
 
 test "a diary agrees with the model" (world: World, as_of: AnyDay) {

@@ -42,13 +42,20 @@ internal spec fn OpenContainer.is_for(self, trip: Trip, today: Today) -> Bool {
       == charges.price(terms, Span { ..span, last: span.last + 1 }, trip.relief()).total.units
 }
 
-// The dearest next day is first. Ties go to the larger bill, and then by container number.
+// The dearest next day is first. Ties go to the earlier next charge, then to the dearer one, then
+// to the larger bill, and then by container number.
 pub spec fn are_in_order(rows: [OpenContainer]) -> Bool {
   every i in 1..rows.size { may_precede(rows[i - 1], rows[i]) }
 }
 
 spec fn may_precede(a: OpenContainer, b: OpenContainer) -> Bool {
   if a.next_day != b.next_day { return a.next_day > b.next_day }
+  if (a.next_charge is none) != (b.next_charge is none) { return b.next_charge is none }
+  if a.next_charge is some(first) and b.next_charge is some(second) {
+    if first.date != second.date { return first.date < second.date }
+    if first.amount != second.amount { return first.amount > second.amount }
+  }
+
   if a.so_far != b.so_far { return a.so_far > b.so_far }
   a.container <= b.container
 }
@@ -73,12 +80,22 @@ pub fn rank(trips: [Trip], today: Today) -> List<OpenContainer> {
     == trips
       .filter(trip => trip.movement.is_under_way(today))
       .map(trip => Text(trip.movement.container))
-  open.sort_with(
-    (a, b) => (b.next_day, b.so_far, a.container[..]) < (a.next_day, a.so_far, b.container[..])
-  )
+  open.sort_with(comes_before)
   proof permutation_map(open, unsorted, row => row.container)
   open
 }
+
+fn comes_before(a: OpenContainer, b: OpenContainer) -> Bool {
+  (b.next_day, a.charge_day(), b.charge_amount(), b.so_far, a.container[..])
+    < (a.next_day, b.charge_day(), a.charge_amount(), a.so_far, b.container[..])
+}
+
+// No next charge sorts as a charge of nothing after the end of the calendar.
+fn OpenContainer.charge_day(self) -> Int {
+  if @next_charge is some(charge) { charge.date.day_number() } else { last_day + 1 }
+}
+
+fn OpenContainer.charge_amount(self) -> Money { @next_charge?.amount else 0 }
 
 fn if_open(trip: Trip, today: Today) -> OpenContainer? {
   claim (result is not none) == trip.movement.is_under_way(today)

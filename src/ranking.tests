@@ -39,6 +39,26 @@ test "the dearest next day is first, then the largest bill, then the container's
   ]
 }
 
+test "on the eve of a closure, the earliest next charge is first, then the dearest" {
+  var records = records_of([
+    arrival("HELD", "2027-01-01"),
+    arrival("LATER", "2027-01-10"),
+    arrival("TIER1", "2027-01-09"),
+    arrival("TIER2A", "2027-01-07"),
+    arrival("TIER2B", "2027-01-06"),
+  ])
+  records.terminals["North"].closed_dates = Set.of([date("2027-01-11")])
+  records.holds = [Hold { container: "HELD", placed: date("2027-01-10") }]
+
+  expect next_charges(records) == [
+    "TIER2B 2027-01-12 120.00",
+    "TIER2A 2027-01-12 120.00",
+    "TIER1 2027-01-12 50.00",
+    "LATER 2027-01-13 50.00",
+    "HELD none",
+  ]
+}
+
 test "a container that's back, or hasn't arrived, isn't ranked" {
   expect ranked(records_of([a_round_trip("2027-01-01", "2027-01-10"), a_movement("2027-01-11")]))
     == []
@@ -49,7 +69,7 @@ test "a day that's known to be excused costs nothing" {
   records.holds = [Hold { container: "A1", placed: date("2027-01-11") }]
   records.refusals = [Refusal { container: "B2", date: date("2027-01-11") }]
   expect ranked(records)
-    == ["C3 inside 100.00 +120.00", "A1 inside 100.00 +0.00", "B2 inside 100.00 +0.00"]
+    == ["C3 inside 100.00 +120.00", "B2 inside 100.00 +0.00", "A1 inside 100.00 +0.00"]
 }
 
 test "tomorrow is priced on the clock that the container is on tonight" {
