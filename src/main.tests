@@ -192,3 +192,187 @@ test "days names an excused day of discharge" {
       .contains(`"outcome":"excused","excuse":"discharge_day","amount":0.00`)
   })
 }
+
+// The rest are the owner's cases. They share a terminal that's closed on weekends, and these terms.
+const general = contract(
+  "general",
+  `"terms": {"free_time": {"separate": {"inside": {"free_days": 2, `
+    + `"tiers": [{"from_day": 1, "rate": 75}, {"from_day": 4, "rate": 150}]}, `
+    + `"outside": {"free_days": 1, "tiers": [{"from_day": 1, "rate": 40}]}}}}`,
+)
+
+const three_days_free = `"terms": {"free_time": {"shared": {"free_days": 3, `
+  + `"tiers": [{"from_day": 1, "rate": 60}]}}}`
+
+const acme = contract("acme", `"customer": "Acme", ` + three_days_free)
+
+fn contract(id: Str, fields: Str) -> Text {
+  "\{\"id\": \"{id}\", \"line\": \"Azure\", \"valid_from\": \"2026-01-01\", {fields}}"
+}
+
+fn box(number: Int, customer: Str, discharged: Str, moves: Str = "") -> Text {
+  "\{\"container\": \"BOX{number}\", \"line\": \"Azure\", \"customer\": \"{customer}\", "
+    + "\"terminal\": \"Quay\", \"equipment\": \"40HC\", \"discharged\": \"{discharged}\"{moves}}"
+}
+
+fn records(contracts: [Text], movements: [Text], rest: Str = "") -> Text {
+  `{"currency": "USD", "terminals": {"Quay": {"closed_weekdays": ["saturday", "sunday"]}}, `
+    + "\"contracts\": [{contracts.join(", ")}], \"movements\": [{movements.join(", ")}]{rest}}"
+}
+
+test "a hold with no release is refused even if the gate-out is still to come" {
+  input = records(
+    [general],
+    [box(1, "Bolt", "2027-01-04", `, "gate_out": "2027-01-08"`)],
+    `, "holds": [{"container": "BOX1", "placed": "2027-01-08"}]`,
+  )
+  stderr = "free-days: BOX1: left the terminal, but its hold from 2027-01-08 was never released\n"
+  with_tool(() => {
+    expect run_command("charges - --as-of 2027-01-06", input: input)
+      == CommandResult { exit_code: 1, stderr }
+  })
+}
+
+test "other holds stand, and lists may repeat a name or have unused ones" {
+  input = records(
+    [general, acme],
+    [
+      box(1, "Bolt", "2027-01-04", `, "gate_out": "2027-01-07"`),
+      box(2, "Acme", "2027-01-04"),
+      box(3, "Bolt", "2027-01-04", `, "gate_out": "2027-01-05"`),
+    ],
+    `, "holds": [{"container": "BOX1", "placed": "2027-01-08"}, `
+      + `{"container": "BOX2", "placed": "2026-12-30"}, `
+      + `{"container": "BOX3", "placed": "2027-01-05", "released": "2027-01-14"}], `
+      + `"customers": ["Bolt", "Acme", "Bolt", "Crane"], "equipment": ["40HC"]`,
+  )
+  stdout = `{"as_of":"2027-01-12","currency":"USD","containers":[`
+    + `{"container":"BOX3","customer":"Bolt","side":"outside","so_far":0.00,"next_day":0.00,`
+    + `"next_charge":{"date":"2027-01-18","amount":40.00}},`
+    + `{"container":"BOX1","customer":"Bolt","side":"outside","so_far":150.00,"next_day":0.00},`
+    + `{"container":"BOX2","customer":"Acme","side":"inside","so_far":0.00,"next_day":0.00}]}`
+    + "\n"
+  with_tool(() => {
+    expect run_command("rank - --as-of 2027-01-12 --json", input: input) == CommandResult { stdout }
+  })
+}
+
+test "an unlisted or empty name is reported with its container or contract" {
+  misspelled =
+    records([general, acme], [box(1, "ACME", "2027-01-04")], `, "customers": ["Acme", "Bolt"]`)
+  blank_cell = contract("blank-cell", `"equipment": "", ` + three_days_free)
+  blank = records([general, blank_cell], [box(1, "Bolt", "2027-01-04")])
+  with_tool(() => {
+    expect run_command("charges - --as-of 2027-01-12", input: misspelled) == CommandResult {
+      exit_code: 1,
+      stderr: "free-days: BOX1, discharged 2027-01-04: the customer \"ACME\" isn't on the list\n",
+    }
+
+    expect run_command("rank - --as-of 2027-01-12", input: blank) == CommandResult {
+      exit_code: 1,
+      stderr: "free-days: contract blank-cell: its equipment is empty, so name one or leave the "
+        + "field out\n",
+    }
+  })
+}
+
+test "the day of discharge is excused on the outside clock too, and only once if it's closed" {
+  late = contract(
+    "late",
+    `"terms": {"discharge_day": "excused", "gate_out_day": "outside", "free_time": {"separate": {`
+      + `"inside": {"free_days": 1, "tiers": [{"from_day": 1, "rate": 75}]}, `
+      + `"outside": {"free_days": 1, "tiers": [{"from_day": 1, "rate": 40}]}}}}`,
+  )
+  input = records(
+    [late],
+    [
+      box(1, "Bolt", "2027-01-04", `, "gate_out": "2027-01-04", "returned": "2027-01-06"`),
+      box(1, "Bolt", "2027-01-09"),
+    ],
+  )
+  stdout = """
+    Days of BOX1, in USD
+    date        clock    day                       amount
+    2027-01-04  outside  excused: discharge day      0.00
+    2027-01-05  outside  free                        0.00
+    2027-01-06  outside  charged: tier 1            40.00
+    2027-01-09  inside   excused: terminal closed    0.00
+    2027-01-10  inside   excused: terminal closed    0.00
+    2027-01-11  inside   free                        0.00
+    2027-01-12  inside   charged: tier 1            75.00
+
+    """
+  with_tool(() => {
+    expect run_command("days BOX1 - --as-of 2027-01-12", input: input) == CommandResult { stdout }
+  })
+}
+
+test "the day of discharge is excused where closed days are counted" {
+  strict = contract(
+    "strict",
+    `"terms": {"discharge_day": "excused", "free_time": {"shared": {"free_days": 0, "tiers": `
+      + `[{"from_day": 1, "rate": 50}, {"from_day": 2, "rate": 90}], "closed_days": "counted"}}}`,
+  )
+  input = records([strict], [box(1, "Bolt", "2027-01-09")])
+  stdout = `{"container":"BOX1","currency":"USD","days":[`
+    + `{"date":"2027-01-09","side":"inside","outcome":"excused","excuse":"discharge_day",`
+    + `"amount":0.00},`
+    + `{"date":"2027-01-10","side":"inside","outcome":"charged","tier":1,"amount":50.00},`
+    + `{"date":"2027-01-11","side":"inside","outcome":"charged","tier":2,"amount":90.00}]}`
+    + "\n"
+  with_tool(() => {
+    expect run_command("days BOX1 - --as-of 2027-01-11 --json", input: input)
+      == CommandResult { stdout }
+  })
+}
+
+test "on a Friday, rank shows what to move first on Monday" {
+  crane = contract(
+    "crane",
+    `"customer": "Crane", "terms": {"free_time": {"shared": {"free_days": 0, `
+      + `"tiers": [{"from_day": 1, "rate": 20}], "closed_days": "counted"}}}`,
+  )
+  input = records(
+    [general, acme, crane],
+    [
+      box(1, "Bolt", "2027-01-15"),
+      box(2, "Bolt", "2027-01-04", `, "gate_out": "2027-01-08"`),
+      box(3, "Bolt", "2027-01-08"),
+      box(4, "Acme", "2027-01-13"),
+      box(5, "Bolt", "2027-01-04"),
+      box(6, "Crane", "2027-01-15"),
+    ],
+    `, "holds": [{"container": "BOX5", "placed": "2027-01-14"}]`,
+  )
+  stdout = """
+    Open containers as of 2027-01-15, in USD
+    container  customer  clock    so far  next day  next charge  amount
+    BOX6       Crane     inside    20.00     20.00  2027-01-16    20.00
+    BOX3       Bolt      inside   375.00      0.00  2027-01-18   150.00
+    BOX4       Acme      inside     0.00      0.00  2027-01-18    60.00
+    BOX2       Bolt      outside  385.00      0.00  2027-01-18    40.00
+    BOX1       Bolt      inside     0.00      0.00  2027-01-19    75.00
+    BOX5       Bolt      inside   675.00      0.00  -                 -
+
+    """
+  with_tool(() => {
+    expect run_command("rank - --as-of 2027-01-15", input: input) == CommandResult { stdout }
+  })
+}
+
+test "a charge on the 60th day is shown, and one on the 61st isn't" {
+  long = contract(
+    "long",
+    `"terms": {"free_time": {"shared": {"free_days": 50, "tiers": `
+      + `[{"from_day": 1, "rate": 0}, {"from_day": 12, "rate": 30}], "closed_days": "counted"}}}`,
+  )
+  input = records([long], [box(1, "Bolt", "2027-01-05"), box(2, "Bolt", "2027-01-04")])
+  stdout = `{"as_of":"2027-01-05","currency":"USD","containers":[`
+    + `{"container":"BOX2","customer":"Bolt","side":"inside","so_far":0.00,"next_day":0.00,`
+    + `"next_charge":{"date":"2027-03-06","amount":30.00}},`
+    + `{"container":"BOX1","customer":"Bolt","side":"inside","so_far":0.00,"next_day":0.00}]}`
+    + "\n"
+  with_tool(() => {
+    expect run_command("rank - --as-of 2027-01-05 --json", input: input) == CommandResult { stdout }
+  })
+}
