@@ -35,6 +35,12 @@ pub spec fn total_cost(entries: [Entry], tariff: Tariff) -> Int {
   entries.sum(entry => cost(entry, tariff))
 }
 
+// What a whole span costs, in hundredths.
+pub spec fn span_cost(terms: Terms, span: Span, relief: Relief) -> Int {
+  days = ledger.run(terms, span, relief)
+  total_cost(days.inside, terms.tariff(:inside)) + total_cost(days.outside, terms.tariff(:outside))
+}
+
 // Says whether `charges` is a true summary of these days.
 internal spec fn ClockCharges.sums_up(self, entries: [Entry], tariff: Tariff) -> Bool {
   @free_days == entries.count(entry => entry.status is :free)
@@ -60,6 +66,7 @@ pub fn price(terms: Terms, span: Span, relief: Relief) -> Charges {
   claim result.inside.sums_up(ledger.run(terms, span, relief).inside, terms.tariff(:inside))
   claim result.outside.sums_up(ledger.run(terms, span, relief).outside, terms.tariff(:outside))
   claim result.total == result.inside.amount + result.outside.amount and result.total >= 0
+  claim result.total.units == span_cost(terms, span, relief)
 
   days = ledger.run(terms, span, relief)
   inside = add_up(days.inside, terms.tariff(:inside))

@@ -134,7 +134,6 @@ proof fn cost_follows_count(entries: [Entry], tariff: Tariff, relief: Relief, n:
   if n > 0 { cost_follows_count(entries, tariff, relief, n - 1) }
 }
 
-// One more day leaves the earlier ones as they were, so it adds just its own cost.
 pub proof fn another_day_adds_one_rate_at_most(
   terms: Terms,
   span: Span,
@@ -148,12 +147,35 @@ pub proof fn another_day_adds_one_rate_at_most(
   spec tariff = terms.tariff(if span.gate_out is none { :inside } else { :outside })
   claim added == 0 or any tier in tariff.tiers { added == tier.rate.units }
 
+  later_days_add_their_cost(terms, span, longer, relief)
+}
+
+// The days of the clock that the container is on at the end of the span.
+pub spec fn last_clock(terms: Terms, span: Span, relief: Relief) -> [Entry] {
+  days = ledger.run(terms, span, relief)
+  if span.gate_out is none { days.inside } else { days.outside }
+}
+
+pub spec fn last_tariff(terms: Terms, span: Span) -> Tariff {
+  terms.tariff(if span.gate_out is none { :inside } else { :outside })
+}
+
+// Later days leave the earlier ones as they were, so they add just their own cost.
+pub proof fn later_days_add_their_cost(terms: Terms, span: Span, longer: Span, relief: Relief) {
+  require longer.first == span.first, longer.gate_out == span.gate_out, longer.last >= span.last
+
+  spec before = last_clock(terms, span, relief)
+  spec after = last_clock(terms, longer, relief)
+  spec tariff = last_tariff(terms, span)
+  claim after.size == before.size + longer.last - span.last and after[..before.size] == before
+  claim charges.span_cost(terms, longer, relief)
+    == charges.span_cost(terms, span, relief) + total_cost(after[before.size..], tariff)
+
   spec a = ledger.run(terms, span, relief)
   spec b = ledger.run(terms, longer, relief)
   if span.gate_out is none {
     prove a.outside.size == 0 and b.outside.size == 0
     starts_the_same(a.inside, b.inside, tariff, relief, 0, a.inside.size)
-    prove b.inside == a.inside + [b.inside[a.inside.size]]
   } else {
     prove a.inside.size == b.inside.size
     starts_the_same(a.inside, b.inside, terms.tariff(:inside), relief, 0, a.inside.size)
@@ -166,8 +188,9 @@ pub proof fn another_day_adds_one_rate_at_most(
       ledger.carried_over(terms, a.inside),
       a.outside.size,
     )
-    prove b.outside == a.outside + [b.outside[a.outside.size]]
   }
+
+  prove after == before + after[before.size..]
 }
 
 // There's only one right status for each day.

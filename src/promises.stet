@@ -8,6 +8,7 @@ import ./bill { Bill }
 import ./diary { Figure, PricedDay }
 import ../free_days
 import ./guarantees
+import ./ledger { Span }
 import ./movement { Movement }
 import ./ranking { OpenContainer, Today }
 import ./records { Records }
@@ -162,10 +163,13 @@ pub proof fn every_refusal_is_honored(records: Records, as_of: Date, container: 
 // Says whether the container left the terminal or came back on one of these days.
 spec fn moves_between(first: Date, last: Date, container: Str, movements: [Movement]) -> Bool {
   any movement in movements {
-    movement.container == container
-      and ((movement.gate_out is some(left) and first <= left <= last)
-        or (movement.returned is some(back) and first <= back <= last))
+    movement.container == container and has_move(movement, first, last)
   }
+}
+
+spec fn has_move(movement: Movement, first: Date, last: Date) -> Bool {
+  (movement.gate_out is some(left) and first <= left <= last)
+    or (movement.returned is some(back) and first <= back <= last)
 }
 
 // Says whether the records show that the container was still held on this date, either by a later
@@ -283,6 +287,56 @@ pub proof fn the_ranking_comes_true(records: Records, today: Today, tomorrow: Da
       }
     } by {
       row_comes_true(row, matched, trips, now.bills, next.bills, today, tomorrow)
+    }
+  }
+}
+
+// Says whether a later bill has grown as the row's next charge says, as far as that looks ahead.
+spec fn grows_as_foretold(row: OpenContainer, later: Bill, today: Date) -> Bool {
+  growth = later.charges.total.units - row.so_far.units
+  match row.next_charge {
+    none => if later.through.day_number() <= today.day_number() + 60 { growth == 0 }
+    some(charge) => (if later.through < charge.date { growth == 0 })
+      and (if later.through == charge.date { growth == charge.amount.units and growth > 0 })
+  }
+}
+
+spec fn charge_comes_true(row: OpenContainer, bills: [Bill], today: Date, later: Date) -> Bool {
+  any bill in bills {
+    bill.container == row.container
+      and bill.discharged <= today
+      and bill.through == later
+      and grows_as_foretold(row, bill, today)
+  }
+}
+
+// `later` is any date from `tomorrow` on.
+pub proof fn the_next_charge_comes_true(
+  records: Records,
+  today: Today,
+  tomorrow: Date,
+  later: Date,
+) {
+  require tomorrow.day_number() == today.day_number() + 1, tomorrow <= later
+  claim if free_days.rank(records, today) returns ranked
+      and free_days.charges(records, later) returns statement {
+    every row in ranked.containers {
+      moves_between(tomorrow, later, row.container, records.movements)
+        or charge_comes_true(row, statement.bills, today, later)
+    }
+  }
+
+  if free_days.rank(records, today) returns ranked
+      and free_days.charges(records, later) returns statement {
+    spec trips = trip.match_up(records)
+    prove every row in ranked.containers {
+      every matched in trips {
+        if row.is_for(matched, today) and not has_move(matched.movement, tomorrow, later) {
+          charge_comes_true(row, statement.bills, today, later)
+        }
+      }
+    } by {
+      row_foretells_a_charge(row, matched, trips, statement.bills, today, tomorrow, later)
     }
   }
 }

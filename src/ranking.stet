@@ -1,9 +1,13 @@
 // Ranks open containers by what another day would cost.
+part proofs/ranking
+
 import time { Date }
 import ./bill
 import ./charges
+import ./clock { Entry }
+import ./guarantees
 import ./ledger { Side, Span, Terms }
-import ./relief { Relief }
+import ./relief { Day, Relief }
 import ./tariff { Money }
 import ./trip { Trip }
 
@@ -38,8 +42,39 @@ internal spec fn OpenContainer.is_for(self, trip: Trip, today: Today) -> Bool {
     and trip.movement.span(today) is some(span)
     and span.last == today.day_number()
     and @so_far == charges.price(terms, span, trip.relief()).total
-    and @so_far.units + @next_day.units
-      == charges.price(terms, Span { ..span, last: span.last + 1 }, trip.relief()).total.units
+    and @so_far.units == charges.span_cost(terms, span, trip.relief())
+    and @next_day.units == growth_by(span.last + 1, span, terms, trip.relief())
+    and is_next_charge(@next_charge, span, terms, trip.relief())
+}
+
+// What the days after the span add to its bill by the end of `day`, in hundredths.
+internal spec fn growth_by(day: Day, span: Span, terms: Terms, relief: Relief) -> Int {
+  opaque
+  if day < span.last { return 0 }
+  charges.span_cost(terms, Span { ..span, last: day }, relief)
+    - charges.span_cost(terms, span, relief)
+}
+
+// Says whether the bill stays as it is until the charge's date, and then grows by just its amount.
+// With no charge, it has to stay as it is for 60 days.
+internal spec fn is_next_charge(
+  next: NextCharge?,
+  span: Span,
+  terms: Terms,
+  relief: Relief,
+) -> Bool {
+  opaque
+  match next {
+    none => every day: Day {
+      if day <= span.last + 60 { growth_by(day, span, terms, relief) == 0 }
+    }
+    some(charge) => span.last < charge.date.day_number() <= span.last + 60
+      and charge.amount > 0
+      and growth_by(charge.date.day_number(), span, terms, relief) == charge.amount.units
+      and every day: Day {
+        if day < charge.date.day_number() { growth_by(day, span, terms, relief) == 0 }
+      }
+  }
 }
 
 // The dearest next day is first. Ties go to the earlier next charge, then to the dearer one, then
@@ -121,11 +156,19 @@ fn if_open(trip: Trip, today: Today) -> OpenContainer? {
 
 // Runs the clocks on past the end of the span, with the container left where it is.
 fn first_charge_after(span: Span, terms: Terms, relief: Relief) -> NextCharge? {
+  claim is_next_charge(result, span, terms, relief)
+
   longer = Span { ..span, last: min(span.last + days_ahead, last_day) }
   days = ledger.run(terms, longer, relief)
   entries = if span.gate_out is none { days.inside } else { days.outside }
   tariff = terms.tariff(if span.gate_out is none { :inside } else { :outside })
-  for entry in entries.last_items(longer.last - span.last) {
+  proof nothing_is_added_yet(span, terms, relief)
+  for at, entry in entries.last_items(longer.last - span.last) {
+    invariant every day: Day {
+      if day <= span.last + at { growth_by(day, span, terms, relief) == 0 }
+    }
+
+    proof a_day_ahead_adds_its_cost(entry, at, span, longer, terms, relief)
     if entry.status is :charged(index) and tariff.tiers[index].rate > 0 {
       return NextCharge { date: Date.from_day_number(entry.day), amount: tariff.tiers[index].rate }
     }

@@ -164,3 +164,49 @@ proof fn row_comes_true(
   bills_and_trips_pair_up(next, trips, tomorrow)
   prove trip.movement.has_begun(tomorrow)
 }
+
+proof fn row_foretells_a_charge(
+  row: OpenContainer,
+  trip: Trip,
+  trips: [Trip],
+  bills: [Bill],
+  today: Today,
+  tomorrow: Date,
+  later: Date,
+) {
+  require tomorrow.day_number() == today.day_number() + 1, tomorrow <= later
+  require not has_move(trip.movement, tomorrow, later)
+  require row.is_for(trip, today), any other in trips { identical(other, trip) }
+  require bill.are_for(bills, trips, later)
+  claim charge_comes_true(row, bills, today, later)
+
+  bills_and_trips_pair_up(bills, trips, later)
+  prove trip.movement.has_begun(later)
+  prove every bill in bills {
+    if bill.is_for(trip, later) {
+      bill.through == later and grows_as_foretold(row, bill, today)
+    }
+  } by {
+    one_grows_as_foretold(row, bill, trip, today, tomorrow, later)
+  }
+}
+
+proof fn one_grows_as_foretold(
+  row: OpenContainer,
+  bill: Bill,
+  trip: Trip,
+  today: Today,
+  tomorrow: Date,
+  later: Date,
+) {
+  require tomorrow.day_number() == today.day_number() + 1, tomorrow <= later
+  require not has_move(trip.movement, tomorrow, later)
+  require row.is_for(trip, today), bill.is_for(trip, later)
+  claim bill.through == later and grows_as_foretold(row, bill, today)
+
+  if trip.movement.span(today) is some(span) {
+    prove trip.movement.span(later) == Span { ..span, last: later.day_number() }
+    prove bill.charges.total.units - row.so_far.units
+      == ranking.growth_by(later.day_number(), span, trip.contract.terms, trip.relief())
+  }
+}

@@ -1,0 +1,38 @@
+// Lemmas for the claims in ranking.stet.
+part of ranking
+
+proof fn nothing_is_added_yet(span: Span, terms: Terms, relief: Relief) {
+  claim every day: Day {
+    if day <= span.last { growth_by(day, span, terms, relief) == 0 }
+  }
+}
+
+// `entry` is day number `at` of those that `longer` has after the span.
+proof fn a_day_ahead_adds_its_cost(
+  entry: Entry,
+  at: Int,
+  span: Span,
+  longer: Span,
+  terms: Terms,
+  relief: Relief,
+) {
+  spec entries = guarantees.last_clock(terms, longer, relief)
+  spec tariff = guarantees.last_tariff(terms, span)
+
+  require longer.first == span.first, longer.gate_out == span.gate_out
+  require 0 <= at < longer.last - span.last <= entries.size
+  require entry == entries[entries.size - (longer.last - span.last) + at]
+
+  claim entry.day == span.last + at + 1
+  claim growth_by(entry.day, span, terms, relief)
+    == growth_by(span.last + at, span, terms, relief) + charges.cost(entry, tariff)
+
+  prove entry.day == span.last + at + 1
+  spec before = Span { ..span, last: span.last + at }
+  spec after = Span { ..span, last: entry.day }
+  guarantees.later_days_add_their_cost(terms, before, after, relief)
+  guarantees.later_days_add_their_cost(terms, after, longer, relief)
+  prove guarantees.last_clock(terms, after, relief)[
+    guarantees.last_clock(terms, before, relief).size..
+  ] == [entry]
+}
