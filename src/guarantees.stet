@@ -174,12 +174,10 @@ pub proof fn later_days_add_their_cost(terms: Terms, span: Span, longer: Span, r
   spec a = ledger.run(terms, span, relief)
   spec b = ledger.run(terms, longer, relief)
   if span.gate_out is none {
-    prove a.outside.size == 0 and b.outside.size == 0
     starts_the_same(a.inside, b.inside, tariff, relief, 0, a.inside.size)
   } else {
     prove a.inside.size == b.inside.size
     starts_the_same(a.inside, b.inside, terms.tariff(:inside), relief, 0, a.inside.size)
-    prove a.inside == b.inside
     starts_the_same(
       a.outside,
       b.outside,

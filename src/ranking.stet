@@ -116,7 +116,7 @@ pub fn rank(trips: [Trip], today: Today) -> List<OpenContainer> {
       .filter(trip => trip.movement.is_under_way(today))
       .map(trip => Text(trip.movement.container))
   open.sort_with(comes_before)
-  proof permutation_map(open, unsorted, row => row.container)
+  proof permutation_map(open, unsorted, row => row.container)  // Sorting loses no container.
   open
 }
 
@@ -162,7 +162,6 @@ fn first_charge_after(span: Span, terms: Terms, relief: Relief) -> NextCharge? {
   days = ledger.run(terms, longer, relief)
   entries = if span.gate_out is none { days.inside } else { days.outside }
   tariff = terms.tariff(if span.gate_out is none { :inside } else { :outside })
-  proof nothing_is_added_yet(span, terms, relief)
   for at, entry in entries.last_items(longer.last - span.last) {
     invariant every day: Day {
       if day <= span.last + at { growth_by(day, span, terms, relief) == 0 }

@@ -162,7 +162,6 @@ proof fn row_comes_true(
 
   bills_and_trips_pair_up(now, trips, today)
   bills_and_trips_pair_up(next, trips, tomorrow)
-  prove trip.movement.has_begun(tomorrow)
 }
 
 proof fn row_foretells_a_charge(
@@ -181,7 +180,6 @@ proof fn row_foretells_a_charge(
   claim charge_comes_true(row, bills, today, later)
 
   bills_and_trips_pair_up(bills, trips, later)
-  prove trip.movement.has_begun(later)
   prove every bill in bills {
     if bill.is_for(trip, later) {
       bill.through == later and grows_as_foretold(row, bill, today)

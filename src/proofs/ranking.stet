@@ -1,13 +1,7 @@
 // Lemmas for the claims in ranking.stet.
 part of ranking
 
-proof fn nothing_is_added_yet(span: Span, terms: Terms, relief: Relief) {
-  claim every day: Day {
-    if day <= span.last { growth_by(day, span, terms, relief) == 0 }
-  }
-}
-
-// `entry` is day number `at` of those that `longer` has after the span.
+// `entry` is at index `at` among the days that `longer` has after the span.
 proof fn a_day_ahead_adds_its_cost(
   entry: Entry,
   at: Int,
@@ -27,12 +21,8 @@ proof fn a_day_ahead_adds_its_cost(
   claim growth_by(entry.day, span, terms, relief)
     == growth_by(span.last + at, span, terms, relief) + charges.cost(entry, tariff)
 
-  prove entry.day == span.last + at + 1
   spec before = Span { ..span, last: span.last + at }
   spec after = Span { ..span, last: entry.day }
   guarantees.later_days_add_their_cost(terms, before, after, relief)
   guarantees.later_days_add_their_cost(terms, after, longer, relief)
-  prove guarantees.last_clock(terms, after, relief)[
-    guarantees.last_clock(terms, before, relief).size..
-  ] == [entry]
 }
