@@ -13,7 +13,7 @@ Each says what the program does until the owner decides.
 5. Reporting a refusal, a hold or a closure never makes my bill larger.
 6. I'm billed under the contract that fits my container best, and never under a guess.
 7. The ranking has every open container, dearest first, at what one more day where it is would really add to its bill.
-8. A hold with no release never excuses a day once its container has moved.
+8. A hold with no release never excuses a day if its container has moved since it was placed.
 9. If a container stays where it is, its bill doesn't grow before the date of its next charge, and on that date it grows by just that amount.
 10. Where I list my customers or my equipment, nothing is priced under a name that isn't on the list.
 11. Records that were accepted before, and are still accepted, get the same bills as before.

@@ -1,6 +1,6 @@
 # Container Free Days
 
-Prices the days that a shipping container spends inside the terminal (demurrage) and outside it (detention). It picks each container's contract, runs the two clocks separately or from one shared allowance, excuses the days when a return was refused, and gives the charges by tier. It also ranks open containers by what another day would cost.
+Prices the days that a shipping container spends inside the terminal (demurrage) and outside it (detention). It picks each container's contract, runs the two clocks separately or from one shared allowance, excuses the days when a return was refused, and gives the charges by tier. It also ranks open containers by what another day would cost, and says when each will next be charged.
 
 ## The command
 `stet build` writes the program to tmp/main.
@@ -76,26 +76,30 @@ Proved of `charges`, `rank` and `days`, for all records and dates:
 - Records are refused as invalid exactly when they have one of the conflicts in NOTES.md. Otherwise a call fails only if the statement's total is too large to hold, or if `days` is asked for a container with no movement.
 - No call panics.
 - Each trip gets its terminal's calendar, exactly its container's holds and refusals, and the one fitting contract that outranks all others.
+- Where customers or equipment are listed, no trip is priced if it or its contract has such a name that isn't on the list.
 - A statement has one bill for each trip that has begun, in the order of the records, with the right container, customer, contract, dates and open or returned state.
 - No day is billed twice. Two bills for one container never share a day, each day of a trip is on exactly one clock, and the gate-out day is on the one that the terms name.
 - A refused day is never charged, and closed and held days are treated as the tariff says. Nobody is charged before all their free days are used, and only charged days advance the tier.
 - A day is excused as held only if a hold on record covers it, and that hold either has a release or its container hasn't moved since it was placed.
+- The day of discharge is excused if the terms say so, and no other day has that excuse.
 - A bill's free, excused and charged days add up to the dates that it shows.
 - On each clock, a tier that was reached has one line, which is its days times its rate. The lines add up to the bill, the bills add up to the statement, and one bill can't overflow.
 - Adding refusals, holds or closures never makes any bill larger, as long as the records are still accepted.
 - The ranking has each open container once, with the dearest next day first and ties settled as NOTES.md says. That cost is nothing, or one of the rates of the clock that the container is on. Unless it leaves the terminal tomorrow, that's just what tomorrow's bill adds.
+- If a container stays where it is, its bill doesn't grow before the date of its next charge, and on that date it grows by just that amount. The date is within 60 days, and the amount is more than nothing. With no next charge, the bill doesn't grow for 60 days.
 - `days` has every day of the container's trips so far, once each and in order. The days between a bill's dates add up to that bill's total, and to its free, excused and charged days.
 
 The claims are on the three calls and the functions below them, and in src/promises.stet and src/guarantees.stet. They have their own definitions of a closed, held or excused day, of which contract fits and wins, of an open container and of a conflict, so a slip in the code can't change a claim with it.
 
-The proofs start at a `Records` value and end at the value that a call returns. They don't cover running out of time or memory. Whether their definitions say what the owner means is for a reader to judge, starting with the open questions in NOTES.md.
+The proofs start at a `Records` value and end at the value that a call returns. They don't cover running out of time or memory. Whether their definitions say what the owner means is for a reader to judge, starting with the rules in NOTES.md.
 
 Only tested:
 
 - Reading JSON, including the defaults, and printing tables and JSON.
 - The command line and the exit codes, and adding the library to another program.
 - Which conflicts are listed when records are refused, and their wording.
-- Speed. The built program is run on 100,000 containers and 2,000 contracts, which takes under a second, on 64,000 containers with a contract each, and on the longest possible trip. Days are priced one at a time, so an `--as-of` in the year 9999 takes about 30 ms for each open container, and `days` then needs about 1 GB.
+- That records which were accepted before still get the same bills. The tests pin the example's.
+- Speed. The built program is run on 100,000 containers and 2,000 contracts, which takes under a second, on 64,000 containers with a contract and a listed name each, and on the longest possible trip. Days are priced one at a time, so an `--as-of` in the year 9999 takes about 30 ms for each open container, and `days` then needs about 1 GB.
 
 The tests also compare all three calls with an independent model. Its generated records have two lines, customers, terminals and kinds of equipment, many competing contracts, and up to three trips for each container. The list of conflicts is compared with a model's too, on records that are generated with no care for whether they agree.
 
