@@ -1,9 +1,7 @@
 # Notes
 
 ## Open questions
-Each says what the program does until the owner decides.
-
-1. **Is a container that's discharged and returned on one day charged for it, if the terms excuse the day of discharge?** No. The day of return counts, but it can be excused like any other.
+None.
 
 ## Rules that must always hold
 1. No day is billed twice. The day a container leaves the terminal is on one clock only.
@@ -17,6 +15,8 @@ Each says what the program does until the owner decides.
 9. If a container stays where it is, its bill doesn't grow before the date of its next charge, and on that date it grows by just that amount.
 10. Where I list my customers or my equipment, nothing is priced under a name that isn't on the list.
 11. Records that were accepted before, and are still accepted, get the same bills as before.
+12. The new invoices are always accepted as records. Once they're there, every day that costs something stands invoiced exactly once, to its customer at its price, and no other day does. So each customer's invoices add up to their bills, and invoicing again for that date gives nothing.
+13. Invoices on record, if accepted, never change a bill, the ranking or a container's days.
 
 ## Other rules
 ### Conflicts
@@ -25,6 +25,9 @@ Each says what the program does until the owner decides.
 - So is a hold with no release, if its container has a gate-out or a return on or after the day it was placed. Any other hold stands, even one that was placed before the discharge or after the gate-out, or released after the gate-out.
 - Where `customers` or `equipment` is given, even as an empty list, such a name in a movement or a contract that isn't on it is a conflict. A list may repeat a name, and `null` is the same as no list.
 - A contract whose customer or equipment is `""` is a conflict, list or no list. It isn't also reported as missing from the list.
+- Invoices on record are in conflict if two have one number, if a total isn't the sum of its lines, or if an item's charges less its credits come to neither 0 nor 1. So is a line that ends before it starts or after its invoice's date, whose `days`, sign aside, isn't the count of its dates, whose amount isn't days times rate, or whose container has no movement.
+- An invoice's customer needn't be on the `customers` list, so that a misspelled one can be credited.
+- A repeated invoice number is reported once, and so is a run of dates whose items are wrong in the same way.
 - A trip that begins during several others is reported once, and if more than two contracts tie, two of them are named.
 - A container number is capital letters and digits, and its check digit isn't verified. Other names have to match exactly, including case.
 
@@ -35,7 +38,7 @@ Each says what the program does until the owner decides.
 - A refused day uses no free time. It's excused even if the container was still inside, or came back that day.
 - Each tariff says whether closed days and held days are charged. If it doesn't, they're excused, on either clock.
 - Under `excused_in_free_time`, a closed or held day straight after the last free day is charged.
-- The day of return counts, and so does the day of discharge unless the terms excuse it. Then it stays in the span, on whichever clock has it, but isn't charged, uses no free time and doesn't advance the tier.
+- The day of return counts, and so does the day of discharge unless the terms excuse it. Then it stays in the span, on whichever clock has it, but isn't charged, uses no free time and doesn't advance the tier. That holds even if it's also the day of return.
 - A closure, hold or refusal may be listed twice. A day with several excuses is excused once. It's shown as a refusal if it is one, then as a hold, then as a closure, and then as the day of discharge.
 - A hold or a refusal on a day outside all of its container's trips has no effect.
 - Both clocks use the calendar of the terminal where the container was discharged.
@@ -48,3 +51,13 @@ Each says what the program does until the owner decides.
 - The next charge is the date and the amount of the first of the 60 days after `--as-of` that would cost more than 0.00. There may be none. No day after 9999-12-31 is looked at.
 - Both suppose that the container stays where it is, that an unreleased hold goes on, and that the closures, holds and refusals on record stand. So neither uses a gate-out or a return that's on record for a later day.
 - The order is the dearest next day, then the earliest next charge (those with none last), then the dearest next charge, then the larger bill so far, and then the container number.
+
+### Invoices
+- An item is one date of one container, with its customer, clock, tier and rate. It's owed if the records, priced through `--as-of`, charge just that, at more than 0.00. It stands if the invoices on record charge it once more than they credit it.
+- Each item that's owed and doesn't stand is charged. Each that stands and isn't owed is credited, as it was charged and to the customer who was charged.
+- Each customer with any such item gets one invoice, dated `--as-of`, even if its total is 0.00 or less. They're in order of name, by character code, and numbered on from the highest number on record, or from 1.
+- A line is a longest run of consecutive dates with the same container, clock, tier and rate, all charged or all credited. It may run across two trips, or two earlier invoices.
+- Lines go by container, then first date, credits before charges, inside before outside, tier, and rate.
+- A line on record may have any tier, and any rate that a tariff could have. One at 0.00 is never owed, so it's credited.
+- `invoice` refuses an `--as-of` that's earlier than the date of an invoice on record. If there are several, it names the latest, and of those the one with the highest number.
+- It also refuses if a new invoice's number or total, or the sum of the new invoices, is too large to hold. Only the whole of a sum has to fit, so the order of its parts never matters.
