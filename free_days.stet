@@ -11,6 +11,7 @@ import ./src/charges as pricing
 import ./src/clock
 import ./src/contract
 import ./src/diary
+import ./src/invoice as issued
 import ./src/ledger
 import ./src/movement
 import ./src/ranking
@@ -23,6 +24,9 @@ import ./src/trip
 pub type Records = input.Records
 pub type Hold = input.Hold
 pub type Refusal = input.Refusal
+pub type Invoice = issued.Invoice
+pub type InvoiceNumber = issued.InvoiceNumber
+pub type InvoiceLine = issued.InvoiceLine
 pub type Movement = movement.Movement
 pub type ContainerNumber = movement.ContainerNumber
 pub type Calendar = relief.Calendar
@@ -57,6 +61,7 @@ pub type Excuse = clock.Excuse
 pub type InvalidRecords = trip.InvalidRecords
 pub type Problem = input.Problem
 pub type NameKind = input.NameKind
+pub type LineFault = input.LineFault
 pub type TotalTooLarge = bill.TotalTooLarge
 
 pub data Statement is Json { as_of: Date, currency: Text, bills: List<Bill>, total: Money }

@@ -1,6 +1,8 @@
 // What it means for records to agree with each other, as NOTES.md has it. This is for claims, and
 // shares nothing with the checks in records.stet, so that one slip can't change both.
+import time { Date }
 import ./contract { Contract }
+import ./invoice { Invoice, InvoiceLine }
 import ./movement { Movement }
 import ./records { Hold, Records }
 import ./relief { Calendar }
@@ -10,6 +12,7 @@ pub spec fn agree(records: Records) -> Bool {
     and has_good_customers(records)
     and has_good_equipment(records)
     and are_apart(records.movements)
+    and has_good_invoices(records)
     and (every hold in records.holds { is_plausible(hold, records.movements) })
     and every refusal in records.refusals { is_known(refusal.container, records.movements) }
 }
@@ -65,6 +68,31 @@ pub spec fn is_plausible(hold: Hold, trips: [Movement]) -> Bool {
         and (if trip.returned is some(returned) { returned < hold.placed })
     }
   }
+}
+
+pub spec fn has_good_invoices(records: Records) -> Bool {
+  opaque
+  have_own_numbers(records.invoices)
+    and every issued in records.invoices { is_sound(issued, records.movements) }
+}
+
+pub spec fn have_own_numbers(invoices: [Invoice]) -> Bool {
+  every at, issued in invoices {
+    every i in 0..at { invoices[i].number != issued.number }
+  }
+}
+
+pub spec fn is_sound(issued: Invoice, trips: [Movement]) -> Bool {
+  issued.total.units == issued.lines.sum(line => line.amount.units) and every line in issued.lines {
+    adds_up(line, issued.date) and is_known(line.container, trips)
+  }
+}
+
+// Says whether a line's dates and figures are right, on an invoice with this date.
+pub spec fn adds_up(line: InvoiceLine, date: Date) -> Bool {
+  line.first <= line.last <= date
+    and max(line.days, -line.days) == line.last.day_number() - line.first.day_number() + 1
+    and line.amount.units == line.days * line.rate.units
 }
 
 pub spec fn trips_of(container: Str, trips: [Movement]) -> [Movement] {

@@ -5,12 +5,55 @@ import ./contract { Contract }
 import ../free_days
 import ./generated { Cargo, Customer, Equipment, Few, Offset, Scope, Terminal, on }
 import ./helpers { a_contract }
+import ./invoice { Invoice, InvoiceLine }
 import ./model { best_contracts }
 import ./movement { Movement }
 import ./records { Hold, NameKind, Problem, Records, Refusal }
 import ./relief { Calendar }
+import ./tariff { Money }
 
 type Number = a1 | b2 | c3
+
+type Length = Int where -1 <= it <= 3
+type Slip = Int where -1 <= it <= 1
+
+// A slip is added to the figure that would be right.
+data CarelessLine {
+  container: Number,
+  first: Few,
+  dates: Length,
+  is_credit: Bool,
+  days_slip: Slip?,
+  amount_slip: Slip?,
+}
+
+fn CarelessLine.build(self) -> InvoiceLine {
+  days = (if @is_credit { -@dates } else { @dates }) + (@days_slip else 0)
+  InvoiceLine {
+    container: @container.name.upper_ascii(),
+    side: :inside,
+    first: on(@first),
+    last: on(@first + @dates - 1),
+    tier: 1,
+    days,
+    rate: 50,
+    amount: Money.units(days * 5000 + (@amount_slip else 0)),
+  }
+}
+
+data CarelessInvoice {
+  number: Few,
+  customer: Customer,
+  date: Few,
+  lines: List<CarelessLine>,
+  slip: Slip?,
+}
+
+fn CarelessInvoice.build(self) -> Invoice {
+  lines = @lines.map(line => line.build())
+  total = lines.sum(line => line.amount) + Money.units(@slip else 0)
+  Invoice { number: @number + 1, customer: @customer.name, date: on(@date), lines, total }
+}
 
 data CarelessWorld {
   no_calendar: Terminal?,
@@ -21,6 +64,7 @@ data CarelessWorld {
   customers: List<Customer>?,
   equipment: List<Equipment>?,
   empty_name: NameKind?,
+  invoices: List<CarelessInvoice>,
 }
 
 // With `empty_name`, the customer bolt or the equipment reefer is called "" wherever it appears.
@@ -58,6 +102,7 @@ fn CarelessWorld.records(self) -> Records {
     }),
     customers: @customers.map(list => list.map(customer => @spell(customer.name))),
     equipment: @equipment.map(list => list.map(equipment => @spell(equipment.name))),
+    invoices: @invoices.map(sketch => sketch.build()),
   }
 }
 
@@ -139,7 +184,34 @@ fn expected_conflicts(records: Records) -> List<Text> {
     }
   }
 
-  found.sorted()
+  (found + invoice_conflicts(records)).sorted()
+}
+
+fn invoice_conflicts(records: Records) -> List<Text> {
+  var found = List<Text>()
+  for issued in records.invoices {
+    if records.invoices.count(other => other.number == issued.number) > 1 {
+      found.push_unique("repeated invoice {issued.number}")
+    }
+
+    if issued.total != issued.lines.sum(line => line.amount) { found.push("total {issued.number}") }
+    for line in issued.lines {
+      name = "{issued.number} {line}"
+      if line.last < line.first {
+        found.push("ends_before_start {name}")
+      } else if line.days.abs() != line.first.through(line.last).size {
+        found.push("wrong_days {name}")
+      }
+
+      if line.last > issued.date { found.push("ends_after_invoice {name}") }
+      if line.amount != line.rate * line.days { found.push("wrong_amount {name}") }
+      if records.movements.all(movement => movement.container != line.container) {
+        found.push("no_movement {name}")
+      }
+    }
+  }
+
+  found
 }
 
 // Puts a problem as `expected_conflicts` does, and checks the details that this leaves out.
@@ -167,6 +239,9 @@ fn describe(problem: Problem, records: Records) -> Text {
       expect tied.find(id) is some(first) and tied[first + 1..].has(other_id)
       "tie {name_of(movement)}"
     }
+    :repeated_invoice(number) => "repeated invoice {number}"
+    :wrong_invoice_line(number, line, fault) => "{fault.name} {number} {line}"
+    :wrong_invoice_total(number) => "total {number}"
   }
 }
 

@@ -1,11 +1,12 @@
 import time { Date }
 import ./clock { Entry }
 import ./contract { Contract }
+import ./invoice { Invoice, InvoiceLine }
 import ./ledger { Terms }
 import ./movement { Movement }
 import ./records { Records }
 import ./relief { Calendar }
-import ./tariff { Tariff, Tier }
+import ./tariff { Rate, Tariff, Tier }
 
 pub fn date(text: Str) -> Date { Date.parse(text) else panic("a test's date is valid") }
 
@@ -66,4 +67,23 @@ pub fn records_of(movements: List<Movement>) -> Records {
     contracts: [a_contract()],
     movements,
   }
+}
+
+// Charges A1's days inside from `first`, or credits them if `days` is negative.
+pub fn a_line(first: Str, days: Int, rate: Rate = 50) -> InvoiceLine {
+  InvoiceLine {
+    container: "A1",
+    side: :inside,
+    first: date(first),
+    last: Date.from_day_number(day(first) + days.abs() - 1),
+    tier: 1,
+    days,
+    rate,
+    amount: rate * days,
+  }
+}
+
+pub fn an_invoice(number: Int, lines: List<InvoiceLine>) -> Invoice {
+  total = lines.sum(line => line.amount)
+  Invoice { number, customer: "Acme", date: date("2027-01-31"), lines, total }
 }

@@ -3,6 +3,7 @@ import json { Json }
 import time { Date }
 import ./agreement { are_apart, are_usable, is_plausible, trips_of }
 import ./contract { Contract }
+import ./invoice { Invoice, InvoiceLine }
 import ./movement { ContainerNumber, Movement }
 import ./relief { Calendar }
 
@@ -24,6 +25,7 @@ pub data Records {
   refusals: List<Refusal> = [],
   customers: List<Text>? = none,
   equipment: List<Text>? = none,
+  invoices: List<Invoice> = [],
 }
 
 pub Records is Json
@@ -34,6 +36,13 @@ pub fn Records.from_json(source: [u8]) -> Records fails json.Error {
 }
 
 pub type NameKind = customer | equipment
+
+pub type LineFault =
+  | ends_before_start
+  | ends_after_invoice
+  | wrong_days
+  | wrong_amount
+  | no_movement
 
 // Each of these could make a bill wrong, so nothing is priced until it's mended.
 pub type Problem =
@@ -50,6 +59,9 @@ pub type Problem =
   | trip_without_calendar(Movement)
   | trip_without_contract(Movement)
   | contracts_tie(Movement, id: Text, other_id: Text)
+  | repeated_invoice(number: Int)
+  | wrong_invoice_line(number: Int, InvoiceLine, LineFault)
+  | wrong_invoice_total(number: Int)
 
 pub Problem is Shown {
   fn text(self) -> Text {
@@ -75,11 +87,23 @@ pub Problem is Shown {
       :trip_without_contract(trip) => "{name_of(trip)}: no contract applies"
       :contracts_tie(trip, id, other_id) =>
         "{name_of(trip)}: contracts {id} and {other_id} apply equally"
+      :repeated_invoice(number) => "more than one invoice has the number {number}"
+      :wrong_invoice_line(number, line, fault) =>
+        "invoice {number}: its line for {line.container} from {line.first} {describe(fault)}"
+      :wrong_invoice_total(number) => "invoice {number}: its total isn't the sum of its lines"
     }
   }
 }
 
 fn name_of(trip: Movement) -> Text { "{trip.container}, discharged {trip.discharged}" }
+
+table describe(fault: LineFault) -> Str {
+  :ends_before_start  => "ends before it starts"
+  :ends_after_invoice => "ends after the invoice's date"
+  :wrong_days         => "has days that aren't the count of its dates"
+  :wrong_amount       => "has an amount that isn't its days times its rate"
+  :no_movement        => "names a container with no movement"
+}
 
 // Lists every place where the records disagree.
 pub fn Records.conflicts(self) -> List<Problem> {
@@ -126,6 +150,7 @@ pub fn Records.conflicts(self) -> List<Problem> {
     + overlapping
     + bad_holds
     + strays.map(refusal => Problem.refusal_without_trip(refusal))
+    + @invoice_conflicts()
 }
 
 fn contract_conflicts(contracts: [Contract], terminals: Map<Text, Calendar>) -> List<Problem> {
@@ -210,4 +235,54 @@ fn overlaps(trips: [Movement]) -> List<Problem> {
 
 fn is_back_before(trip: Movement, date: Date) -> Bool {
   trip.returned is some(returned) and returned < date
+}
+
+// What's on record decides what's invoiced next, so a slip in copying it mustn't get through.
+fn Records.invoice_conflicts(self) -> List<Problem> {
+  claim result.is_empty() == agreement.has_good_invoices(self)
+
+  if @invoices.is_empty() { return [] }
+
+  containers = Set.of(@movements.map(trip => Text(trip.container)))
+  repeated_numbers(@invoices) + @invoices.flat_map(issued => mistakes_in(issued, containers))
+}
+
+fn repeated_numbers(invoices: [Invoice]) -> List<Problem> {
+  var seen = Set<Int>(), repeated = Set<Int>()
+  for issued in invoices {
+    if seen.has(issued.number) { repeated.add(issued.number) }
+    seen.add(issued.number)
+  }
+
+  repeated.keys().map(number => Problem.repeated_invoice(number))
+}
+
+fn mistakes_in(issued: Invoice, containers: Set<Text>) -> List<Problem> {
+  var problems = List<Problem>()
+  for line in issued.lines {
+    for fault in faults_of(line, issued.date, containers) {
+      problems.push(:wrong_invoice_line(issued.number, line, fault))
+    }
+  }
+
+  if invoice.sum_of(issued.lines.map(line => line.amount)) != issued.total {
+    problems.push(:wrong_invoice_total(issued.number))
+  }
+
+  problems
+}
+
+fn faults_of(line: InvoiceLine, date: Date, containers: Set<Text>) -> List<LineFault> {
+  var faults = List<LineFault>()
+  dates = line.last.day_number() - line.first.day_number() + 1
+  if dates < 1 {
+    faults.push(:ends_before_start)
+  } else if line.days != dates and line.days != -dates {
+    faults.push(:wrong_days)
+  }
+
+  if date < line.last { faults.push(:ends_after_invoice) }
+  if line.days.checked_mul(line.rate.units) != line.amount.units { faults.push(:wrong_amount) }
+  if not containers.has(line.container) { faults.push(:no_movement) }
+  faults
 }
