@@ -17,6 +17,7 @@ import ./src/movement
 import ./src/ranking
 import ./src/records as input
 import ./src/relief
+import ./src/tally
 import ./src/tariff
 import ./src/trip
 
@@ -62,6 +63,7 @@ pub type InvalidRecords = trip.InvalidRecords
 pub type Problem = input.Problem
 pub type NameKind = input.NameKind
 pub type LineFault = input.LineFault
+pub type Fee = tally.Fee
 pub type TotalTooLarge = bill.TotalTooLarge
 
 pub data Statement is Json { as_of: Date, currency: Text, bills: List<Bill>, total: Money }

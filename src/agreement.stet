@@ -5,7 +5,8 @@ import ./contract { Contract }
 import ./invoice { Invoice, InvoiceLine }
 import ./movement { Movement }
 import ./records { Hold, Records }
-import ./relief { Calendar }
+import ./relief { Calendar, Day }
+import ./tally { Fee }
 
 pub spec fn agree(records: Records) -> Bool {
   are_usable(records.contracts, records.terminals)
@@ -73,7 +74,37 @@ pub spec fn is_plausible(hold: Hold, trips: [Movement]) -> Bool {
 pub spec fn has_good_invoices(records: Records) -> Bool {
   opaque
   have_own_numbers(records.invoices)
-    and every issued in records.invoices { is_sound(issued, records.movements) }
+    and (every issued in records.invoices { is_sound(issued, records.movements) })
+    and charge_once_at_most(records.invoices)
+}
+
+pub spec fn charge_once_at_most(invoices: [Invoice]) -> Bool {
+  every fee: Fee {
+    every day: Day { 0 <= times_invoiced(invoices, fee, day) <= 1 }
+  }
+}
+
+// An item's charges less its credits.
+pub spec fn times_invoiced(invoices: [Invoice], fee: Fee, day: Int) -> Int {
+  invoices.sum(issued => times_on(issued.lines, issued.customer, fee, day))
+}
+
+pub spec fn times_on(lines: [InvoiceLine], customer: Str, fee: Fee, day: Int) -> Int {
+  lines.sum(line => {
+    if customer == fee.customer and has_item(line, fee, day) { sign_of(line) } else { 0 }
+  })
+}
+
+pub spec fn sign_of(line: InvoiceLine) -> Int {
+  if line.days < 0 { -1 } else { 1 }
+}
+
+pub spec fn has_item(line: InvoiceLine, fee: Fee, day: Int) -> Bool {
+  line.container == fee.container
+    and line.side == fee.side
+    and line.tier == fee.tier
+    and line.rate == fee.rate
+    and line.first.day_number() <= day <= line.last.day_number()
 }
 
 pub spec fn have_own_numbers(invoices: [Invoice]) -> Bool {

@@ -6,7 +6,7 @@ import ../free_days
 import ./generated { Cargo, Customer, Equipment, Few, Offset, Scope, Terminal, on }
 import ./helpers { a_contract }
 import ./invoice { Invoice, InvoiceLine }
-import ./model { best_contracts }
+import ./model { best_contracts, invoiced }
 import ./movement { Movement }
 import ./records { Hold, NameKind, Problem, Records, Refusal }
 import ./relief { Calendar }
@@ -211,10 +211,15 @@ fn invoice_conflicts(records: Records) -> List<Text> {
     }
   }
 
+  for item, times in invoiced(records.invoices) {
+    if times != 0 and times != 1 { found.push("item {item.fee} {item.date} {times}") }
+  }
+
   found
 }
 
-// Puts a problem as `expected_conflicts` does, and checks the details that this leaves out.
+// Puts a problem as `expected_conflicts` does, and checks the details that this leaves out. A run
+// of wrong items gets a line for each.
 fn describe(problem: Problem, records: Records) -> Text {
   match problem {
     :repeated_contract(id) => "repeated {id}"
@@ -242,6 +247,8 @@ fn describe(problem: Problem, records: Records) -> Text {
     :repeated_invoice(number) => "repeated invoice {number}"
     :wrong_invoice_line(number, line, fault) => "{fault.name} {number} {line}"
     :wrong_invoice_total(number) => "total {number}"
+    :wrongly_invoiced(fee, first, last, times) =>
+      first.through(last).map(date => "item {fee} {date} {times}").join("\n")
   }
 }
 
@@ -249,7 +256,9 @@ test "every conflict is listed, and nothing else" (world: CarelessWorld, as_of: 
   records = world.records()
   var reported = List<Text>()
   _ = free_days.rank(records, on(as_of)) catch invalid {
-    reported = invalid.problems.map(problem => describe(problem, records))
+    reported = invalid.problems.flat_map(
+      problem => describe(problem, records).lines().map(line => Text(line))
+    )
     expect not reported.is_empty()
   }
 

@@ -1,6 +1,7 @@
 // An invoice, as it's issued and as it's kept on record.
 import time { Date }
 import ./ledger { Side }
+import ./tally { Fee, Run }
 import ./tariff { Money, Rate }
 
 pub type InvoiceNumber = Int where 1 <= it
@@ -24,6 +25,27 @@ pub data Invoice {
   date: Date,
   lines: List<InvoiceLine>,
   total: Money,
+}
+
+// Returns a run for each line. One that ends before it starts has no dates, and is left out.
+pub fn runs_of(invoices: [Invoice]) -> List<Run> {
+  var runs = List<Run>()
+  for issued in invoices {
+    for line in issued.lines {
+      if line.first <= line.last { runs.push(line.run(issued.customer)) }
+    }
+  }
+
+  runs
+}
+
+fn InvoiceLine.run(self, customer: Str) -> Run {
+  Run {
+    fee: Fee { customer, container: @container, side: @side, tier: @tier, rate: @rate },
+    first: @first.day_number(),
+    last: @last.day_number(),
+    times: if @days < 0 { -1 } else { 1 },
+  }
 }
 
 // Returns none if the sum is too large to hold. Credits may bring it back into range, so only the

@@ -5,11 +5,13 @@ import ./charges
 import ./contract { Contract }
 import ../free_days
 import ./generated { AnyDay, World, on }
+import ./invoice { Invoice }
 import ./ledger { Side }
 import ./movement { Movement }
 import ./ranking { NextCharge, OpenContainer }
 import ./records { Records }
 import ./relief { Weekday }
+import ./tally { Fee }
 import ./tariff { Money, Tariff, Treatment }
 
 // Starts with the contracts that fit, and narrows them down by one rule at a time.
@@ -199,4 +201,28 @@ test "a diary agrees with the model" (world: World, as_of: AnyDay) {
     expected = trips.flat_map(trip => model(records, trip, today, last: today))
     expect days == expected.sorted_by(day => day.date)
   }
+}
+
+pub data Item { fee: Fee, date: Date }
+
+// Returns the charges less the credits of each item that the invoices mention.
+pub fn invoiced(invoices: [Invoice]) -> Map<Item, Int> {
+  var counts = Map<Item, Int>()
+  for issued in invoices {
+    for line in issued.lines {
+      fee = Fee {
+        customer: issued.customer,
+        container: line.container,
+        side: line.side,
+        tier: line.tier,
+        rate: line.rate,
+      }
+
+      for date in line.first.through(line.last) {
+        counts.get_or_insert(Item { fee, date }, 0) += if line.days < 0 { -1 } else { 1 }
+      }
+    }
+  }
+
+  counts
 }

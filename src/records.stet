@@ -6,6 +6,7 @@ import ./contract { Contract }
 import ./invoice { Invoice, InvoiceLine }
 import ./movement { ContainerNumber, Movement }
 import ./relief { Calendar }
+import ./tally { Fee }
 
 // A hold covers the day it's placed and the day it's released.
 pub data Hold { container: ContainerNumber, placed: Date, released: Date? = none }
@@ -62,6 +63,7 @@ pub type Problem =
   | repeated_invoice(number: Int)
   | wrong_invoice_line(number: Int, InvoiceLine, LineFault)
   | wrong_invoice_total(number: Int)
+  | wrongly_invoiced(Fee, first: Date, last: Date, times: Int)  // its charges less its credits
 
 pub Problem is Shown {
   fn text(self) -> Text {
@@ -91,6 +93,11 @@ pub Problem is Shown {
       :wrong_invoice_line(number, line, fault) =>
         "invoice {number}: its line for {line.container} from {line.first} {describe(fault)}"
       :wrong_invoice_total(number) => "invoice {number}: its total isn't the sum of its lines"
+      :wrongly_invoiced(fee, first, last, times) => {
+        dates = if first == last { "on {first}" } else { "on each day from {first} to {last}" }
+        "{fee.container}, {dates}: {fee.customer}'s charges less credits for {fee.side.name} tier "
+          + "{fee.tier} at {fee.rate} come to {times}, and not 0 or 1"
+      }
     }
   }
 }
@@ -244,7 +251,9 @@ fn Records.invoice_conflicts(self) -> List<Problem> {
   if @invoices.is_empty() { return [] }
 
   containers = Set.of(@movements.map(trip => Text(trip.container)))
-  repeated_numbers(@invoices) + @invoices.flat_map(issued => mistakes_in(issued, containers))
+  repeated_numbers(@invoices)
+    + @invoices.flat_map(issued => mistakes_in(issued, containers))
+    + wrong_items(@invoices)
 }
 
 fn repeated_numbers(invoices: [Invoice]) -> List<Problem> {
@@ -285,4 +294,13 @@ fn faults_of(line: InvoiceLine, date: Date, containers: Set<Text>) -> List<LineF
   if line.days.checked_mul(line.rate.units) != line.amount.units { faults.push(:wrong_amount) }
   if not containers.has(line.container) { faults.push(:no_movement) }
   faults
+}
+
+// Lists the items that are charged twice, or credited without being charged.
+fn wrong_items(invoices: [Invoice]) -> List<Problem> {
+  wrong = tally.net(invoice.runs_of(invoices)).filter(run => run.times != 1)
+  wrong.map(run => {
+    first = Date.from_day_number(run.first)
+    Problem.wrongly_invoiced(run.fee, first, Date.from_day_number(run.last), run.times)
+  })
 }

@@ -247,3 +247,32 @@ test "figures that are too large to work with are refused like any other" {
       "invoice 7: its total isn't the sum of its lines",
     ]
 }
+
+test "an item can't be charged twice, or credited without being charged" {
+  charge = an_invoice(1, [a_line("2027-01-06", 4)])
+  expect invoice_messages([charge, an_invoice(2, [a_line("2027-01-09", 2)])]) == [
+    "A1, on 2027-01-09: Acme's charges less credits for inside tier 1 at 50.00 come to 2, and not 0 or 1",
+  ]
+  expect invoice_messages([charge, an_invoice(2, [a_line("2027-01-08", -4)])]) == [
+    "A1, on each day from 2027-01-10 to 2027-01-11: Acme's charges less credits for inside tier 1 "
+      + "at 50.00 come to -1, and not 0 or 1",
+  ]
+}
+
+test "only the sum of an item's charges and credits matters, and not their order" {
+  signs = each([1, -1, 1], [1, 1, -1], [-1, 1, 1])
+  lines = signs.map(sign => a_line("2027-01-06", 2 * sign))
+  expect invoice_messages([an_invoice(1, lines)]) == []
+  expect invoice_messages([0, 1, 2].map(at => an_invoice(at + 1, [lines[at]]))) == []
+}
+
+test "a date is another item if its customer, clock, tier or rate differs" {
+  line = a_line("2027-01-06", 1)
+  other = each(
+    Invoice { ..an_invoice(2, [line]), customer: "ACME" },
+    an_invoice(2, [InvoiceLine { ..line, side: :outside }]),
+    an_invoice(2, [InvoiceLine { ..line, tier: 2 }]),
+    an_invoice(2, [a_line("2027-01-06", 1, rate: 60)]),
+  )
+  expect invoice_messages([an_invoice(1, [line]), other]) == []
+}
