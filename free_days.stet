@@ -12,6 +12,7 @@ import ./src/clock
 import ./src/contract
 import ./src/diary
 import ./src/invoice as issued
+import ./src/invoicing
 import ./src/ledger
 import ./src/movement
 import ./src/ranking
@@ -65,6 +66,7 @@ pub type NameKind = input.NameKind
 pub type LineFault = input.LineFault
 pub type Fee = tally.Fee
 pub type TotalTooLarge = bill.TotalTooLarge
+pub type CannotInvoice = invoicing.CannotInvoice
 
 pub data Statement is Json { as_of: Date, currency: Text, bills: List<Bill>, total: Money }
 
@@ -134,4 +136,13 @@ pub fn days(records: Records, as_of: Date, container: Str) -> Diary
   if trips.is_empty() { fail UnknownContainer { container } }
 
   Diary { container, currency: records.currency, days: diary.for_trips(trips, as_of) }
+}
+
+pub data NewInvoices is Json { as_of: Date, currency: Text, invoices: List<Invoice>, total: Money }
+
+// Returns the invoices that charge what's owed and isn't on record, and credit what's on record and
+// isn't owed. It keeps nothing, so add them to `records.invoices` before the next call.
+pub fn invoice(records: Records, as_of: Date) -> NewInvoices fails InvalidRecords | CannotInvoice {
+  invoices = invoicing.issue(trip.match_up(records), records.invoices, as_of)
+  NewInvoices { as_of, currency: records.currency, total: invoicing.total(invoices), invoices }
 }
