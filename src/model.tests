@@ -1,15 +1,16 @@
 // Compares the library with a slow, plain model on generated records. The model is written from
 // SPEC.md and NOTES.md, and uses only the library's types.
+import json
 import time { Date }
 import ./charges
 import ./contract { Contract }
 import ../free_days
-import ./generated { AnyDay, World, on }
-import ./invoice { Invoice }
+import ./generated { AnyDay, Few, Offset, World, on }
+import ./invoice { Invoice, InvoiceLine }
 import ./ledger { Side }
 import ./movement { Movement }
 import ./ranking { NextCharge, OpenContainer }
-import ./records { Records }
+import ./records { Records, Refusal }
 import ./relief { Weekday }
 import ./tally { Fee }
 import ./tariff { Money, Tariff, Treatment }
@@ -225,4 +226,158 @@ pub fn invoiced(invoices: [Invoice]) -> Map<Item, Int> {
   }
 
   counts
+}
+
+fn owed(records: Records, today: Date) -> Set<Item> {
+  var items = Set<Item>()
+  for trip in records.movements {
+    for day in model(records, trip, today, last: today).filter(day => day.cents > 0) {
+      fee = Fee {
+        customer: trip.customer,
+        container: trip.container,
+        side: day.side,
+        tier: day.tier,
+        rate: Money.units(day.cents),
+      }
+
+      items.add(Item { fee, date: day.date })
+    }
+  }
+
+  items
+}
+
+fn standing(invoices: [Invoice]) -> Set<Item> {
+  Set.of(invoiced(invoices).filter_map((item, times) => if times == 1 { item } else { none }))
+}
+
+// Starts a line at each item that doesn't follow another, and takes it as far as it goes.
+fn model_lines(items: Set<Item>, customer: Str, sign: Int) -> List<InvoiceLine> {
+  var lines = List<InvoiceLine>()
+  for item in items {
+    fee = item.fee
+    offset = item.date.day_number() - on(0).day_number()
+    if fee.customer != customer or items.has(Item { fee, date: on(offset - 1) }) { continue }
+
+    var count = 1
+    while items.has(Item { fee, date: on(offset + count) }) { count += 1 }
+    lines.push(InvoiceLine {
+      container: fee.container,
+      side: fee.side,
+      first: item.date,
+      last: on(offset + count - 1),
+      tier: fee.tier,
+      days: sign * count,
+      rate: fee.rate,
+      amount: fee.rate * (sign * count),
+    })
+  }
+
+  lines
+}
+
+fn model_invoices(records: Records, today: Date) -> List<Invoice> {
+  to_charge = owed(records, today).difference(standing(records.invoices))
+  to_credit = standing(records.invoices).difference(owed(records, today))
+  customers = Set.of(to_charge.union(to_credit).map(item => item.fee.customer)).keys()
+
+  var invoices = List<Invoice>()
+  for customer in customers.sorted() {
+    // Sorts are stable, so the rule that matters most goes last.
+    var lines = model_lines(to_charge, customer, 1) + model_lines(to_credit, customer, -1)
+    lines.sort_by(line => line.rate)
+    lines.sort_by(line => line.tier)
+    lines.sort_by(line => line.side.name)
+    lines.sort_by(line => line.days.sign())
+    lines.sort_by(line => line.first)
+    lines.sort_by(line => line.container)
+
+    number = ((records.invoices + invoices).map(issued => Int(issued.number)).max() else 0) + 1
+    total = lines.sum(line => line.amount)
+    invoices.push(Invoice { number, customer, date: today, lines, total })
+  }
+
+  invoices
+}
+
+// What the billing team learns between two rounds of invoices. A Few picks a movement.
+type Correction =
+  | late_refusal(Few, Offset)
+  | other_customer(Few)
+  | other_gate_out_day
+  | other_rates
+  | other_contracts(World)
+  | trip_removed(Few)
+
+fn correct(edit records: Records, correction: Correction) {
+  size = records.movements.size
+  if size == 0 { return }
+
+  match correction {
+    :late_refusal(nth, day) => {
+      records.refusals.push(Refusal {
+        container: records.movements[nth % size].container,
+        date: on(day),
+      })
+    }
+    :other_customer(nth) => {
+      edit trip = records.movements[nth % size]
+      trip.customer = if trip.customer == "acme" { "bolt" } else { "acme" }
+    }
+    :other_gate_out_day => for edit contract in records.contracts {
+      contract.terms.gate_out_day = if contract.terms.gate_out_day is :inside {
+        :outside
+      } else {
+        :inside
+      }
+    }
+    :other_rates => for edit contract in records.contracts {
+      if edit contract.terms.free_time is :shared(tariff) { tariff.tiers[0].rate += 1 }
+    }
+    :other_contracts(world) => records.contracts = world.records().contracts
+    :trip_removed(nth) => {
+      container = records.movements[nth % size].container
+      if records.movements.count(trip => trip.container == container) > 1 {
+        _ = records.movements.remove(nth % size)
+      }
+    }
+  }
+}
+
+type Rounds = List<(Offset, Correction?)> where it.size <= 6
+
+test "each round of invoices agrees with the model, and settles all that's owed" (
+  world: World,
+  rounds: Rounds,
+) {
+  var records = world.records(), offset = 0
+  for (wait, correction) in rounds {
+    if correction is some(news) { correct(edit records, news) }
+    offset += wait
+    today = on(offset)
+
+    issued = free_days.invoice(records, today)
+    expect issued.invoices == model_invoices(records, today)
+    expect issued.total == issued.invoices.sum(own => own.total)
+
+    // They're copied in as JSON, and in another order.
+    records.invoices = (records.invoices + issued.invoices).reversed()
+    records = Records.from_json(json.encode(records))
+    expect standing(records.invoices) == owed(records, today)
+    expect free_days.invoice(records, today).invoices == []
+
+    uninvoiced = Records { ..records, invoices: [] }
+    statement = free_days.charges(records, today)
+    expect statement == free_days.charges(uninvoiced, today)
+    expect free_days.rank(records, today) == free_days.rank(uninvoiced, today)
+    for trip in records.movements {
+      expect free_days.days(records, today, trip.container)
+        == free_days.days(uninvoiced, today, trip.container)
+    }
+
+    for customer in ["acme", "bolt"] {
+      expect records.invoices.filter(own => own.customer == customer).sum(own => own.total)
+        == statement.bills.filter(bill => bill.customer == customer).sum(bill => bill.charges.total)
+    }
+  }
 }
