@@ -11,6 +11,7 @@ type Command =
   | charges(Options)                // bill each trip, by clock and tier
   | rank(Options)                   // list open containers by what another day would cost
   | days(container: Text, Options)  // show how each of one container's days was priced
+  | invoice(Options)                // invoice each customer for what hasn't been invoiced yet
 
 data Options {
   records: cli.FileOrDash,  // a JSON file, or - for standard input
@@ -43,6 +44,9 @@ fn run(command: Command) -> Text {
     :days(container, options) => {
       render(free_days.days(read_records(options), options.as_of, container), options, report.diary)
     }
+    :invoice(options) => {
+      render(free_days.invoice(read_records(options), options.as_of), options, report.invoices)
+    }
   }
 }
 
@@ -64,6 +68,7 @@ fn main() -> u8 {
         complain(1, invalid.problems.map(problem => problem.text()))
       free_days.TotalTooLarge(too_large) => complain(1, ["{too_large}"])
       free_days.UnknownContainer(unknown) => complain(1, ["{unknown}"])
+      free_days.CannotInvoice(reason) => complain(1, ["{reason}"])
     }
   }
 

@@ -114,7 +114,7 @@ test "each command can print JSON" {
 
 test "bad records exit with 1, and print no bills" {
   with_tool(() => {
-    command = "{each("charges", "rank", "days AZRU2000022")} - --as-of 2027-01-07"
+    command = "{each("charges", "rank", "days AZRU2000022", "invoice")} - --as-of 2027-01-07"
     expect run_edited(command, `"customer": "Bolt"`, `"customer": 7`) == CommandResult {
       exit_code: 1,
       stderr: "free-days: \"movements[0].customer\": must be a string\n",
@@ -148,14 +148,15 @@ test "the last date, which has no next day, is refused" {
 
 test "a name can't add a line to a report" {
   with_tool(() => {
-    result = run_edited("{each("charges", "rank")} - --as-of 2027-01-07", "Bolt", `Bolt\nPaid`)
+    result =
+      run_edited("{each("charges", "rank", "invoice")} - --as-of 2027-01-07", "Bolt", `Bolt\nPaid`)
     expect result.stdout.contains("Bolt\u{fffd}Paid") and not result.stdout.contains("\nPaid")
   })
 }
 
 test "a hold whose release was forgotten doesn't wipe out a bill" {
   with_tool(() => {
-    command = "{each("charges", "rank", "days AZRU2000022")} - --as-of 2027-01-07"
+    command = "{each("charges", "rank", "days AZRU2000022", "invoice")} - --as-of 2027-01-07"
     forgotten = `"holds": [{ "container": "AZRU2000022", "placed": "2026-12-26" }, `
     expect run_edited(command, `"holds": [`, forgotten) == CommandResult {
       exit_code: 1,
@@ -167,7 +168,7 @@ test "a hold whose release was forgotten doesn't wipe out a bill" {
 
 test "a misspelled customer is refused if the customers are listed" {
   with_tool(() => {
-    command = "{each("charges", "rank", "days AZRU2000022")} - --as-of 2027-01-07"
+    command = "{each("charges", "rank", "days AZRU2000022", "invoice")} - --as-of 2027-01-07"
     misspelled = example.utf8_lossy().replace(`"Acme", "terminal"`, `"ACME", "terminal"`)
     input = misspelled.replace(`"holds"`, `"customers": ["Acme", "Bolt"], "holds"`)
     expect run_command(command, input: input) == CommandResult {
@@ -374,5 +375,246 @@ test "a charge on the 60th day is shown, and one on the 61st isn't" {
     + "\n"
   with_tool(() => {
     expect run_command("rank - --as-of 2027-01-05 --json", input: input) == CommandResult { stdout }
+  })
+}
+
+// The owner's cases for invoices have two contracts of their own.
+const invoiced_contracts: List<Text> = [
+  contract(
+    "general",
+    `"terms": {"free_time": {"separate": {"inside": {"free_days": 2, `
+      + `"tiers": [{"from_day": 1, "rate": 75}, {"from_day": 4, "rate": 150}]}, `
+      + `"outside": {"free_days": 1, `
+      + `"tiers": [{"from_day": 1, "rate": 40}, {"from_day": 3, "rate": 92.5}]}}}}`,
+  ),
+  contract(
+    "acme",
+    `"customer": "Acme", "terms": {"free_time": {"shared": {"free_days": 3, "tiers": `
+      + `[{"from_day": 1, "rate": 0}, {"from_day": 2, "rate": 60}, {"from_day": 6, "rate": 110}], `
+      + `"closed_days": "counted"}}}`,
+  ),
+]
+
+fn azru(
+  number: Int,
+  customer: Str,
+  discharged: Str,
+  gate_out: Str = "",
+  returned: Str = "",
+) -> Text {
+  var moves = ""
+  if gate_out != "" { moves.add(", \"gate_out\": \"{gate_out}\"") }
+  if returned != "" { moves.add(", \"returned\": \"{returned}\"") }
+  box(number, customer, discharged, moves).replace("BOX", "AZRU")
+}
+
+// Writes an invoice as the command does. Each line is given as a row of its table.
+fn invoice_json(number: Int, customer: Str, date: Str, total: Str, rows: [Str]) -> Text {
+  lines = rows.map(row => {
+    [container, side, first, last, tier, days, rate, amount] =
+      row.words().list() else panic("a row has eight cells")
+    "\{\"container\":\"{container}\",\"side\":\"{side}\",\"first\":\"{first}\",\"last\":\"{last}\","
+      + "\"tier\":{tier},\"days\":{days},\"rate\":{rate},\"amount\":{amount}}"
+  })
+
+  "\{\"number\":{number},\"customer\":\"{customer}\",\"date\":\"{date}\","
+    + "\"lines\":[{lines.join(",")}],\"total\":{total}}"
+}
+
+fn invoiced(movements: [Text], invoices: [Text], rest: Str = "") -> Text {
+  records(invoiced_contracts, movements, ", \"invoices\": [{invoices.join(", ")}]{rest}")
+}
+
+fn january_trips(acme_returned: Str = "") -> List<Text> {
+  [
+    azru(3, "Bolt", "2027-01-19"),
+    azru(2, "Acme", "2027-01-22", "2027-01-27", acme_returned),
+    azru(4, "Cole", "2027-01-28"),
+    azru(1, "Bolt", "2027-01-11", "2027-01-13", "2027-01-19"),
+  ]
+}
+
+fn acme_january(number: Int) -> Text {
+  invoice_json(number, "Acme", "2027-01-31", "460.00", [
+    "AZRU2 inside  2027-01-26 2027-01-27 2 2  60.00 120.00",
+    "AZRU2 outside 2027-01-28 2027-01-29 2 2  60.00 120.00",
+    "AZRU2 outside 2027-01-30 2027-01-31 3 2 110.00 220.00",
+  ])
+}
+
+fn bolt_january(number: Int) -> Text {
+  invoice_json(number, "Bolt", "2027-01-31", "1072.50", [
+    "AZRU1 inside  2027-01-13 2027-01-13 1 1  75.00  75.00",
+    "AZRU1 outside 2027-01-15 2027-01-15 1 1  40.00  40.00",
+    "AZRU1 outside 2027-01-18 2027-01-18 1 1  40.00  40.00",
+    "AZRU1 outside 2027-01-19 2027-01-19 2 1  92.50  92.50",
+    "AZRU3 inside  2027-01-21 2027-01-22 1 2  75.00 150.00",
+    "AZRU3 inside  2027-01-25 2027-01-25 1 1  75.00  75.00",
+    "AZRU3 inside  2027-01-26 2027-01-29 2 4 150.00 600.00",
+  ])
+}
+
+test "the first invoices charge every day that costs something" {
+  input = records(invoiced_contracts, january_trips())
+  stdout = """
+    Invoice 1 for Acme, 2027-01-31
+    container  clock    first       last        tier  days    rate  amount
+    AZRU2      inside   2027-01-26  2027-01-27     2     2   60.00  120.00
+    AZRU2      outside  2027-01-28  2027-01-29     2     2   60.00  120.00
+    AZRU2      outside  2027-01-30  2027-01-31     3     2  110.00  220.00
+    total                                                           460.00
+
+    Invoice 2 for Bolt, 2027-01-31
+    container  clock    first       last        tier  days    rate   amount
+    AZRU1      inside   2027-01-13  2027-01-13     1     1   75.00    75.00
+    AZRU1      outside  2027-01-15  2027-01-15     1     1   40.00    40.00
+    AZRU1      outside  2027-01-18  2027-01-18     1     1   40.00    40.00
+    AZRU1      outside  2027-01-19  2027-01-19     2     1   92.50    92.50
+    AZRU3      inside   2027-01-21  2027-01-22     1     2   75.00   150.00
+    AZRU3      inside   2027-01-25  2027-01-25     1     1   75.00    75.00
+    AZRU3      inside   2027-01-26  2027-01-29     2     4  150.00   600.00
+    total                                                           1072.50
+
+    Total as of 2027-01-31: 1532.50 USD
+
+    """
+  with_tool(() => {
+    expect run_command("invoice - --as-of 2027-01-31", input: input) == CommandResult { stdout }
+  })
+}
+
+test "the next month's invoices have only its days, and go on from the highest number" {
+  input = invoiced(
+    [
+      azru(3, "Bolt", "2027-01-19", "2027-02-01", "2027-02-02"),
+      azru(2, "Acme", "2027-01-22", "2027-01-27", "2027-02-02"),
+      azru(4, "Cole", "2027-01-28", "2027-01-29", "2027-02-01"),
+      azru(1, "Bolt", "2027-01-11", "2027-01-13", "2027-01-19"),
+    ],
+    [acme_january(1041), bolt_january(1007)],
+  )
+  stdout = `{"as_of":"2027-02-28","currency":"USD","invoices":[`
+    + `{"number":1042,"customer":"Acme","date":"2027-02-28","lines":[`
+    + `{"container":"AZRU2","side":"outside","first":"2027-02-01","last":"2027-02-02",`
+    + `"tier":3,"days":2,"rate":110.00,"amount":220.00}],"total":220.00},`
+    + `{"number":1043,"customer":"Bolt","date":"2027-02-28","lines":[`
+    + `{"container":"AZRU3","side":"inside","first":"2027-02-01","last":"2027-02-01",`
+    + `"tier":2,"days":1,"rate":150.00,"amount":150.00}],"total":150.00}],"total":370.00}`
+    + "\n"
+  with_tool(() => {
+    expect run_command("invoice - --as-of 2027-02-28 --json", input: input)
+      == CommandResult { stdout }
+  })
+}
+
+test "a late return or refusal is credited, and then there's nothing more to invoice" {
+  trips = january_trips(acme_returned: "2027-01-29")
+  refusal = `, "refusals": [{"container": "AZRU1", "date": "2027-01-15"}]`
+  charges = [acme_january(1), bolt_january(2)]
+  stdout = """
+    Invoice 3 for Acme, 2027-01-31
+    container  clock    first       last        tier  days    rate   amount
+    AZRU2      outside  2027-01-30  2027-01-31     3    -2  110.00  -220.00
+    total                                                           -220.00
+
+    Invoice 4 for Bolt, 2027-01-31
+    container  clock    first       last        tier  days   rate  amount
+    AZRU1      outside  2027-01-15  2027-01-15     1    -1  40.00  -40.00
+    AZRU1      outside  2027-01-19  2027-01-19     2    -1  92.50  -92.50
+    AZRU1      outside  2027-01-19  2027-01-19     1     1  40.00   40.00
+    total                                                          -92.50
+
+    Total as of 2027-01-31: -312.50 USD
+
+    """
+  credits = [
+    invoice_json(3, "Acme", "2027-01-31", "-220.00", [
+      "AZRU2 outside 2027-01-30 2027-01-31 3 -2 110.00 -220.00",
+    ]),
+    invoice_json(4, "Bolt", "2027-01-31", "-92.50", [
+      "AZRU1 outside 2027-01-15 2027-01-15 1 -1 40.00 -40.00",
+      "AZRU1 outside 2027-01-19 2027-01-19 2 -1 92.50 -92.50",
+      "AZRU1 outside 2027-01-19 2027-01-19 1  1 40.00  40.00",
+    ]),
+  ]
+  with_tool(() => {
+    command = "invoice - --as-of 2027-01-31"
+    expect run_command(command, input: invoiced(trips, charges, refusal))
+      == CommandResult { stdout }
+    expect run_command(command, input: invoiced(trips, credits[..] + charges, refusal))
+      == CommandResult { stdout: "Total as of 2027-01-31: 0.00 USD\n" }
+  })
+}
+
+test "a misspelled customer is credited, though it isn't on the list" {
+  misspelled = invoice_json(1, "ACME", "2027-01-31", "190.00", [
+    "AZRU2 inside  2027-01-20 2027-01-21 1 2 75.00 150.00",
+    "AZRU2 outside 2027-01-25 2027-01-25 1 1 40.00  40.00",
+  ])
+  trip = azru(2, "Acme", "2027-01-18", "2027-01-21", "2027-01-25")
+  input = invoiced([trip], [misspelled], `, "customers": ["Acme"]`)
+  stdout = `{"as_of":"2027-02-05","currency":"USD","invoices":[`
+    + `{"number":2,"customer":"ACME","date":"2027-02-05","lines":[`
+    + `{"container":"AZRU2","side":"inside","first":"2027-01-20","last":"2027-01-21",`
+    + `"tier":1,"days":-2,"rate":75.00,"amount":-150.00},`
+    + `{"container":"AZRU2","side":"outside","first":"2027-01-25","last":"2027-01-25",`
+    + `"tier":1,"days":-1,"rate":40.00,"amount":-40.00}],"total":-190.00},`
+    + `{"number":3,"customer":"Acme","date":"2027-02-05","lines":[`
+    + `{"container":"AZRU2","side":"outside","first":"2027-01-22","last":"2027-01-25",`
+    + `"tier":2,"days":4,"rate":60.00,"amount":240.00}],"total":240.00}],"total":50.00}`
+    + "\n"
+  with_tool(() => {
+    expect run_command("invoice - --as-of 2027-02-05 --json", input: input)
+      == CommandResult { stdout }
+  })
+}
+
+test "days that move to the other clock are credited and charged afresh, for a total of 0.00" {
+  all_inside = invoice_json(1, "Acme", "2027-01-31", "460.00", [
+    "AZRU2 inside 2027-01-26 2027-01-29 2 4  60.00 240.00",
+    "AZRU2 inside 2027-01-30 2027-01-31 3 2 110.00 220.00",
+  ])
+  empty = invoice_json(9, "Bolt", "2027-01-04", "0", [])
+  input = invoiced([azru(2, "Acme", "2027-01-22", "2027-01-27")], [all_inside, empty])
+  stdout = """
+    Invoice 10 for Acme, 2027-01-31
+    container  clock    first       last        tier  days    rate   amount
+    AZRU2      inside   2027-01-28  2027-01-29     2    -2   60.00  -120.00
+    AZRU2      outside  2027-01-28  2027-01-29     2     2   60.00   120.00
+    AZRU2      inside   2027-01-30  2027-01-31     3    -2  110.00  -220.00
+    AZRU2      outside  2027-01-30  2027-01-31     3     2  110.00   220.00
+    total                                                              0.00
+
+    Total as of 2027-01-31: 0.00 USD
+
+    """
+  with_tool(() => {
+    expect run_command("invoice - --as-of 2027-01-31", input: input) == CommandResult { stdout }
+  })
+}
+
+test "only invoice refuses a date before an invoice on record" {
+  input = invoiced(january_trips(), [acme_january(1041)])
+  stderr = "free-days: invoice 1041 is dated 2027-01-31, so an earlier date can't be invoiced\n"
+  with_tool(() => {
+    expect run_command("invoice - --as-of 2027-01-30", input: input)
+      == CommandResult { exit_code: 1, stderr }
+    expect run_command(
+      "{each("charges", "rank", "days AZRU2")} - --as-of 2027-01-30",
+      input: input,
+    ).exit_code == 0
+  })
+}
+
+test "every command refuses a day that's invoiced twice" {
+  again = invoice_json(3, "Bolt", "2027-01-31", "75.00", [
+    "AZRU3 inside 2027-01-22 2027-01-22 1 1 75.00 75.00",
+  ])
+  input = invoiced(january_trips(), [acme_january(1), bolt_january(2), again])
+  stderr = "free-days: AZRU3, on 2027-01-22: Bolt's charges less credits for inside tier 1 at "
+    + "75.00 come to 2, and not 0 or 1\n"
+  with_tool(() => {
+    command = "{each("charges", "rank", "days AZRU2", "invoice")} - --as-of 2027-01-31"
+    expect run_command(command, input: input) == CommandResult { exit_code: 1, stderr }
   })
 }

@@ -1,12 +1,19 @@
 // The library's results as tables for people to read.
-import free_days { Bill, ClockCharges, Diary, Ranking, Side, Statement }
+import free_days {
+  Bill, ClockCharges, Diary, Invoice, Money, NewInvoices, Ranking, Side, Statement,
+}
 import printf
+import time { Date }
 import unicode
 
 pub fn statement(statement: Statement) -> Text {
   var text = ""
   for bill in statement.bills { text.add("{heading(bill)}\n{breakdown(bill)}\n") }
-  text + "Total as of {statement.as_of}: {statement.total} {printable(statement.currency)}\n"
+  text + total_line(statement.as_of, statement.total, statement.currency)
+}
+
+fn total_line(as_of: Date, total: Money, currency: Str) -> Text {
+  "Total as of {as_of}: {total} {printable(currency)}\n"
 }
 
 fn heading(bill: Bill) -> Text {
@@ -63,6 +70,37 @@ pub fn diary(diary: Diary) -> Text {
 
   title = printable("Days of {diary.container}, in {diary.currency}")
   "{title}\n{unicode.format_table(rows, [:left, :left, :left, :right])}"
+}
+
+pub fn invoices(new: NewInvoices) -> Text {
+  var text = ""
+  for issued in new.invoices {
+    title = printable("Invoice {issued.number} for {issued.customer}, {issued.date}")
+    text.add("{title}\n{invoice_table(issued)}\n")
+  }
+
+  text + total_line(new.as_of, new.total, new.currency)
+}
+
+fn invoice_table(issued: Invoice) -> Text {
+  var rows: List<List<Text>> = [
+    ["container", "clock", "first", "last", "tier", "days", "rate", "amount"],
+  ]
+  for line in issued.lines {
+    rows.push([
+      line.container,
+      line.side.name,
+      "{line.first}",
+      "{line.last}",
+      "{line.tier}",
+      "{line.days}",
+      "{line.rate}",
+      "{line.amount}",
+    ])
+  }
+
+  rows.push(["total", "", "", "", "", "", "", "{issued.total}"])
+  unicode.format_table(rows, [:left, :left, :left, :left, :right, :right, :right, :right])
 }
 
 // Names come from the records, so they mustn't be able to add a line or drive the terminal.
