@@ -4,6 +4,7 @@ import json
 import os
 import subprocess
 import time
+from collections import Counter
 from datetime import date, timedelta
 
 CONTAINERS = 100_000
@@ -62,6 +63,29 @@ def a_large_year():
     assert len(bills) == CONTAINERS and sum(bill["charges"]["total"] for bill in bills) == total
     assert len(run("rank", *arguments).splitlines()) == 2 + CONTAINERS // 10
     assert len(run("days", "C1", *arguments).splitlines()) == 2 + 20
+    monthly_invoices("year.json", today, bills)
+
+
+def monthly_invoices(path, today, bills):
+    """Invoices each month up to `today`, and copies the invoices into the records as it goes."""
+    with open(path) as file:
+        records = json.dumps(json.load(file))
+
+    copied, invoiced = [], Counter()
+    for month in range(1, 14):
+        month_end = date(2026 + month // 12, month % 12 + 1, 1) - timedelta(1)
+        for invoice in json.loads(run("invoice", path, "--as-of", str(month_end), "--json"))["invoices"]:
+            copied.append(json.dumps(invoice))
+            invoiced[invoice["customer"]] += invoice["total"]
+        with open(path, "w") as file:
+            file.write(f'{records[:-1]}, "invoices": [{", ".join(copied)}]}}')
+
+    billed = Counter()
+    for bill in bills:
+        billed[bill["customer"]] += bill["charges"]["total"]
+    assert invoiced == billed
+    assert run("invoice", path, "--as-of", str(today)) == f"Total as of {today}: 0.00 USD\n"
+    assert json.loads(run("charges", path, "--as-of", str(today), "--json"))["bills"] == bills
 
 
 def the_longest_trip():
@@ -72,6 +96,7 @@ def the_longest_trip():
     assert run("charges", *arguments).endswith(f": {total}.00 USD\n")
     assert run("rank", *arguments).split()[-4:] == [f"{total}.00", "100.00", "9999-12-31", "100.00"]
     assert run("days", "C1", *arguments).count("\n") == 2 + 3_652_424
+    assert run("invoice", *arguments).endswith(f": {total}.00 USD\n")
 
 
 a_large_year()

@@ -60,6 +60,11 @@ test "a caller builds records, and reads every kind of answer" {
     == [:customs_hold, :terminal_closed, :return_refused]
   expect free_days.days(records, january(6), "B2") fails free_days.UnknownContainer { .. }
 
+  records.invoices = free_days.invoice(records, january(6)).invoices
+  expect records.invoices[0].lines[0].amount == 100
+  expect free_days.invoice(records, january(7)).total == 50
+  expect free_days.invoice(records, january(5)) fails free_days.CannotInvoice.later_invoice(1, _)
+
   records.contracts = []
   expect free_days.rank(records, january(6))
     fails free_days.InvalidRecords { problems: [:trip_without_contract(_)] }

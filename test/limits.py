@@ -6,7 +6,7 @@ import signal
 import subprocess
 
 
-def run(containers, as_of, stdout=subprocess.PIPE):
+def run(containers, as_of, stdout=subprocess.PIPE, command="charges"):
     """Bills containers that have paid the highest rate since the calendar began."""
     tariff = {"free_days": 0, "tiers": [{"from_day": 1, "rate": 10_000_000_000}]}
     records = {
@@ -18,7 +18,7 @@ def run(containers, as_of, stdout=subprocess.PIPE):
                        "terminal": "North", "equipment": "40HC", "discharged": "0000-01-01"}
                       for n in range(containers)],
     }
-    return subprocess.run([os.environ["PROGRAM"], "charges", "-", "--as-of", as_of], text=True,
+    return subprocess.run([os.environ["PROGRAM"], command, "-", "--as-of", as_of], text=True,
                           input=json.dumps(records), stdout=stdout, stderr=subprocess.PIPE)
 
 
@@ -29,6 +29,16 @@ def a_total_is_exact_or_refused():
 
     too_large = run(3, "9999-12-30")
     message = "free-days: the bills add up to more than 92233720368547758.07\n"
+    assert (too_large.returncode, too_large.stdout, too_large.stderr) == (1, "", message), too_large
+
+
+def an_invoice_is_exact_or_refused():
+    fits = run(2, "9999-12-30", command="invoice")
+    assert fits.returncode == 0, fits
+    assert fits.stdout.endswith(f": {2 * 3_652_424 * 10_000_000_000}.00 USD\n"), fits
+
+    too_large = run(3, "9999-12-30", command="invoice")
+    message = "free-days: the total of the invoice for Acme is too large to hold\n"
     assert (too_large.returncode, too_large.stdout, too_large.stderr) == (1, "", message), too_large
 
 
@@ -49,5 +59,6 @@ def a_closed_pipe_ends_it_quietly():
 
 
 a_total_is_exact_or_refused()
+an_invoice_is_exact_or_refused()
 lost_output_exits_with_3()
 a_closed_pipe_ends_it_quietly()
