@@ -1,5 +1,6 @@
 // An invoice, as it's issued and as it's kept on record.
 import time { Date }
+import ./agreement { times_invoiced, times_on }
 import ./ledger { Side }
 import ./tally { Fee, Run }
 import ./tariff { Money, Rate }
@@ -29,11 +30,46 @@ pub data Invoice {
 
 // Returns a run for each line. One that ends before it starts has no dates, and is left out.
 pub fn runs_of(invoices: [Invoice]) -> List<Run> {
-  var runs = List<Run>()
-  for issued in invoices {
-    for line in issued.lines {
-      if line.first <= line.last { runs.push(line.run(issued.customer)) }
+  claim tally.are_single(result)
+  claim every fee: Fee {
+    every day: Int {
+      tally.count(result, fee, day) == times_invoiced(invoices, fee, day)
     }
+  }
+
+  var runs = List<Run>()
+  for at, issued in invoices {
+    invariant tally.are_single(runs)
+    invariant every fee: Fee {
+      every day: Int {
+        tally.count(runs, fee, day) == times_invoiced(invoices[..at], fee, day)
+      }
+    }
+
+    runs.append(issued.runs())
+  }
+
+  runs
+}
+
+fn Invoice.runs(self) -> List<Run> {
+  claim tally.are_single(result)
+  claim every fee: Fee {
+    every day: Int {
+      tally.count(result, fee, day) == times_on(@lines, @customer, fee, day)
+    }
+  }
+
+  var runs = List<Run>()
+  for at, line in @lines {
+    invariant tally.are_single(runs)
+    invariant every fee: Fee {
+      every day: Int {
+        tally.count(runs, fee, day) == times_on(@lines[..at], @customer, fee, day)
+      }
+    }
+
+    if line.first <= line.last { runs.push(line.run(@customer)) }
   }
 
   runs

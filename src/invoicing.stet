@@ -43,14 +43,23 @@ pub fn total(invoices: [Invoice]) -> Money {
 // Returns what's owed less what stands.
 fn changes(trips: [Trip], on_record: [Invoice], as_of: Date) -> List<Run> {
   var runs = invoice.runs_of(on_record).map(run => Run { ..run, times: -run.times })
-  for trip in trips { runs.append(owed_for(trip, as_of)) }
+  for trip in trips {
+    invariant tally.are_single(runs)
+
+    runs.append(owed_for(trip, as_of))
+  }
+
   tally.net(runs)
 }
 
 // Returns the days of a trip that cost something.
 fn owed_for(trip: Trip, as_of: Date) -> List<Run> {
+  claim tally.are_single(result)
+
   var runs = List<Run>()
   for priced in diary.for_trip(trip, as_of) {
+    invariant tally.are_single(runs)
+
     tier = priced.tier else continue
     if priced.amount == 0 { continue }
 

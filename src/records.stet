@@ -251,14 +251,32 @@ fn Records.invoice_conflicts(self) -> List<Problem> {
   if @invoices.is_empty() { return [] }
 
   containers = Set.of(@movements.map(trip => Text(trip.container)))
-  repeated_numbers(@invoices)
-    + @invoices.flat_map(issued => mistakes_in(issued, containers))
-    + wrong_items(@invoices)
+  prove every container: Text {
+    containers.has(container) == agreement.is_known(container, @movements)
+  }
+
+  var mistakes = List<Problem>()
+  for at, issued in @invoices {
+    invariant mistakes.is_empty()
+      == every earlier in @invoices[..at] { agreement.is_sound(earlier, @movements) }
+
+    mistakes.append(mistakes_in(issued, containers))
+  }
+
+  repeated_numbers(@invoices) + mistakes + wrong_items(@invoices)
 }
 
 fn repeated_numbers(invoices: [Invoice]) -> List<Problem> {
+  claim result.is_empty() == agreement.have_own_numbers(invoices)
+
   var seen = Set<Int>(), repeated = Set<Int>()
-  for issued in invoices {
+  for at, issued in invoices {
+    invariant every number: Int {
+      seen.has(number) == invoices[..at].any(earlier => earlier.number == number)
+    }
+
+    invariant repeated.is_empty() == agreement.have_own_numbers(invoices[..at])
+
     if seen.has(issued.number) { repeated.add(issued.number) }
     seen.add(issued.number)
   }
@@ -267,11 +285,20 @@ fn repeated_numbers(invoices: [Invoice]) -> List<Problem> {
 }
 
 fn mistakes_in(issued: Invoice, containers: Set<Text>) -> List<Problem> {
+  claim result.is_empty()
+    == (issued.total.units == issued.lines.sum(line => line.amount.units)
+      and every line in issued.lines {
+        agreement.adds_up(line, issued.date) and containers.has(line.container)
+      })
+
   var problems = List<Problem>()
-  for line in issued.lines {
-    for fault in faults_of(line, issued.date, containers) {
-      problems.push(:wrong_invoice_line(issued.number, line, fault))
+  for at, line in issued.lines {
+    invariant problems.is_empty() == every earlier in issued.lines[..at] {
+      agreement.adds_up(earlier, issued.date) and containers.has(earlier.container)
     }
+
+    faults = faults_of(line, issued.date, containers)
+    problems.append(faults.map(fault => Problem.wrong_invoice_line(issued.number, line, fault)))
   }
 
   if invoice.sum_of(issued.lines.map(line => line.amount)) != issued.total {
@@ -282,6 +309,8 @@ fn mistakes_in(issued: Invoice, containers: Set<Text>) -> List<Problem> {
 }
 
 fn faults_of(line: InvoiceLine, date: Date, containers: Set<Text>) -> List<LineFault> {
+  claim result.is_empty() == (agreement.adds_up(line, date) and containers.has(line.container))
+
   var faults = List<LineFault>()
   dates = line.last.day_number() - line.first.day_number() + 1
   if dates < 1 {
@@ -298,7 +327,12 @@ fn faults_of(line: InvoiceLine, date: Date, containers: Set<Text>) -> List<LineF
 
 // Lists the items that are charged twice, or credited without being charged.
 fn wrong_items(invoices: [Invoice]) -> List<Problem> {
-  wrong = tally.net(invoice.runs_of(invoices)).filter(run => run.times != 1)
+  claim result.is_empty() == agreement.charge_once_at_most(invoices)
+
+  runs = invoice.runs_of(invoices)
+  netted = tally.net(runs)
+  proof tally.once_at_most(netted, runs)
+  wrong = netted.filter(run => run.times != 1)
   wrong.map(run => {
     first = Date.from_day_number(run.first)
     Problem.wrongly_invoiced(run.fee, first, Date.from_day_number(run.last), run.times)

@@ -1,5 +1,7 @@
 // Sets charges against credits. It works on runs of days, so a long line costs no more than a
 // short one.
+part proofs/tally
+
 import ./ledger { Side }
 import ./relief { Day }
 import ./tariff { Rate }
@@ -10,30 +12,105 @@ pub data Fee { customer: Text, container: Text, side: Side, tier: Int, rate: Rat
 // Charges a fee `times` times for each day from `first` through `last`. A credit is negative.
 pub data Run { fee: Fee, first: Day, last: Day, times: Int } where first <= last
 
+pub spec fn Run.has(self, fee: Fee, day: Int) -> Bool { @fee == fee and @first <= day <= @last }
+
+// An item's charges less its credits.
+pub spec fn count(runs: [Run], fee: Fee, day: Int) -> Int {
+  runs.sum(run => if run.has(fee, day) { run.times } else { 0 })
+}
+
+pub spec fn are_single(runs: [Run]) -> Bool {
+  every run in runs { run.times == 1 or run.times == -1 }
+}
+
+pub spec fn count_the_same(a: [Run], b: [Run]) -> Bool {
+  every fee: Fee {
+    every day: Day { count(a, fee, day) == count(b, fee, day) }
+  }
+}
+
+// Says whether the runs come to just this on each of its days, and not on the days either side.
+pub spec fn Run.is_longest_in(self, runs: [Run]) -> Bool {
+  @times != 0
+    and count(runs, @fee, @first) == @times
+    and (every day: Int {
+      if @first <= day <= @last { count(runs, @fee, day) == @times }
+    })
+    and count(runs, @fee, @first - 1) != @times
+    and count(runs, @fee, @last + 1) != @times
+}
+
 // Returns what the runs come to, as the longest runs that share no item and leave out those that
 // come to 0.
 pub fn net(runs: [Run]) -> List<Run> {
+  proved require are_single(runs)
+  claim count_the_same(result, runs) and every run in result { run.is_longest_in(runs) }
+
+  groups = runs.group_by(run => run.fee)
   var netted = List<Run>()
-  for fee, group in runs.group_by(run => run.fee) { netted.append(net_of_fee(fee, group)) }
+  for fee, group in groups {
+    invariant every other: Fee {
+      every day: Day {
+        count(netted, other, day) == if _rest.has(other) { 0 } else { count(runs, other, day) }
+      }
+    }
+
+    invariant every run in netted { run.is_longest_in(runs) }
+
+    prove group == runs.filter(run => run.fee == fee)
+    proof only_its_own_count(runs, fee)
+    netted.append(net_of_fee(fee, group))
+  }
+
   netted
 }
 
 // From `day` on, a fee is charged `change` more times.
 data Step { day: Int, change: Int }
 
-fn net_of_fee(fee: Fee, runs: [Run]) -> List<Run> {
+fn steps_for(fee: Fee, runs: [Run]) -> List<Step> {
+  proved require are_single(runs) and every run in runs { run.fee == fee }
+  claim are_steps_for(result, fee, runs) and are_in_order(result)
+
   var steps = List<Step>()
-  for run in runs {
+  for at, run in runs {
+    invariant are_steps_for(steps, fee, runs[..at])
+
     steps.push(Step { day: run.first, change: run.times })
     steps.push(Step { day: Int(run.last) + 1, change: -run.times })
   }
 
   steps.sort_by(step => step.day)
+  steps
+}
+
+fn net_of_fee(fee: Fee, runs: [Run]) -> List<Run> {
+  proved require are_single(runs) and every run in runs { run.fee == fee }
+  claim never panics
+  claim every day: Day { count(result, fee, day) == count(runs, fee, day) }
+  claim every run in result { run.fee == fee and run.is_longest_in(runs) }
 
   // The run that's being gathered began on `first`, and is charged `times` times.
-  var netted = List<Run>(), level = 0, first = 0, times = 0
+  var netted = List<Run>(), level = 0, first = -719_529, times = 0
+  steps = steps_for(fee, runs)
+  proof level_between(steps, 0, fee, runs)
   for at, step in steps {
+    invariant level == steps[..at].sum(done => done.change) and -at <= level <= at
+    invariant if at == steps.size { times == level } else { first < steps[at].day }
+    invariant if times != 0 { -719_528 <= first and count(runs, fee, first - 1) != times }
+    invariant every run in netted { run.fee == fee and run.is_longest_in(runs) }
+    invariant every day: Day {
+      count(netted, fee, day) == if day < first { count(runs, fee, day) } else { 0 }
+    }
+
+    invariant every day: Int {
+      if first <= day and (at == steps.size or day < steps[at].day) {
+        count(runs, fee, day) == times
+      }
+    }
+
     level += step.change
+    proof level_between(steps, at + 1, fee, runs)
     is_last_of_day = at + 1 == steps.size or steps[at + 1].day != step.day
     if is_last_of_day and level != times {
       if times != 0 { netted.push(Run { fee, first, last: step.day - 1, times }) }

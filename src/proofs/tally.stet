@@ -1,0 +1,66 @@
+// Lemmas for the claims in tally.stet.
+part of tally
+
+proof fn only_its_own_count(runs: [Run], fee: Fee) {
+  claim every day: Int {
+    count(runs.filter(run => run.fee == fee), fee, day) == count(runs, fee, day)
+  }
+}
+
+spec fn level_on(day: Int, steps: [Step]) -> Int {
+  steps.sum(step => if step.day <= day { step.change } else { 0 })
+}
+
+spec fn are_steps_for(steps: [Step], fee: Fee, runs: [Run]) -> Bool {
+  (every day: Int { level_on(day, steps) == count(runs, fee, day) })
+    and steps.sum(step => step.change) == 0
+    and every step in steps { -1 <= step.change <= 1 and -719_528 <= step.day <= 2_932_897 }
+}
+
+spec fn are_in_order(steps: [Step]) -> Bool {
+  every j, later in steps {
+    every i in 0..j { steps[i].day <= later.day }
+  }
+}
+
+spec fn is_between(day: Int, steps: [Step], at: Int) -> Bool {
+  (if 0 < at <= steps.size { steps[at - 1].day <= day })
+    and (if 0 <= at < steps.size { day < steps[at].day })
+}
+
+// Between two steps, the count is the sum of the steps so far.
+proof fn level_between(steps: [Step], at: Int, fee: Fee, runs: [Run]) {
+  require 0 <= at <= steps.size, are_in_order(steps), are_steps_for(steps, fee, runs)
+  claim every day: Int {
+    if is_between(day, steps, at) {
+      count(runs, fee, day) == steps[..at].sum(step => step.change)
+    }
+  } by {
+    level_on_day(steps, at, day)
+  }
+}
+
+proof fn level_on_day(steps: [Step], at: Int, day: Int) {
+  require 0 <= at <= steps.size, are_in_order(steps), is_between(day, steps, at)
+  claim level_on(day, steps) == steps[..at].sum(step => step.change)
+
+  prove every step in steps[..at] { step.day <= day }
+  prove every step in steps[at..] { day < step.day }
+  prove level_on(day, steps[..at]) == steps[..at].sum(step => step.change)
+  prove level_on(day, steps[at..]) == 0
+}
+
+pub proof fn once_at_most(netted: [Run], runs: [Run]) {
+  require count_the_same(netted, runs), every run in netted { run.is_longest_in(runs) }
+  claim (every run in netted { run.times == 1 }) == every fee: Fee {
+    every day: Day { 0 <= count(runs, fee, day) <= 1 }
+  }
+
+  prove every fee: Fee {
+    every day: Day {
+      if count(netted, fee, day) != 0 {
+        any run in netted { run.has(fee, day) }
+      }
+    }
+  }
+}
