@@ -1,8 +1,8 @@
 // Works out the invoices that bring those on record into line with what's owed.
 import time { Date }
-import ./diary
 import ./invoice { Invoice, InvoiceLine, InvoiceNumber }
-import ./tally { Fee, Run }
+import ./owed
+import ./tally { Run }
 import ./tariff { Money }
 import ./trip { Trip }
 
@@ -26,6 +26,8 @@ pub CannotInvoice is Shown {
 
 // Returns an invoice for each customer who has anything to be charged or credited.
 pub fn issue(trips: [Trip], on_record: [Invoice], as_of: Date) -> List<Invoice> {
+  proved require owed.are_apart(trips)
+
   // Going back would credit all the days since, as if they had never been owed.
   if on_record.max_by(issued => (issued.date, issued.number)) is some(latest)
       and as_of < latest.date {
@@ -42,45 +44,10 @@ pub fn total(invoices: [Invoice]) -> Money {
 
 // Returns what's owed less what stands.
 fn changes(trips: [Trip], on_record: [Invoice], as_of: Date) -> List<Run> {
-  var runs = invoice.runs_of(on_record).map(run => Run { ..run, times: -run.times })
-  for trip in trips {
-    invariant tally.are_single(runs)
+  proved require owed.are_apart(trips)
 
-    runs.append(owed_for(trip, as_of))
-  }
-
-  tally.net(runs)
-}
-
-// Returns the days of a trip that cost something.
-fn owed_for(trip: Trip, as_of: Date) -> List<Run> {
-  claim tally.are_single(result)
-
-  var runs = List<Run>()
-  for priced in diary.for_trip(trip, as_of) {
-    invariant tally.are_single(runs)
-
-    tier = priced.tier else continue
-    if priced.amount == 0 { continue }
-
-    day = priced.date.day_number()
-    fee = Fee {
-      customer: trip.movement.customer,
-      container: trip.movement.container,
-      side: priced.side,
-      tier,
-      rate: priced.amount,
-    }
-
-    // Netting would join these too, but only after holding a run for every day of every trip.
-    if runs.last() is some(run) and run.last + 1 == day and run.fee == fee {
-      runs[runs.size - 1].last = day
-    } else {
-      runs.push(Run { fee, first: day, last: day, times: 1 })
-    }
-  }
-
-  runs
+  undone = invoice.runs_of(on_record).map(run => Run { ..run, times: -run.times })
+  tally.net(undone + owed.for_trips(trips, as_of))
 }
 
 fn for_customers(runs: [Run], highest: Int, date: Date) -> List<Invoice> {

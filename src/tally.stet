@@ -19,6 +19,13 @@ pub spec fn count(runs: [Run], fee: Fee, day: Int) -> Int {
   runs.sum(run => if run.has(fee, day) { run.times } else { 0 })
 }
 
+// What the runs charge a customer, less what they credit, in hundredths.
+pub spec fn amount(runs: [Run], customer: Str) -> Int {
+  runs.sum(run => if run.fee.customer == customer { run.days() * run.fee.rate.units } else { 0 })
+}
+
+pub spec fn Run.days(self) -> Int { @times * (@last - @first + 1) }
+
 pub spec fn are_single(runs: [Run]) -> Bool {
   every run in runs { run.times == 1 or run.times == -1 }
 }
