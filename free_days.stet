@@ -15,9 +15,11 @@ import ./src/invoice as issued
 import ./src/invoicing
 import ./src/ledger
 import ./src/movement
+import ./src/owed
 import ./src/ranking
 import ./src/records as input
 import ./src/relief
+import ./src/settlement
 import ./src/tally
 import ./src/tariff
 import ./src/trip
@@ -143,6 +145,34 @@ pub data NewInvoices is Json { as_of: Date, currency: Text, invoices: List<Invoi
 // Returns the invoices that charge what's owed and isn't on record, and credit what's on record and
 // isn't owed. It keeps nothing, so add them to `records.invoices` before the next call.
 pub fn invoice(records: Records, as_of: Date) -> NewInvoices fails InvalidRecords | CannotInvoice {
+  claim never panics
+  claim (fails trip.InvalidRecords) == not trip.can_be_priced(records)
+  claim (fails invoicing.CannotInvoice.later_invoice(_, _))
+    == (trip.can_be_priced(records) and any earlier in records.invoices { as_of < earlier.date })
+  claim if succeeds {
+    result.as_of == as_of
+      and result.currency == records.currency
+      and settlement.are_right(result.invoices, records.invoices, trip.match_up(records), as_of)
+      and result.total.units == result.invoices.sum(new => new.total.units)
+  }
+
+  claim if fails invoicing.CannotInvoice.number_too_large {
+    any earlier in records.invoices { settlement.is_near_the_end(earlier.number) }
+  }
+
+  claim if fails invoicing.CannotInvoice.invoice_too_large(customer) {
+    not settlement.fits(
+      owed.billed_to(customer, trip.match_up(records), as_of)
+        - settlement.invoiced_to(customer, records.invoices)
+    )
+  }
+
+  claim if fails invoicing.CannotInvoice.total_too_large {
+    not settlement.fits(
+      invoicing.issue(trip.match_up(records), records.invoices, as_of).sum(new => new.total.units)
+    )
+  }
+
   invoices = invoicing.issue(trip.match_up(records), records.invoices, as_of)
   NewInvoices { as_of, currency: records.currency, total: invoicing.total(invoices), invoices }
 }

@@ -2,6 +2,7 @@
 import time { Date }
 import ./agreement { times_invoiced, times_on }
 import ./ledger { Side }
+import ./settlement { invoiced_to }
 import ./tally { Fee, Run }
 import ./tariff { Money, Rate }
 
@@ -28,6 +29,11 @@ pub data Invoice {
   total: Money,
 }
 
+pub spec fn Invoice.has_right_figures(self) -> Bool {
+  @total.units == @lines.sum(line => line.amount.units)
+    and every line in @lines { agreement.adds_up(line, @date) }
+}
+
 // Returns a run for each line. One that ends before it starts has no dates, and is left out.
 pub fn runs_of(invoices: [Invoice]) -> List<Run> {
   claim tally.are_single(result)
@@ -37,8 +43,20 @@ pub fn runs_of(invoices: [Invoice]) -> List<Run> {
     }
   }
 
+  claim if every issued in invoices { issued.has_right_figures() } {
+    every customer: Text {
+      tally.amount(result, customer) == invoiced_to(customer, invoices)
+    }
+  }
+
   var runs = List<Run>()
   for at, issued in invoices {
+    invariant if every other in invoices { other.has_right_figures() } {
+      every customer: Text {
+        tally.amount(runs, customer) == invoiced_to(customer, invoices[..at])
+      }
+    }
+
     invariant tally.are_single(runs)
     invariant every fee: Fee {
       every day: Int {
@@ -60,8 +78,21 @@ fn Invoice.runs(self) -> List<Run> {
     }
   }
 
+  claim if @has_right_figures() {
+    every customer: Text {
+      tally.amount(result, customer) == if customer == @customer { @total.units } else { 0 }
+    }
+  }
+
   var runs = List<Run>()
   for at, line in @lines {
+    invariant if @has_right_figures() {
+      every customer: Text {
+        tally.amount(runs, customer)
+          == if customer == @customer { @lines[..at].sum(done => done.amount.units) } else { 0 }
+      }
+    }
+
     invariant tally.are_single(runs)
     invariant every fee: Fee {
       every day: Int {

@@ -1,8 +1,12 @@
 // Works out the invoices that bring those on record into line with what's owed.
+part proofs/invoicing
+
 import time { Date }
+import ./agreement { times_invoiced, times_on }
 import ./invoice { Invoice, InvoiceLine, InvoiceNumber }
 import ./owed
-import ./tally { Run }
+import ./settlement { fits, invoiced_to }
+import ./tally { Fee, Run }
 import ./tariff { Money }
 import ./trip { Trip }
 
@@ -26,7 +30,22 @@ pub CannotInvoice is Shown {
 
 // Returns an invoice for each customer who has anything to be charged or credited.
 pub fn issue(trips: [Trip], on_record: [Invoice], as_of: Date) -> List<Invoice> {
-  proved require owed.are_apart(trips)
+  proved require owed.are_apart(trips), have_right_figures(on_record)
+  claim if succeeds { settlement.are_right(result, on_record, trips, as_of) }
+  claim (fails CannotInvoice.later_invoice(_, _)) == any issued in on_record { as_of < issued.date }
+  claim if fails CannotInvoice.invoice_too_large(customer) {
+    not fits(owed.billed_to(customer, trips, as_of) - invoiced_to(customer, on_record))
+  }
+
+  claim if fails CannotInvoice.number_too_large {
+    any issued in on_record { settlement.is_near_the_end(issued.number) }
+  }
+
+  claim never (fails CannotInvoice.total_too_large)
+  claim if settlement.settle(on_record, trips, as_of)
+      and every issued in on_record { issued.date <= as_of } {
+    succeeds and result.is_empty()
+  }
 
   // Going back would credit all the days since, as if they had never been owed.
   if on_record.max_by(issued => (issued.date, issued.number)) is some(latest)
@@ -35,45 +54,136 @@ pub fn issue(trips: [Trip], on_record: [Invoice], as_of: Date) -> List<Invoice> 
   }
 
   highest = on_record.map(issued => Int(issued.number)).max() else 0
-  for_customers(changes(trips, on_record, as_of), highest, as_of)
+  prove settlement.is_highest(highest, on_record)
+  runs = changes(trips, on_record, as_of)
+  prove if settlement.settle(on_record, trips, as_of) and runs.size > 0 {
+    tally.count(runs, runs[0].fee, runs[0].first) == 0
+  }
+
+  invoices = for_customers(runs, highest, as_of)
+  proof lines_are_longest(invoices, runs)
+  invoices
 }
 
 pub fn total(invoices: [Invoice]) -> Money {
+  spec exact = invoices.sum(issued => issued.total.units)
+  claim succeeds == fits(exact)
+  claim if succeeds { result.units == exact } else { fails CannotInvoice.total_too_large }
+
   invoice.sum_of(invoices.map(issued => issued.total)) else fail CannotInvoice.total_too_large
 }
 
 // Returns what's owed less what stands.
 fn changes(trips: [Trip], on_record: [Invoice], as_of: Date) -> List<Run> {
-  proved require owed.are_apart(trips)
+  proved require owed.are_apart(trips), have_right_figures(on_record)
+  claim tally.are_single(result) and every run in result { run.is_longest_in(result) }
+  claim every fee: Fee {
+    every day: Int {
+      tally.count(result, fee, day)
+        == Int(owed.is_owed(trips, as_of, fee, day)) - times_invoiced(on_record, fee, day)
+    }
+  }
 
-  undone = invoice.runs_of(on_record).map(run => Run { ..run, times: -run.times })
-  tally.net(undone + owed.for_trips(trips, as_of))
+  claim every customer: Text {
+    tally.amount(result, customer)
+      == owed.billed_to(customer, trips, as_of) - invoiced_to(customer, on_record)
+  }
+
+  undone = tally.opposites(invoice.runs_of(on_record))
+  runs = undone + owed.for_trips(trips, as_of)
+  prove every fee: Fee {
+    every day: Int {
+      tally.count(runs, fee, day)
+        == Int(owed.is_owed(trips, as_of, fee, day)) - times_invoiced(on_record, fee, day)
+    }
+  }
+
+  tally.net(runs)
 }
 
 fn for_customers(runs: [Run], highest: Int, date: Date) -> List<Invoice> {
+  proved require tally.are_single(runs), highest >= 0
+  claim never panics
+  claim if succeeds {
+    are_for(result, runs) and settlement.are_laid_out(result, date)
+  }
+
+  claim if succeeds and result.first() is some(first) { first.number == highest + 1 }
+  claim if runs.is_empty() { succeeds and result.is_empty() }
+  claim if fails CannotInvoice.number_too_large { settlement.is_near_the_end(highest) }
+
+  claim if fails CannotInvoice.invoice_too_large(customer) {
+    not fits(tally.amount(runs, customer))
+  }
+
+  claim succeeds
+    or (fails CannotInvoice.number_too_large)
+    or fails CannotInvoice.invoice_too_large(_)
+
   by_customer = runs.group_by(run => run.fee.customer)
   if by_customer.size > Int.max_value() - highest { fail CannotInvoice.number_too_large }
 
   var invoices = List<Invoice>()
-  for at, customer in by_customer.keys().sorted() {
-    invoices.push(for_customer(customer, by_customer[customer], highest + at + 1, date))
+  customers = by_customer.keys().sorted()
+  prove every j in 0..customers.size {
+    every i in 0..j { customers[i] < customers[j] }
   }
 
+  for at, customer in customers {
+    invariant invoices.size == at
+    invariant every i, issued in invoices {
+      issued.number == highest + i + 1
+        and issued.customer == customers[i]
+        and settlement.is_laid_out(issued, date)
+        and is_for(issued, runs)
+    }
+
+    own = by_customer[customer]
+    prove own == runs_for(customer, runs)
+    proof only_their_own(customer, runs)
+    invoices.push(for_customer(customer, own, highest + at + 1, date))
+  }
+
+  prove every run in runs { customers.has(run.fee.customer) }
+  prove every run in runs {
+    any issued in invoices { issued.customer == run.fee.customer }
+  }
+
+  proof one_each(invoices, runs)
   invoices
 }
 
 fn for_customer(customer: Str, runs: [Run], number: InvoiceNumber, date: Date) -> Invoice {
+  proved require tally.are_single(runs),
+    runs.size > 0,
+    every run in runs { run.fee.customer == customer }
+  claim never panics
+  claim if succeeds {
+    result.number == number
+      and result.customer == customer
+      and settlement.is_laid_out(result, date)
+      and is_for(result, runs)
+  } else {
+    (fails CannotInvoice.invoice_too_large(name) and name == customer)
+      and not fits(tally.amount(runs, customer))
+  }
+
   var lines = runs.map(run => line_for(run))
+  spec unsorted = lines
   lines.sort_by(line => {
     (line.container[..], line.first, line.days > 0, line.side is :outside, line.tier, line.rate)
   })
 
+  proof lines_match_runs(lines, unsorted, customer, runs)
   sum = invoice.sum_of(lines.map(line => line.amount))
     else fail CannotInvoice.invoice_too_large(customer)
   Invoice { number, customer, date, lines, total: sum }
 }
 
 fn line_for(run: Run) -> InvoiceLine {
+  claim never panics
+  claim if run.times == 1 or run.times == -1 { shows(result, run.fee.customer, run) }
+
   dates = run.last - run.first + 1
   days = if run.times < 0 { -dates } else { dates }
   InvoiceLine {

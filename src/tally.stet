@@ -32,7 +32,7 @@ pub spec fn are_single(runs: [Run]) -> Bool {
 
 pub spec fn count_the_same(a: [Run], b: [Run]) -> Bool {
   every fee: Fee {
-    every day: Day { count(a, fee, day) == count(b, fee, day) }
+    every day: Int { count(a, fee, day) == count(b, fee, day) }
   }
 }
 
@@ -47,17 +47,32 @@ pub spec fn Run.is_longest_in(self, runs: [Run]) -> Bool {
     and count(runs, @fee, @last + 1) != @times
 }
 
+// Returns a credit for each charge, and a charge for each credit.
+pub fn opposites(runs: [Run]) -> List<Run> {
+  proved require are_single(runs)
+  claim are_single(result)
+  claim every customer: Text { amount(result, customer) == -amount(runs, customer) }
+  claim every fee: Fee {
+    every day: Int { count(result, fee, day) == -count(runs, fee, day) }
+  }
+
+  runs.map(run => Run { ..run, times: -run.times })
+}
+
 // Returns what the runs come to, as the longest runs that share no item and leave out those that
 // come to 0.
 pub fn net(runs: [Run]) -> List<Run> {
   proved require are_single(runs)
   claim count_the_same(result, runs) and every run in result { run.is_longest_in(runs) }
+  claim every customer: Text { amount(result, customer) == amount(runs, customer) } by {
+    same_amounts(result, runs, customer)
+  }
 
   groups = runs.group_by(run => run.fee)
   var netted = List<Run>()
   for fee, group in groups {
     invariant every other: Fee {
-      every day: Day {
+      every day: Int {
         count(netted, other, day) == if _rest.has(other) { 0 } else { count(runs, other, day) }
       }
     }
@@ -94,7 +109,7 @@ fn steps_for(fee: Fee, runs: [Run]) -> List<Step> {
 fn net_of_fee(fee: Fee, runs: [Run]) -> List<Run> {
   proved require are_single(runs) and every run in runs { run.fee == fee }
   claim never panics
-  claim every day: Day { count(result, fee, day) == count(runs, fee, day) }
+  claim every day: Int { count(result, fee, day) == count(runs, fee, day) }
   claim every run in result { run.fee == fee and run.is_longest_in(runs) }
 
   // The run that's being gathered began on `first`, and is charged `times` times.
@@ -106,7 +121,7 @@ fn net_of_fee(fee: Fee, runs: [Run]) -> List<Run> {
     invariant if at == steps.size { times == level } else { first < steps[at].day }
     invariant if times != 0 { -719_528 <= first and count(runs, fee, first - 1) != times }
     invariant every run in netted { run.fee == fee and run.is_longest_in(runs) }
-    invariant every day: Day {
+    invariant every day: Int {
       count(netted, fee, day) == if day < first { count(runs, fee, day) } else { 0 }
     }
 

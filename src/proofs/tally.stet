@@ -64,3 +64,62 @@ pub proof fn once_at_most(netted: [Run], runs: [Run]) {
     }
   }
 }
+
+// The days before `end` that are charged this fee, less those that are credited.
+spec fn days_before(end: Int, runs: [Run], fee: Fee) -> Int {
+  runs.sum(run => if run.fee == fee {
+    run.times * max(min(run.last + 1, end) - run.first, 0)
+  } else {
+    0
+  })
+}
+
+proof fn one_more_day(runs: [Run], fee: Fee, day: Int) {
+  claim days_before(day + 1, runs, fee) == days_before(day, runs, fee) + count(runs, fee, day)
+}
+
+proof fn same_days(a: [Run], b: [Run], fee: Fee, end: Int) {
+  require count_the_same(a, b), -719_528 <= end <= 2_932_897
+  decreases end + 719_528
+  claim days_before(end, a, fee) == days_before(end, b, fee)
+
+  if end > -719_528 {
+    same_days(a, b, fee, end - 1)
+    one_more_day(a, fee, end - 1)
+    one_more_day(b, fee, end - 1)
+  }
+}
+
+spec fn without(fee: Fee, runs: [Run]) -> [Run] { runs.filter(run => run.fee != fee) }
+
+proof fn take_out(fee: Fee, runs: [Run], customer: Text) {
+  claim amount(runs, customer)
+    == amount(without(fee, runs), customer)
+      + if fee.customer == customer {
+        days_before(2_932_897, runs, fee) * fee.rate.units
+      } else {
+        0
+      }
+
+  claim every other: Fee {
+    every day: Int {
+      count(without(fee, runs), other, day)
+        == if other == fee { 0 } else { count(runs, other, day) }
+    }
+  }
+}
+
+// Runs that have the same items come to the same money. This takes them one fee at a time.
+proof fn same_amounts(a: [Run], b: [Run], customer: Text) {
+  require count_the_same(a, b)
+  decreases a.size + b.size
+  claim amount(a, customer) == amount(b, customer)
+
+  if a.size + b.size > 0 {
+    spec fee = if a.size > 0 { a[0].fee } else { b[0].fee }
+    same_days(a, b, fee, 2_932_897)
+    take_out(fee, a, customer)
+    take_out(fee, b, customer)
+    same_amounts(without(fee, a), without(fee, b), customer)
+  }
+}

@@ -1,0 +1,151 @@
+// Lemmas for the claims in invoicing.stet.
+part of invoicing
+
+pub spec fn have_right_figures(invoices: [Invoice]) -> Bool {
+  agreement.charge_once_at_most(invoices)
+    and every issued in invoices { issued.has_right_figures() }
+}
+
+spec fn shows(line: InvoiceLine, customer: Text, run: Run) -> Bool {
+  settlement.fee_of(line, customer) == run.fee
+    and line.first.day_number() == run.first
+    and line.last.day_number() == run.last
+    and agreement.sign_of(line) == run.times
+    and line.days == run.days()
+    and agreement.adds_up(line, line.last)
+}
+
+// Says whether the invoice has just its customer's runs.
+spec fn is_for(issued: Invoice, runs: [Run]) -> Bool {
+  opaque
+  has_runs(issued.lines, issued.customer, runs)
+    and issued.total.units == tally.amount(runs, issued.customer)
+}
+
+spec fn has_runs(lines: [InvoiceLine], customer: Text, runs: [Run]) -> Bool {
+  (every line in lines {
+    any run in runs { shows(line, customer, run) }
+  })
+    and every fee: Fee {
+      every day: Int {
+        times_on(lines, customer, fee, day)
+          == if fee.customer == customer { tally.count(runs, fee, day) } else { 0 }
+      }
+    }
+}
+
+spec fn are_for(invoices: [Invoice], runs: [Run]) -> Bool {
+  (every issued in invoices { is_for(issued, runs) })
+    and (every customer: Text {
+      invoiced_to(customer, invoices) == tally.amount(runs, customer)
+    })
+    and every fee: Fee {
+      every day: Int {
+        times_invoiced(invoices, fee, day) == tally.count(runs, fee, day)
+      }
+    }
+}
+
+spec fn runs_for(customer: Text, runs: [Run]) -> [Run] {
+  runs.filter(run => run.fee.customer == customer)
+}
+
+proof fn only_their_own(customer: Text, runs: [Run]) {
+  claim tally.amount(runs_for(customer, runs), customer) == tally.amount(runs, customer)
+  claim every issued: Invoice {
+    if issued.customer == customer and is_for(issued, runs_for(customer, runs)) {
+      is_for(issued, runs)
+    }
+  }
+
+  prove every fee: Fee {
+    every day: Int {
+      if fee.customer == customer {
+        tally.count(runs_for(customer, runs), fee, day) == tally.count(runs, fee, day)
+      }
+    }
+  }
+}
+
+proof fn lines_match_runs(
+  sorted: [InvoiceLine],
+  lines: [InvoiceLine],
+  customer: Text,
+  runs: [Run],
+) {
+  require is_permutation(sorted, lines), lines.size == runs.size
+  require every i, line in lines { shows(line, customer, runs[i]) }
+  claim has_runs(sorted, customer, runs)
+  claim sorted.sum(line => line.amount.units) == tally.amount(runs, customer)
+
+  prove lines.sum(line => line.amount.units) == tally.amount(runs, customer)
+  prove has_runs(lines, customer, runs)
+}
+
+spec fn have_own_customers(invoices: [Invoice]) -> Bool {
+  every j, later in invoices {
+    every i in 0..j { invoices[i].customer != later.customer }
+  }
+}
+
+proof fn one_each(invoices: [Invoice], runs: [Run]) {
+  require have_own_customers(invoices), every issued in invoices { is_for(issued, runs) }
+  require every run in runs {
+    any issued in invoices { issued.customer == run.fee.customer }
+  }
+
+  claim are_for(invoices, runs)
+
+  prove every customer: Text {
+    invoiced_to(customer, invoices) == tally.amount(runs, customer)
+  } by {
+    one_amount(invoices, runs, customer)
+  }
+
+  prove every fee: Fee {
+    every day: Int {
+      times_invoiced(invoices, fee, day) == tally.count(runs, fee, day)
+    }
+  } by {
+    one_count(invoices, runs, fee, day)
+  }
+}
+
+proof fn one_amount(invoices: [Invoice], runs: [Run], customer: Text) {
+  require have_own_customers(invoices), every issued in invoices { is_for(issued, runs) }
+  decreases invoices.size
+  claim invoiced_to(customer, invoices)
+    == if invoices.any(issued => issued.customer == customer) {
+      tally.amount(runs, customer)
+    } else {
+      0
+    }
+
+  if invoices.size > 0 { one_amount(invoices[..invoices.size - 1], runs, customer) }
+}
+
+proof fn one_count(invoices: [Invoice], runs: [Run], fee: Fee, day: Int) {
+  require have_own_customers(invoices), every issued in invoices { is_for(issued, runs) }
+  decreases invoices.size
+  claim times_invoiced(invoices, fee, day)
+    == if invoices.any(issued => issued.customer == fee.customer) {
+      tally.count(runs, fee, day)
+    } else {
+      0
+    }
+
+  if invoices.size > 0 { one_count(invoices[..invoices.size - 1], runs, fee, day) }
+}
+
+proof fn lines_are_longest(invoices: [Invoice], runs: [Run]) {
+  require are_for(invoices, runs), every run in runs { run.is_longest_in(runs) }
+  claim settlement.have_longest_lines(invoices)
+
+  prove every issued in invoices {
+    every line in issued.lines {
+      every run in runs {
+        if shows(line, issued.customer, run) { settlement.is_longest(line, run.fee, invoices) }
+      }
+    }
+  }
+}
