@@ -1,0 +1,116 @@
+// Proofs about invoices, in terms of the records and the library's calls. Nothing calls this code.
+part proofs/accounts
+
+import time { Date }
+import ./agreement { times_invoiced }
+import ./bill { Bill }
+import ./diary { PricedDay }
+import ../free_days
+import ./invoice { Invoice, InvoiceLine }
+import ./movement { Movement }
+import ./owed
+import ./ranking { Today }
+import ./records { Records }
+import ./settlement { invoiced_to }
+import ./tally { Fee }
+import ./trip { Trip }
+
+spec fn differ_only_in_invoices(a: Records, b: Records) -> Bool {
+  identical(a, Records { ..b, invoices: a.invoices })
+}
+
+// Says whether `after` is `before` with the new invoices copied in, in any order.
+spec fn copies_in(after: Records, before: Records, new: [Invoice]) -> Bool {
+  differ_only_in_invoices(after, before) and is_permutation(after.invoices, before.invoices + new)
+}
+
+pub proof fn new_invoices_are_accepted(before: Records, after: Records, as_of: Date) {
+  claim if free_days.invoice(before, as_of) returns new and copies_in(after, before, new.invoices) {
+    trip.can_be_priced(after)
+  }
+
+  if free_days.invoice(before, as_of) returns new and copies_in(after, before, new.invoices) {
+    stay_good(before, after, new.invoices, trip.match_up(before), as_of)
+    stay_accepted(after, before)
+  }
+}
+
+pub proof fn invoicing_again_gives_nothing(before: Records, after: Records, as_of: Date) {
+  claim if free_days.invoice(before, as_of) returns new and copies_in(after, before, new.invoices) {
+    free_days.invoice(after, as_of).invoices.is_empty()
+  }
+
+  if free_days.invoice(before, as_of) returns new and copies_in(after, before, new.invoices) {
+    new_invoices_are_accepted(before, after, as_of)
+    same_trips(after, before)
+    order_is_ignored(after.invoices, before.invoices + new.invoices)
+    prove every issued in new.invoices { issued.date == as_of }
+    prove every issued in after.invoices { issued.date <= as_of }
+    prove settlement.settle(after.invoices, trip.match_up(before), as_of)
+  }
+}
+
+// Says whether the diary charges just this item, on one of that customer's trips.
+spec fn is_charged(
+  fee: Fee,
+  day: Int,
+  days: [PricedDay],
+  movements: [Movement],
+  as_of: Date,
+) -> Bool {
+  (any priced in days { owed.shows(priced, fee, day) }) and any movement in movements {
+    owed.is_on(movement, fee)
+      and movement.discharged.day_number() <= day <= movement.last_day(as_of).day_number()
+  }
+}
+
+// `days` fails only for a container with no movement, which no accepted invoice names.
+pub proof fn each_day_stands_once(records: Records, as_of: Date, fee: Fee, day: Int) {
+  claim if free_days.invoice(records, as_of) returns new
+      and free_days.days(records, as_of, fee.container) returns listing {
+    times_invoiced(records.invoices + new.invoices, fee, day)
+      == Int(is_charged(fee, day, listing.days, records.movements, as_of))
+  }
+
+  if free_days.invoice(records, as_of) returns _
+      and free_days.days(records, as_of, fee.container) returns listing {
+    owed_if_charged(fee, day, listing.days, trip.match_up(records), records.movements, as_of)
+  }
+}
+
+pub proof fn invoices_add_up_to_the_bills(records: Records, as_of: Date, customer: Text) {
+  claim if free_days.invoice(records, as_of) returns new
+      and free_days.charges(records, as_of) returns statement {
+    invoiced_to(customer, records.invoices + new.invoices)
+      == statement.bills.sum(bill => if bill.customer == customer {
+        bill.charges.total.units
+      } else {
+        0
+      })
+  }
+
+  if free_days.invoice(records, as_of) returns _
+      and free_days.charges(records, as_of) returns statement {
+    bills_add_up(statement.bills, trip.match_up(records), as_of, customer)
+  }
+}
+
+pub proof fn invoices_change_no_price(
+  a: Records,
+  b: Records,
+  as_of: Date,
+  today: Today,
+  container: Str,
+) {
+  require differ_only_in_invoices(a, b), trip.can_be_priced(a), trip.can_be_priced(b)
+  claim if free_days.charges(a, as_of) returns statement {
+    free_days.charges(b, as_of) == statement
+  }
+
+  claim free_days.rank(a, today) == free_days.rank(b, today)
+  claim if free_days.days(a, as_of, container) returns listing {
+    free_days.days(b, as_of, container) == listing
+  }
+
+  same_trips(a, b)
+}

@@ -1,0 +1,161 @@
+// Lemmas for the claims in accounts.stet.
+part of accounts
+
+spec fn are_for(trips: [Trip], movements: [Movement]) -> Bool {
+  trips.size == movements.size and every i, matched in trips { matched.movement == movements[i] }
+}
+
+proof fn same_trips(a: Records, b: Records) {
+  require differ_only_in_invoices(a, b)
+  claim if trip.match_up(a) returns first and trip.match_up(b) returns second {
+    identical(first, second)
+  }
+
+  if trip.match_up(a) returns first and trip.match_up(b) returns second {
+    prove every i in 0..first.size { identical(first[i], second[i]) } by {
+      same_trip(first[i], second[i], a.movements[i], a, b)
+    }
+  }
+}
+
+proof fn same_trip(first: Trip, second: Trip, movement: Movement, a: Records, b: Records) {
+  require differ_only_in_invoices(a, b), first.is_for(movement, a), second.is_for(movement, b)
+  claim identical(first, second)
+
+  prove first.contract == second.contract
+}
+
+proof fn stay_accepted(after: Records, before: Records) {
+  require differ_only_in_invoices(after, before),
+    trip.can_be_priced(before),
+    agreement.has_good_invoices(after)
+  claim trip.can_be_priced(after)
+}
+
+proof fn order_is_ignored(a: [Invoice], b: [Invoice]) {
+  require is_permutation(a, b)
+  claim every fee: Fee {
+    every day: Int { times_invoiced(a, fee, day) == times_invoiced(b, fee, day) }
+  }
+
+  claim agreement.have_own_numbers(a) == agreement.have_own_numbers(b)
+}
+
+proof fn stay_good(before: Records, after: Records, new: [Invoice], trips: [Trip], as_of: Date) {
+  require copies_in(after, before, new),
+    agreement.has_good_invoices(before),
+    are_for(trips, before.movements)
+  require settlement.are_right(new, before.invoices, trips, as_of),
+    every issued in before.invoices { issued.date <= as_of }
+  claim agreement.has_good_invoices(after)
+
+  order_is_ignored(after.invoices, before.invoices + new)
+  prove agreement.have_own_numbers(before.invoices + new)
+  prove agreement.charge_once_at_most(after.invoices)
+  prove every issued in before.invoices { agreement.is_sound(issued, before.movements) }
+  prove every issued in new {
+    every line in issued.lines {
+      agreement.adds_up(line, as_of) and agreement.is_known(line.container, before.movements)
+    }
+  } by {
+    line_is_sound(line, issued.customer, new, before.invoices, trips, before.movements, as_of)
+  }
+
+  prove every issued in new { agreement.is_sound(issued, before.movements) }
+}
+
+// A new line's last item is either owed or on record, and both are past days of a known container.
+proof fn line_is_sound(
+  line: InvoiceLine,
+  customer: Text,
+  new: [Invoice],
+  on_record: [Invoice],
+  trips: [Trip],
+  movements: [Movement],
+  as_of: Date,
+) {
+  spec fee = settlement.fee_of(line, customer)
+  spec day = line.last.day_number()
+
+  require settlement.is_longest(line, fee, new),
+    settlement.settle(on_record + new, trips, as_of),
+    are_for(trips, movements)
+  require every issued in on_record {
+    issued.date <= as_of and agreement.is_sound(issued, movements)
+  }
+
+  claim agreement.adds_up(line, as_of) and agreement.is_known(line.container, movements)
+
+  prove times_invoiced(new, fee, day) != 0
+  prove times_invoiced(on_record + new, fee, day)
+    == times_invoiced(on_record, fee, day) + times_invoiced(new, fee, day)
+  if owed.is_owed(trips, as_of, fee, day) {
+    prove every matched in trips {
+      if owed.is_owed_for(matched, as_of, fee, day) {
+        day <= as_of.day_number() and matched.movement.container == fee.container
+      }
+    } by {
+      owed.owed_during_the_trip(matched, as_of, fee, day)
+    }
+  } else {
+    is_on_a_line(on_record, fee, day)
+  }
+}
+
+proof fn is_on_a_line(invoices: [Invoice], fee: Fee, day: Int) {
+  require times_invoiced(invoices, fee, day) != 0
+  claim any issued in invoices {
+    any line in issued.lines { agreement.has_item(line, fee, day) }
+  }
+}
+
+proof fn owed_if_charged(
+  fee: Fee,
+  day: Int,
+  days: [PricedDay],
+  trips: [Trip],
+  movements: [Movement],
+  as_of: Date,
+) {
+  require are_for(trips, movements),
+    diary.are_for_all(days, trip.of_container(trips, fee.container), as_of)
+  claim owed.is_owed(trips, as_of, fee, day) == is_charged(fee, day, days, movements, as_of)
+
+  prove every matched in trips {
+    owed.is_owed_for(matched, as_of, fee, day)
+      == is_charged(fee, day, days, [matched.movement], as_of)
+  } by {
+    one_owed_if_charged(fee, day, days, matched, as_of)
+  }
+}
+
+proof fn one_owed_if_charged(fee: Fee, day: Int, days: [PricedDay], trip: Trip, as_of: Date) {
+  spec own_days = diary.between(days, trip.movement.discharged, trip.movement.last_day(as_of))
+
+  require if trip.movement.container == fee.container { diary.are_for(own_days, trip, as_of) }
+
+  claim owed.is_owed_for(trip, as_of, fee, day)
+    == is_charged(fee, day, days, [trip.movement], as_of)
+
+  owed.owed_during_the_trip(trip, as_of, fee, day)
+  if trip.movement.container == fee.container {
+    owed.shown_if_owed(own_days, trip, as_of, fee, day)
+  }
+}
+
+proof fn bills_add_up(bills: [Bill], trips: [Trip], as_of: Date, customer: Text) {
+  require bill.are_for(bills, trips, as_of)
+  claim owed.billed_to(customer, trips, as_of)
+    == bills.sum(bill => if bill.customer == customer { bill.charges.total.units } else { 0 })
+
+  spec begun = trips.filter(trip => trip.movement.has_begun(as_of))
+  prove every trip in trips {
+    if not trip.movement.has_begun(as_of) { owed.cost_of(trip, as_of) == 0 }
+  }
+
+  prove owed.billed_to(customer, trips, as_of) == owed.billed_to(customer, begun, as_of)
+  prove every i, bill in bills {
+    bill.customer == begun[i].movement.customer
+      and bill.charges.total.units == owed.cost_of(begun[i], as_of)
+  }
+}
