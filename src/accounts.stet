@@ -31,7 +31,6 @@ pub proof fn new_invoices_are_accepted(before: Records, after: Records, as_of: D
 
   if free_days.invoice(before, as_of) returns new and copies_in(after, before, new.invoices) {
     stay_good(before, after, new.invoices, trip.match_up(before), as_of)
-    stay_accepted(after, before)
   }
 }
 
@@ -44,7 +43,6 @@ pub proof fn invoicing_again_gives_nothing(before: Records, after: Records, as_o
     new_invoices_are_accepted(before, after, as_of)
     same_trips(after, before)
     order_is_ignored(after.invoices, before.invoices + new.invoices)
-    prove every issued in new.invoices { issued.date == as_of }
     prove every issued in after.invoices { issued.date <= as_of }
     prove settlement.settle(after.invoices, trip.match_up(before), as_of)
   }

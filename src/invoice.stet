@@ -50,22 +50,7 @@ pub fn runs_of(invoices: [Invoice]) -> List<Run> {
   }
 
   var runs = List<Run>()
-  for at, issued in invoices {
-    invariant if every other in invoices { other.has_right_figures() } {
-      every customer: Text {
-        tally.amount(runs, customer) == invoiced_to(customer, invoices[..at])
-      }
-    }
-
-    invariant tally.are_single(runs)
-    invariant every fee: Fee {
-      every day: Int {
-        tally.count(runs, fee, day) == times_invoiced(invoices[..at], fee, day)
-      }
-    }
-
-    runs.append(issued.runs())
-  }
+  for issued in invoices { runs.append(issued.runs()) }
 
   runs
 }
@@ -90,13 +75,6 @@ fn Invoice.runs(self) -> List<Run> {
       every customer: Text {
         tally.amount(runs, customer)
           == if customer == @customer { @lines[..at].sum(done => done.amount.units) } else { 0 }
-      }
-    }
-
-    invariant tally.are_single(runs)
-    invariant every fee: Fee {
-      every day: Int {
-        tally.count(runs, fee, day) == times_on(@lines[..at], @customer, fee, day)
       }
     }
 

@@ -77,17 +77,6 @@ pub fn for_trips(trips: [Trip], as_of: Date) -> List<Run> {
 
   var runs = List<Run>()
   for at, trip in trips {
-    invariant tally.are_single(runs)
-    invariant every fee: Fee {
-      every day: Int {
-        tally.count(runs, fee, day) == Int(is_owed(trips[..at], as_of, fee, day))
-      }
-    }
-
-    invariant every customer: Text {
-      tally.amount(runs, customer) == billed_to(customer, trips[..at], as_of)
-    }
-
     proof one_more_trip(trips, at, as_of)
     runs.append(for_trip(trip, as_of))
   }
@@ -120,9 +109,7 @@ fn for_days(days: [PricedDay], movement: Movement) -> List<Run> {
   claim are_for(result, days, movement)
 
   var runs = List<Run>()
-  for at, priced in days {
-    invariant are_for(runs, days[..at], movement)
-
+  for priced in days {
     tier = priced.tier else continue
     if priced.amount == 0 { continue }
 

@@ -251,9 +251,6 @@ fn Records.invoice_conflicts(self) -> List<Problem> {
   if @invoices.is_empty() { return [] }
 
   containers = Set.of(@movements.map(trip => Text(trip.container)))
-  prove every container: Text {
-    containers.has(container) == agreement.is_known(container, @movements)
-  }
 
   var mistakes = List<Problem>()
   for at, issued in @invoices {

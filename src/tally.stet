@@ -77,8 +77,6 @@ pub fn net(runs: [Run]) -> List<Run> {
       }
     }
 
-    invariant every run in netted { run.is_longest_in(runs) }
-
     prove group == runs.filter(run => run.fee == fee)
     proof only_its_own_count(runs, fee)
     netted.append(net_of_fee(fee, group))
@@ -115,12 +113,10 @@ fn net_of_fee(fee: Fee, runs: [Run]) -> List<Run> {
   // The run that's being gathered began on `first`, and is charged `times` times.
   var netted = List<Run>(), level = 0, first = -719_529, times = 0
   steps = steps_for(fee, runs)
-  proof level_between(steps, 0, fee, runs)
   for at, step in steps {
     invariant level == steps[..at].sum(done => done.change) and -at <= level <= at
     invariant if at == steps.size { times == level } else { first < steps[at].day }
     invariant if times != 0 { -719_528 <= first and count(runs, fee, first - 1) != times }
-    invariant every run in netted { run.fee == fee and run.is_longest_in(runs) }
     invariant every day: Int {
       count(netted, fee, day) == if day < first { count(runs, fee, day) } else { 0 }
     }

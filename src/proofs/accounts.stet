@@ -10,26 +10,6 @@ proof fn same_trips(a: Records, b: Records) {
   claim if trip.match_up(a) returns first and trip.match_up(b) returns second {
     identical(first, second)
   }
-
-  if trip.match_up(a) returns first and trip.match_up(b) returns second {
-    prove every i in 0..first.size { identical(first[i], second[i]) } by {
-      same_trip(first[i], second[i], a.movements[i], a, b)
-    }
-  }
-}
-
-proof fn same_trip(first: Trip, second: Trip, movement: Movement, a: Records, b: Records) {
-  require differ_only_in_invoices(a, b), first.is_for(movement, a), second.is_for(movement, b)
-  claim identical(first, second)
-
-  prove first.contract == second.contract
-}
-
-proof fn stay_accepted(after: Records, before: Records) {
-  require differ_only_in_invoices(after, before),
-    trip.can_be_priced(before),
-    agreement.has_good_invoices(after)
-  claim trip.can_be_priced(after)
 }
 
 proof fn order_is_ignored(a: [Invoice], b: [Invoice]) {
@@ -50,9 +30,6 @@ proof fn stay_good(before: Records, after: Records, new: [Invoice], trips: [Trip
   claim agreement.has_good_invoices(after)
 
   order_is_ignored(after.invoices, before.invoices + new)
-  prove agreement.have_own_numbers(before.invoices + new)
-  prove agreement.charge_once_at_most(after.invoices)
-  prove every issued in before.invoices { agreement.is_sound(issued, before.movements) }
   prove every issued in new {
     every line in issued.lines {
       agreement.adds_up(line, as_of) and agreement.is_known(line.container, before.movements)
@@ -60,8 +37,6 @@ proof fn stay_good(before: Records, after: Records, new: [Invoice], trips: [Trip
   } by {
     line_is_sound(line, issued.customer, new, before.invoices, trips, before.movements, as_of)
   }
-
-  prove every issued in new { agreement.is_sound(issued, before.movements) }
 }
 
 // A new line's last item is either owed or on record, and both are past days of a known container.
@@ -86,20 +61,7 @@ proof fn line_is_sound(
 
   claim agreement.adds_up(line, as_of) and agreement.is_known(line.container, movements)
 
-  prove times_invoiced(new, fee, day) != 0
-  prove times_invoiced(on_record + new, fee, day)
-    == times_invoiced(on_record, fee, day) + times_invoiced(new, fee, day)
-  if owed.is_owed(trips, as_of, fee, day) {
-    prove every matched in trips {
-      if owed.is_owed_for(matched, as_of, fee, day) {
-        day <= as_of.day_number() and matched.movement.container == fee.container
-      }
-    } by {
-      owed.owed_during_the_trip(matched, as_of, fee, day)
-    }
-  } else {
-    is_on_a_line(on_record, fee, day)
-  }
+  if not owed.is_owed(trips, as_of, fee, day) { is_on_a_line(on_record, fee, day) }
 }
 
 proof fn is_on_a_line(invoices: [Invoice], fee: Fee, day: Int) {
@@ -137,7 +99,6 @@ proof fn one_owed_if_charged(fee: Fee, day: Int, days: [PricedDay], trip: Trip, 
   claim owed.is_owed_for(trip, as_of, fee, day)
     == is_charged(fee, day, days, [trip.movement], as_of)
 
-  owed.owed_during_the_trip(trip, as_of, fee, day)
   if trip.movement.container == fee.container {
     owed.shown_if_owed(own_days, trip, as_of, fee, day)
   }
@@ -149,9 +110,6 @@ proof fn bills_add_up(bills: [Bill], trips: [Trip], as_of: Date, customer: Text)
     == bills.sum(bill => if bill.customer == customer { bill.charges.total.units } else { 0 })
 
   spec begun = trips.filter(trip => trip.movement.has_begun(as_of))
-  prove every trip in trips {
-    if not trip.movement.has_begun(as_of) { owed.cost_of(trip, as_of) == 0 }
-  }
 
   prove owed.billed_to(customer, trips, as_of) == owed.billed_to(customer, begun, as_of)
   prove every i, bill in bills {

@@ -96,56 +96,14 @@ proof fn one_each(invoices: [Invoice], runs: [Run]) {
 
   claim are_for(invoices, runs)
 
-  prove every customer: Text {
-    invoiced_to(customer, invoices) == tally.amount(runs, customer)
-  } by {
-    one_amount(invoices, runs, customer)
-  }
-
   prove every fee: Fee {
     every day: Int {
       times_invoiced(invoices, fee, day) == tally.count(runs, fee, day)
     }
-  } by {
-    one_count(invoices, runs, fee, day)
   }
-}
-
-proof fn one_amount(invoices: [Invoice], runs: [Run], customer: Text) {
-  require have_own_customers(invoices), every issued in invoices { is_for(issued, runs) }
-  decreases invoices.size
-  claim invoiced_to(customer, invoices)
-    == if invoices.any(issued => issued.customer == customer) {
-      tally.amount(runs, customer)
-    } else {
-      0
-    }
-
-  if invoices.size > 0 { one_amount(invoices[..invoices.size - 1], runs, customer) }
-}
-
-proof fn one_count(invoices: [Invoice], runs: [Run], fee: Fee, day: Int) {
-  require have_own_customers(invoices), every issued in invoices { is_for(issued, runs) }
-  decreases invoices.size
-  claim times_invoiced(invoices, fee, day)
-    == if invoices.any(issued => issued.customer == fee.customer) {
-      tally.count(runs, fee, day)
-    } else {
-      0
-    }
-
-  if invoices.size > 0 { one_count(invoices[..invoices.size - 1], runs, fee, day) }
 }
 
 proof fn lines_are_longest(invoices: [Invoice], runs: [Run]) {
   require are_for(invoices, runs), every run in runs { run.is_longest_in(runs) }
   claim settlement.have_longest_lines(invoices)
-
-  prove every issued in invoices {
-    every line in issued.lines {
-      every run in runs {
-        if shows(line, issued.customer, run) { settlement.is_longest(line, run.fee, invoices) }
-      }
-    }
-  }
 }

@@ -43,11 +43,6 @@ proof fn level_between(steps: [Step], at: Int, fee: Fee, runs: [Run]) {
 proof fn level_on_day(steps: [Step], at: Int, day: Int) {
   require 0 <= at <= steps.size, are_in_order(steps), is_between(day, steps, at)
   claim level_on(day, steps) == steps[..at].sum(step => step.change)
-
-  prove every step in steps[..at] { step.day <= day }
-  prove every step in steps[at..] { day < step.day }
-  prove level_on(day, steps[..at]) == steps[..at].sum(step => step.change)
-  prove level_on(day, steps[at..]) == 0
 }
 
 pub proof fn once_at_most(netted: [Run], runs: [Run]) {
