@@ -1,6 +1,6 @@
 # Container Free Days
 
-Prices the days that a shipping container spends inside the terminal (demurrage) and outside it (detention). It picks each container's contract, runs the two clocks separately or from one shared allowance, excuses the days when a return was refused, and gives the charges by tier. It also ranks open containers by what another day would cost, and says when each will next be charged.
+Prices the days that a shipping container spends inside the terminal (demurrage) and outside it (detention). It picks each container's contract, runs the two clocks separately or from one shared allowance, excuses the days when a return was refused, and gives the charges by tier. It also ranks open containers by what another day would cost, and says when each will next be charged. And it invoices each customer for what hasn't been invoiced yet.
 
 ## The command
 `stet build` writes the program to tmp/main.
@@ -8,6 +8,7 @@ Prices the days that a shipping container spends inside the terminal (demurrage)
     tmp/main charges example/records.json --as-of 2027-01-07
     tmp/main rank example/records.json --as-of 2027-01-07
     tmp/main days AZRU1000011 example/records.json --as-of 2027-01-07
+    tmp/main invoice example/records.json --as-of 2027-01-07
 
 `charges` prints a bill like this one for each trip, `rank` lists the open containers, and `days` shows how each of one container's days was priced.
 
@@ -26,10 +27,65 @@ Prices the days that a shipping container spends inside the terminal (demurrage)
     AZRU3000033  Bolt      inside   225.00    150.00  2027-01-08   150.00
     AZRU2000022  Acme      outside  300.00    110.00  2027-01-08   110.00
 
-Add `--json` for JSON, and give `-` as the file to read standard input. The exit code is 1 if the records are wrong or lack the container, 2 for a bad command line or a file that can't be read, and 3 if output couldn't be written. A closed pipe, as after `| head`, ends the program quietly.
+Add `--json` for JSON, and give `-` as the file to read standard input. The exit code is 1 if the records are wrong or lack the container, or if they can't be invoiced. It's 2 for a bad command line or a file that can't be read, and 3 if output couldn't be written. A closed pipe, as after `| head`, ends the program quietly.
+
+## Invoicing
+`invoice` charges each day that's owed and hasn't been invoiced, and credits each that was invoiced and is no longer owed. A day whose customer, clock, tier or rate has changed is credited and charged afresh. Here are two months, starting from a copy of the example:
+
+    cp example/records.json records.json
+    tmp/main invoice records.json --as-of 2026-12-31
+
+    Invoice 1 for Bolt, 2026-12-31
+    container    clock    first       last        tier  days    rate  amount
+    AZRU1000011  inside   2026-12-18  2026-12-20     1     3   75.00  225.00
+    AZRU1000011  inside   2026-12-21  2026-12-22     2     2  150.00  300.00
+    AZRU1000011  outside  2026-12-28  2026-12-28     1     1   40.00   40.00
+    AZRU1000011  outside  2026-12-31  2026-12-31     1     1   40.00   40.00
+    total                                                             605.00
+
+    Total as of 2026-12-31: 605.00 USD
+
+The command writes no file. Run it with `--json`, and copy the invoices that it prints into the records' `invoices`:
+
+    "invoices": [
+      {"number":1,"customer":"Bolt","date":"2026-12-31","lines":[
+        {"container":"AZRU1000011","side":"inside","first":"2026-12-18","last":"2026-12-20","tier":1,"days":3,"rate":75.00,"amount":225.00},
+        {"container":"AZRU1000011","side":"inside","first":"2026-12-21","last":"2026-12-22","tier":2,"days":2,"rate":150.00,"amount":300.00},
+        {"container":"AZRU1000011","side":"outside","first":"2026-12-28","last":"2026-12-28","tier":1,"days":1,"rate":40.00,"amount":40.00},
+        {"container":"AZRU1000011","side":"outside","first":"2026-12-31","last":"2026-12-31","tier":1,"days":1,"rate":40.00,"amount":40.00}
+      ],"total":605.00}
+    ]
+
+In January a late refusal arrives, so add `{"container": "AZRU1000011", "date": "2026-12-28"}` to `refusals`. The next invoices credit that day, and charge January's:
+
+    tmp/main invoice records.json --as-of 2027-01-31
+
+    Invoice 2 for Acme, 2027-01-31
+    container    clock    first       last        tier  days    rate   amount
+    AZRU2000022  outside  2027-01-03  2027-01-07     1     5   60.00   300.00
+    AZRU2000022  outside  2027-01-08  2027-01-31     2    24  110.00  2640.00
+    total                                                             2940.00
+
+    Invoice 3 for Bolt, 2027-01-31
+    container    clock    first       last        tier  days    rate   amount
+    AZRU1000011  outside  2026-12-28  2026-12-28     1    -1   40.00   -40.00
+    AZRU1000011  outside  2027-01-04  2027-01-04     1     1   40.00    40.00
+    AZRU1000011  outside  2027-01-05  2027-01-05     2     1   92.50    92.50
+    AZRU3000033  inside   2027-01-05  2027-01-07     1     3   75.00   225.00
+    AZRU3000033  inside   2027-01-08  2027-01-31     2    24  150.00  3600.00
+    total                                                             3917.50
+
+    Total as of 2027-01-31: 6857.50 USD
+
+The records are all that it knows, which sets two limits:
+
+- **An invoice that's left off the records is charged again.** If a later one on record credits any of its days, the records are refused instead.
+- **A trip that's removed from the records is credited,** if its container has another. If it has none, the records are refused. So keep a trip for as long as you keep its invoices.
+
+`invoice` refuses an `--as-of` before the date of an invoice on record, and a sum or a number that's too large to hold. Every command refuses invoices that don't add up, or that charge the same thing twice. NOTES.md has the rules.
 
 ## The library
-free_days.stet has `charges`, `rank` and `days`, and names every type that they take, return or fail with. They read no files and no clock. In your own project, run `stet add DIR billing/free_days`, where DIR is this folder. Then build the `Records` in code, or read them from JSON:
+free_days.stet has `charges`, `rank`, `days` and `invoice`, and names every type that they take, return or fail with. They read no files and no clock. In your own project, run `stet add DIR billing/free_days`, where DIR is this folder. Then build the `Records` in code, or read them from JSON:
 
 ```stet
 import billing/free_days { Money, Records }
@@ -53,8 +109,11 @@ fn amount_owed(source: [u8], as_of: Date) -> Money {
 | [`refusals`] | `container`, and the `date` for which its return was refused |
 | [`customers`] | The name of every customer |
 | [`equipment`] | The name of every kind of equipment |
+| [`invoices`] | `number` (from 1), `customer`, `date`, `lines` (perhaps `[]`), `total` |
 
 If you give `customers` or `equipment`, records with such a name that isn't on the list are refused. **Without a list, a misspelling isn't caught:** a movement for `ACME` gets the line's general terms, and not those for `Acme`.
+
+An invoice's line has `container`, `side`, `first`, `last`, `tier`, `days`, `rate` and `amount`. It charges every date from `first` through `last`, or credits them if `days` is negative.
 
 A contract's `terms` have:
 
@@ -89,18 +148,29 @@ Proved of `charges`, `rank` and `days`, for all records and dates:
 - If a container stays where it is, its bill doesn't grow before the date of its next charge, and on that date it grows by just that amount. The date is within 60 days, and the amount is more than nothing. With no next charge, the bill doesn't grow for 60 days.
 - `days` has every day of the container's trips so far, once each and in order. The days between a bill's dates add up to that bill's total, and to its free, excused and charged days.
 
-The claims are on the three calls and the functions below them, and in src/promises.stet and src/guarantees.stet. They have their own definitions of a closed, held or excused day, of which contract fits and wins, of an open container and of a conflict, so a slip in the code can't change a claim with it.
+Proved of `invoice`, for all records and dates:
+
+- It never panics, and it refuses as invalid just the records that the other calls do. Of the rest, it refuses the date exactly when an invoice on record is later. Otherwise it fails only if a new invoice's total or their sum is too large to hold, or if a number on record is above 9,000,000,000,000,000,000.
+- The records are still accepted once the new invoices are added, in any order.
+- Then each day that costs something stands invoiced exactly once, to its trip's customer and at the clock, tier and rate that `days` shows. Nothing else stands.
+- Each customer's invoices then add up to their bills, and invoicing again for that date gives nothing.
+- A customer gets one new invoice at most, and it has at least one line. The invoices have the date that was asked for, are in order of name, and are numbered on from the highest on record, or from 1.
+- No new line repeats or undoes another, none could be a day longer, and they're in the order that NOTES.md gives. Each is its days times its rate, the lines add up to their invoice, and the invoices add up to the total.
+- Accepted records that differ only in their invoices get the same bills, ranking and days.
+
+The claims are on the four calls and the functions below them, and in src/promises.stet, src/guarantees.stet and src/accounts.stet. They have their own definitions of a closed, held or excused day, of which contract fits and wins, of an open container, of a conflict and of what's owed and what stands, so a slip in the code can't change a claim with it.
 
 The proofs start at a `Records` value and end at the value that a call returns. They don't cover running out of time or memory. Whether their definitions say what the owner means is for a reader to judge, starting with the rules in NOTES.md.
 
 Only tested:
 
-- Reading JSON, including the defaults, and printing tables and JSON.
+- Reading JSON, including the defaults, and printing tables and JSON. So it's only tested that printed invoices read back as they were.
 - The command line and the exit codes, and adding the library to another program.
 - Which conflicts are listed when records are refused, and their wording.
+- Which invoice is named when a date is too early, and that invoice numbers run out only at the very last one.
 - That records which were accepted before still get the same bills. The tests pin the example's.
-- Speed. The built program is run on 100,000 containers and 2,000 contracts, which takes under a second, on 64,000 containers with a contract and a listed name each, and on the longest possible trip. Days are priced one at a time, so an `--as-of` in the year 9999 takes about 30 ms for each open container, and `days` then needs about 1 GB.
+- Speed. The built program is run on 100,000 containers and 2,000 contracts, which takes under a second, on 64,000 containers with a contract and a listed name each, and on the longest possible trip. Days are priced one at a time, so an `--as-of` in the year 9999 takes about 30 ms for each open container, and `days` then needs about 1 GB. Those 100,000 containers are also invoiced for 13 months in turn, which takes up to about 1.5 s a month. Every command checks the invoices on record, and a year of these adds about half a second.
 
-The tests also compare all three calls with an independent model. Its generated records have two lines, customers, terminals and kinds of equipment, many competing contracts, and up to three trips for each container. The list of conflicts is compared with a model's too, on records that are generated with no care for whether they agree.
+The tests also compare all four calls with an independent model. Its generated records have two lines, customers, terminals and kinds of equipment, many competing contracts, and up to three trips for each container. They're invoiced up to six times, with corrections in between. The list of conflicts is compared with a model's too, on records that are generated with no care for whether they agree.
 
 Checked at run time, as each record is read or built: the range of each number, the order of its tiers and dates, and the spelling of a container number. Reading a bad one fails, and building one in code panics.

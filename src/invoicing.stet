@@ -90,7 +90,6 @@ fn changes(trips: [Trip], on_record: [Invoice], as_of: Date) -> List<Run> {
 
   undone = tally.opposites(invoice.runs_of(on_record))
   runs = undone + owed.for_trips(trips, as_of)
-
   tally.net(runs)
 }
 

@@ -1,3 +1,4 @@
+import json
 import ../free_days
 import ./helpers { a_line, a_movement, a_round_trip, an_invoice, date, records_of, two_tiers }
 import ./ledger { Terms }
@@ -102,6 +103,17 @@ test "a sum that's too large is refused" {
 
   records.invoices[0].customer = "Bolt"
   expect free_days.invoice(records, end) fails CannotInvoice.total_too_large
+}
+
+test "the longest lines and the largest credits read back from JSON" {
+  end = date("9999-12-31")
+  var records = records_of([a_round_trip("2027-01-04", "2027-01-04")])
+  records.invoices = [Invoice { ..an_invoice(1, [huge_line(1), huge_line(2)]), date: end }]
+  records.invoices += free_days.invoice(records, end).invoices
+
+  read_back = Records.from_json(json.encode(records))
+  expect read_back.invoices == records.invoices
+  expect free_days.invoice(read_back, end).invoices == []
 }
 
 test "only the whole of a sum has to fit" {

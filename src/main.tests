@@ -86,6 +86,51 @@ test "days shows how each day was priced" {
   })
 }
 
+test "invoice prints the two months in README.md" {
+  december = """
+    Invoice 1 for Bolt, 2026-12-31
+    container    clock    first       last        tier  days    rate  amount
+    AZRU1000011  inside   2026-12-18  2026-12-20     1     3   75.00  225.00
+    AZRU1000011  inside   2026-12-21  2026-12-22     2     2  150.00  300.00
+    AZRU1000011  outside  2026-12-28  2026-12-28     1     1   40.00   40.00
+    AZRU1000011  outside  2026-12-31  2026-12-31     1     1   40.00   40.00
+    total                                                             605.00
+
+    Total as of 2026-12-31: 605.00 USD
+
+    """
+  january = """
+    Invoice 2 for Acme, 2027-01-31
+    container    clock    first       last        tier  days    rate   amount
+    AZRU2000022  outside  2027-01-03  2027-01-07     1     5   60.00   300.00
+    AZRU2000022  outside  2027-01-08  2027-01-31     2    24  110.00  2640.00
+    total                                                             2940.00
+
+    Invoice 3 for Bolt, 2027-01-31
+    container    clock    first       last        tier  days    rate   amount
+    AZRU1000011  outside  2026-12-28  2026-12-28     1    -1   40.00   -40.00
+    AZRU1000011  outside  2027-01-04  2027-01-04     1     1   40.00    40.00
+    AZRU1000011  outside  2027-01-05  2027-01-05     2     1   92.50    92.50
+    AZRU3000033  inside   2027-01-05  2027-01-07     1     3   75.00   225.00
+    AZRU3000033  inside   2027-01-08  2027-01-31     2    24  150.00  3600.00
+    total                                                             3917.50
+
+    Total as of 2027-01-31: 6857.50 USD
+
+    """
+  with_tool(() => {
+    expect run_command("invoice records.json --as-of 2026-12-31")
+      == CommandResult { stdout: december }
+
+    printed = run_command("invoice records.json --as-of 2026-12-31 --json").stdout
+    copied = printed.trim_prefix(`{"as_of":"2026-12-31","currency":"USD",`)
+      .trim_suffix(`"total":605.00}` + "\n")
+    late = `"refusals": [{"container": "AZRU1000011", "date": "2026-12-28"}, `
+    expect run_edited("invoice - --as-of 2027-01-31", `"refusals": [`, "{copied}{late}")
+      == CommandResult { stdout: january }
+  })
+}
+
 test "each command can print JSON" {
   with_tool(() => {
     expect run_command("charges records.json --as-of 2026-12-18 --json").stdout

@@ -45,7 +45,7 @@ pub type LineFault =
   | wrong_amount
   | no_movement
 
-// Each of these could make a bill wrong, so nothing is priced until it's mended.
+// Each of these could make a bill or an invoice wrong, so nothing is priced until it's mended.
 pub type Problem =
   | repeated_contract(id: Text)
   | contract_without_calendar(id: Text, terminal: Text)

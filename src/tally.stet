@@ -110,7 +110,8 @@ fn net_of_fee(fee: Fee, runs: [Run]) -> List<Run> {
   claim every day: Int { count(result, fee, day) == count(runs, fee, day) }
   claim every run in result { run.fee == fee and run.is_longest_in(runs) }
 
-  // The run that's being gathered began on `first`, and is charged `times` times.
+  // The run that's being gathered began on `first`, and is charged `times` times. It starts as
+  // a run of nothing, from before the calendar's first day.
   var netted = List<Run>(), level = 0, first = -719_529, times = 0
   steps = steps_for(fee, runs)
   for at, step in steps {
