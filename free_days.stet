@@ -144,7 +144,9 @@ pub data NewInvoices is Json { as_of: Date, currency: Text, invoices: List<Invoi
 
 // Returns the invoices that charge what's owed and isn't on record, and credit what's on record and
 // isn't owed. It keeps nothing, so add them to `records.invoices` before the next call.
-pub fn invoice(records: Records, as_of: Date) -> NewInvoices fails InvalidRecords | CannotInvoice {
+// If `customers` is given, even as an empty list, only they are invoiced.
+pub fn invoice(records: Records, as_of: Date, customers: List<Text>? = none) -> NewInvoices
+    fails InvalidRecords | CannotInvoice {
   claim never panics
   claim (fails trip.InvalidRecords) == not trip.can_be_priced(records)
   claim (fails invoicing.CannotInvoice.later_invoice(_, _))
@@ -169,10 +171,14 @@ pub fn invoice(records: Records, as_of: Date) -> NewInvoices fails InvalidRecord
 
   claim if fails invoicing.CannotInvoice.total_too_large {
     not settlement.fits(
-      invoicing.issue(trip.match_up(records), records.invoices, as_of).sum(new => new.total.units)
+      invoicing.issue(trip.match_up(records), records.invoices, as_of, customers)
+        .sum(new => new.total.units)
     )
   }
 
-  invoices = invoicing.issue(trip.match_up(records), records.invoices, as_of)
+  trips = trip.match_up(records)
+  if customers is some(names) { invoicing.check_names(names, records) }
+
+  invoices = invoicing.issue(trips, records.invoices, as_of, customers)
   NewInvoices { as_of, currency: records.currency, total: invoicing.total(invoices), invoices }
 }

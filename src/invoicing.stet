@@ -5,6 +5,7 @@ import time { Date }
 import ./agreement { times_invoiced, times_on }
 import ./invoice { Invoice, InvoiceLine, InvoiceNumber }
 import ./owed
+import ./records { Records }
 import ./settlement { fits, invoiced_to }
 import ./tally { Fee, Run }
 import ./tariff { Money }
@@ -15,6 +16,7 @@ pub type CannotInvoice =
   | number_too_large
   | invoice_too_large(customer: Text)
   | total_too_large
+  | unknown_customers(names: List<Text>)
 
 pub CannotInvoice is Shown {
   fn text(self) -> Text {
@@ -24,12 +26,32 @@ pub CannotInvoice is Shown {
       :number_too_large => "the next invoice's number is too large to hold"
       :invoice_too_large(customer) => "the total of the invoice for {customer} is too large to hold"
       :total_too_large => "the sum of the new invoices is too large to hold"
+      :unknown_customers(names) => "the records have no customer \"{names.join("\" or \"")}\""
     }
   }
 }
 
-// Returns an invoice for each customer who has anything to be charged or credited.
-pub fn issue(trips: [Trip], on_record: [Invoice], as_of: Date) -> List<Invoice> {
+// A misspelled name would otherwise look like a customer who owes nothing.
+pub fn check_names(names: [Text], records: Records) {
+  var known = Set.of(records.customers else [])
+  for movement in records.movements { known.add(movement.customer) }
+  for issued in records.invoices { known.add(issued.customer) }
+  known.extend(records.contracts.filter_map(contract => contract.customer))
+
+  unknown = Set.of(names).difference(known)
+  if not unknown.is_empty() {
+    fail CannotInvoice.unknown_customers(unknown.keys().sorted())
+  }
+}
+
+// Returns an invoice for each of `customers`, or of everyone, who has anything to be charged or
+// credited.
+pub fn issue(
+  trips: [Trip],
+  on_record: [Invoice],
+  as_of: Date,
+  customers: List<Text>?,
+) -> List<Invoice> {
   proved require owed.are_apart(trips), have_right_figures(on_record)
   claim if succeeds { settlement.are_right(result, on_record, trips, as_of) }
   claim (fails CannotInvoice.later_invoice(_, _)) == any issued in on_record { as_of < issued.date }
@@ -54,7 +76,8 @@ pub fn issue(trips: [Trip], on_record: [Invoice], as_of: Date) -> List<Invoice> 
   }
 
   highest = on_record.map(issued => Int(issued.number)).max() else 0
-  runs = changes(trips, on_record, as_of)
+  var runs = changes(trips, on_record, as_of)
+  if customers is some(names) { runs = for_named(runs, Set.of(names)) }
   prove if settlement.settle(on_record, trips, as_of) and runs.size > 0 {
     tally.count(runs, runs[0].fee, runs[0].first) == 0
   }
@@ -91,6 +114,11 @@ fn changes(trips: [Trip], on_record: [Invoice], as_of: Date) -> List<Run> {
   undone = tally.opposites(invoice.runs_of(on_record))
   runs = undone + owed.for_trips(trips, as_of)
   tally.net(runs)
+}
+
+// Returns the named customers' changes. The rest wait for a later call.
+fn for_named(runs: [Run], named: Set<Text>) -> List<Run> {
+  runs.filter(run => named.has(run.fee.customer))
 }
 
 fn for_customers(runs: [Run], highest: Int, date: Date) -> List<Invoice> {

@@ -1,6 +1,9 @@
 import json
+import ./contract { Contract }
 import ../free_days
-import ./helpers { a_line, a_movement, a_round_trip, an_invoice, date, records_of, two_tiers }
+import ./helpers {
+  a_contract, a_line, a_movement, a_round_trip, an_invoice, date, records_of, two_tiers,
+}
 import ./ledger { Terms }
 import ./movement { Movement }
 import ./records { Records }
@@ -8,6 +11,11 @@ import ./tariff { Tariff, Tier, highest_rate }
 
 fn new_invoices(records: Records) -> List<Invoice> {
   free_days.invoice(records, date("2027-01-31")).invoices
+}
+
+fn numbers_for(records: Records, customers: List<Text>) -> List<Text> {
+  new = free_days.invoice(records, date("2027-01-31"), customers)
+  new.invoices.map(issued => "{issued.number} {issued.customer}")
 }
 
 fn lines_of(records: Records) -> List<Text> {
@@ -121,4 +129,52 @@ test "only the whole of a sum has to fit" {
   expect invoice.sum_of([most, most, -most]) == most
   expect invoice.sum_of([-most, -most, most, -0.01]) == Money.units(Int.min_value())
   expect invoice.sum_of([most, 0.01]) is none
+}
+
+test "named customers go in order of name, and their numbers go on from anyone's highest" {
+  var records = owed_by(["Dane", "Cole", "Bolt", "Acme"])
+  records.invoices = [an_invoice(40, [])]
+  expect numbers_for(records, ["Dane", "Bolt", "Dane"]) == ["41 Bolt", "42 Dane"]
+  expect numbers_for(records, []) == []
+}
+
+test "a name is known from a movement, a contract, an invoice or the list" {
+  var records = records_of([a_movement("2027-02-01")])
+  records.contracts.push(Contract { ..a_contract(), id: "bolt", customer: "Bolt" })
+  records.invoices = [Invoice { ..an_invoice(1, []), customer: "Cole" }]
+  expect numbers_for(records, ["Acme", "Bolt", "Cole"]) == []
+  expect numbers_for(records, ["Dane"]) fails CannotInvoice.unknown_customers(["Dane"])
+
+  records.customers = ["Acme", "Bolt", "Dane"]
+  expect numbers_for(records, ["Acme", "Bolt", "Cole", "Dane"]) == []
+}
+
+test "each name that doesn't match exactly is given once, and nothing is invoiced" {
+  expect numbers_for(owed_by(["Acme"]), [
+    "acme", "Acme", "Acme ", "", "acme", "Azure",
+  ]) fails CannotInvoice.unknown_customers(["", "Acme ", "Azure", "acme"])
+}
+
+test "other customers' records and dates are still checked" {
+  var records = owed_by(["Acme", "Bolt"])
+  records.invoices = [Invoice { ..an_invoice(7, []), date: date("2027-02-01") }]
+  expect numbers_for(records, ["Bolt"]) fails CannotInvoice.later_invoice(7, date("2027-02-01"))
+
+  records.movements[0].terminal = "South"
+  expect numbers_for(records, [each("Bolt", "bolt")]) fails free_days.InvalidRecords {
+    problems: [:trip_without_calendar(_)],
+  }
+}
+
+test "invoices that wait needn't fit, and take no numbers" {
+  end = date("9999-12-31")
+  var records = records_of([
+    a_round_trip("2027-01-04", "2027-01-04"),
+    Movement { ..a_round_trip("2027-01-04", "2027-01-06"), container: "B2", customer: "Bolt" },
+  ])
+  records.invoices = [1, 2, 3].map(n => Invoice { ..an_invoice(n, [huge_line(n)]), date: end })
+  records.invoices[0].number = Int.max_value() - 1
+
+  expect free_days.invoice(records, end, ["Bolt"]).invoices.map(own => (own.number, own.total))
+    == [(Int.max_value(), 50)]
 }
