@@ -17,6 +17,7 @@ pub type CannotInvoice =
   | invoice_too_large(customer: Text)
   | total_too_large
   | unknown_customers(names: List<Text>)
+  | invoiced_to_another(container: Text, date: Date, customer: Text)  // who isn't named
 
 pub CannotInvoice is Shown {
   fn text(self) -> Text {
@@ -27,6 +28,9 @@ pub CannotInvoice is Shown {
       :invoice_too_large(customer) => "the total of the invoice for {customer} is too large to hold"
       :total_too_large => "the sum of the new invoices is too large to hold"
       :unknown_customers(names) => "the records have no customer \"{names.join("\" or \"")}\""
+      :invoiced_to_another(container, date, customer) =>
+        "{container}, on {date}: still invoiced to \"{customer}\", "
+          + "so name that customer too, or the day would be billed twice"
     }
   }
 }
@@ -118,7 +122,23 @@ fn changes(trips: [Trip], on_record: [Invoice], as_of: Date) -> List<Run> {
 
 // Returns the named customers' changes. The rest wait for a later call.
 fn for_named(runs: [Run], named: Set<Text>) -> List<Run> {
-  runs.filter(run => named.has(run.fee.customer))
+  own = runs.filter(run => named.has(run.fee.customer))
+  waiting = runs.filter(run => run.times < 0 and not named.has(run.fee.customer))
+
+  // A day that has moved to a named customer can't be charged while its credit waits.
+  credits = waiting.group_by(run => run.fee.container)
+  for run in own {
+    if run.times < 0 { continue }
+
+    for credit in credits.get(run.fee.container) else [] {
+      if credit.first <= run.last and run.first <= credit.last {
+        date = Date.from_day_number(max(run.first, credit.first))
+        fail CannotInvoice.invoiced_to_another(run.fee.container, date, credit.fee.customer)
+      }
+    }
+  }
+
+  own
 }
 
 fn for_customers(runs: [Run], highest: Int, date: Date) -> List<Invoice> {

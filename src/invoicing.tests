@@ -178,3 +178,47 @@ test "invoices that wait needn't fit, and take no numbers" {
   expect free_days.invoice(records, end, ["Bolt"]).invoices.map(own => (own.number, own.total))
     == [(Int.max_value(), 50)]
 }
+
+// A1 is Bolt's, and is charged from the 22nd through the 25th. Acme was invoiced for these lines.
+fn moved_to_bolt(lines: List<InvoiceLine>) -> Records {
+  trip = Movement { ..a_round_trip("2027-01-20", "2027-01-25"), customer: "Bolt" }
+  Records { ..records_of([trip]), invoices: [an_invoice(1, lines)] }
+}
+
+test "a day isn't charged while it stands invoiced to a customer who isn't named" {
+  (first, days, shared) = each(
+    ("2027-01-20", 3, "2027-01-22"),
+    ("2027-01-23", 1, "2027-01-23"),
+    ("2027-01-25", 2, "2027-01-25"),
+    ("2027-01-01", 31, "2027-01-22"),
+  )
+  var records = moved_to_bolt([a_line(first, days, rate: each(0, 50))])
+  expect numbers_for(records, ["Bolt"]) fails CannotInvoice.invoiced_to_another(
+    "A1",
+    date(shared),
+    "Acme",
+  )
+  expect numbers_for(records, ["Bolt", "Acme"]) == ["2 Acme", "3 Bolt"]
+
+  // The credit needn't wait for the charge, and then the charge can go.
+  records.invoices += free_days.invoice(records, date("2027-01-31"), ["Acme"]).invoices
+  expect numbers_for(records, ["Bolt"]) == ["3 Bolt"]
+}
+
+test "a credit that waits for another day or container holds nothing up" {
+  other_container = InvoiceLine { ..a_line("2027-01-22", 4), container: "B2" }
+  var records = moved_to_bolt([a_line("2027-01-20", 2), a_line("2027-01-26", 2), other_container])
+  records.movements.push(Movement { ..a_movement("2027-01-31"), container: "B2" })
+  expect numbers_for(records, ["Bolt"]) == ["2 Bolt"]
+}
+
+test "a day that's on record for two other customers can be credited to one at a time" {
+  var records = moved_to_bolt([a_line("2027-01-22", 1)])
+  records.invoices.push(Invoice { ..records.invoices[0], number: 2, customer: "Cole" })
+  expect numbers_for(records, ["Cole"]) == ["3 Cole"]
+  expect numbers_for(records, ["Bolt", "Cole"]) fails CannotInvoice.invoiced_to_another(
+    "A1",
+    date("2027-01-22"),
+    "Acme",
+  )
+}

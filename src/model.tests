@@ -5,7 +5,7 @@ import time { Date }
 import ./charges
 import ./contract { Contract }
 import ../free_days
-import ./generated { AnyDay, Few, Offset, World, on }
+import ./generated { AnyDay, Customer, Few, Offset, World, on }
 import ./invoice { Invoice, InvoiceLine }
 import ./ledger { Side }
 import ./movement { Movement }
@@ -380,4 +380,51 @@ test "each round of invoices agrees with the model, and settles all that's owed"
         == statement.bills.filter(bill => bill.customer == customer).sum(bill => bill.charges.total)
     }
   }
+}
+
+// Takes the invoices of a run for everyone, throws the others' away, and renumbers the rest.
+fn model_invoices_for(names: [Text], records: Records, today: Date) -> List<Invoice> {
+  all = model_invoices(records, today)
+  var kept = all.filter(issued => names.has(issued.customer))
+  for at in 0..kept.size { kept[at].number = all[at].number }
+  kept
+}
+
+fn bill_a_day_twice(invoices: [Invoice]) -> Bool {
+  items = standing(invoices)
+  Set.of(items.map(item => (item.fee.container, item.date))).size < items.size
+}
+
+type Named = List<Customer> where it.size <= 3
+type NamedRounds = List<(Offset, Correction?, Named)> where it.size <= 6
+
+test "rounds for named customers agree with the model, and a run for everyone settles the rest" (
+  world: World,
+  rounds: NamedRounds,
+) {
+  var records = Records { ..world.records(), customers: ["acme", "bolt"] }, offset = 0
+  for (wait, correction, named) in rounds {
+    if correction is some(news) { correct(edit records, news) }
+    offset += wait
+    today = on(offset)
+    names = named.map(customer => Text(customer.name))
+
+    expected = model_invoices_for(names, records, today)
+    if bill_a_day_twice(records.invoices + expected) {
+      expect free_days.invoice(
+        records, today, names,
+      ) fails free_days.CannotInvoice.invoiced_to_another(_, _, other) and not names.has(other)
+      continue
+    }
+
+    issued = free_days.invoice(records, today, names)
+    expect issued.invoices == expected
+    expect issued.total == expected.sum(own => own.total)
+
+    records.invoices += issued.invoices
+    expect free_days.invoice(records, today, names).invoices == []
+  }
+
+  records.invoices += free_days.invoice(records, on(offset + 1)).invoices
+  expect standing(records.invoices) == owed(records, on(offset + 1))
 }
