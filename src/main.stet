@@ -11,7 +11,7 @@ type Command =
   | charges(Options)                // bill each trip, by clock and tier
   | rank(Options)                   // list open containers by what another day would cost
   | days(container: Text, Options)  // show how each of one container's days was priced
-  | invoice(Options)                // invoice each customer for what hasn't been invoiced yet
+  | invoice(Options, Choice)        // invoice each customer for what hasn't been invoiced yet
 
 data Options {
   records: cli.FileOrDash,  // a JSON file, or - for standard input
@@ -19,7 +19,13 @@ data Options {
   is_json: Bool,            // print JSON and not a table
 }
 
+data Choice {
+  customers: List<Text>,  // invoice only the customers that are named
+}
+
 Command is cli.Cli
+
+Choice is cli.Cli { customers as "--customer NAME" }
 
 Options is cli.Cli {
   records as "RECORDS", as_of as "--as-of DATE", is_json as "--json"
@@ -44,8 +50,10 @@ fn run(command: Command) -> Text {
     :days(container, options) => {
       render(free_days.days(read_records(options), options.as_of, container), options, report.diary)
     }
-    :invoice(options) => {
-      render(free_days.invoice(read_records(options), options.as_of), options, report.invoices)
+    :invoice(options, choice) => {
+      customers = if choice.customers.is_empty() { none } else { choice.customers }
+      new = free_days.invoice(read_records(options), options.as_of, customers)
+      render(new, options, report.invoices)
     }
   }
 }
