@@ -14,7 +14,7 @@ CUSTOMERS = 2_000
 def run(*arguments):
     started = time.monotonic()
     output = subprocess.run([os.environ["PROGRAM"], *arguments], check=True, stdout=subprocess.PIPE)
-    print(f"{' '.join(arguments)}: {time.monotonic() - started:.1f} s")
+    print(f"{' '.join(arguments[:7])}: {time.monotonic() - started:.1f} s")
     return output.stdout.decode()
 
 
@@ -63,7 +63,19 @@ def a_large_year():
     assert len(bills) == CONTAINERS and sum(bill["charges"]["total"] for bill in bills) == total
     assert len(run("rank", *arguments).splitlines()) == 2 + CONTAINERS // 10
     assert len(run("days", "C1", *arguments).splitlines()) == 2 + 20
+    half_of_the_customers(arguments)
     monthly_invoices("year.json", today, bills)
+
+
+def half_of_the_customers(arguments):
+    names = {f"customer {n}" for n in range(0, CUSTOMERS, 2)}
+    everyone = json.loads(run("invoice", *arguments, "--json"))["invoices"]
+    named = json.loads(run("invoice", *arguments, "--json", *(f"--customer={name}" for name in names)))
+
+    kept = [invoice for invoice in everyone if invoice["customer"] in names]
+    assert len(kept) == len(names)
+    assert named["invoices"] == [{**invoice, "number": at + 1} for at, invoice in enumerate(kept)]
+    assert named["total"] == sum(invoice["total"] for invoice in kept)
 
 
 def monthly_invoices(path, today, bills):
@@ -97,6 +109,7 @@ def the_longest_trip():
     assert run("rank", *arguments).split()[-4:] == [f"{total}.00", "100.00", "9999-12-31", "100.00"]
     assert run("days", "C1", *arguments).count("\n") == 2 + 3_652_424
     assert run("invoice", *arguments).endswith(f": {total}.00 USD\n")
+    assert run("invoice", *arguments, "--customer", "Acme").endswith(f": {total}.00 USD\n")
 
 
 a_large_year()

@@ -63,6 +63,9 @@ test "a caller builds records, and reads every kind of answer" {
   records.invoices = free_days.invoice(records, january(6)).invoices
   expect records.invoices[0].lines[0].amount == 100
   expect free_days.invoice(records, january(7)).total == 50
+  expect free_days.invoice(records, january(7), customers: ["Acme"]).total == 50
+  expect free_days.invoice(records, january(7), customers: ["acme"])
+    fails free_days.CannotInvoice.unknown_customers(["acme"])
   expect free_days.invoice(records, january(5)) fails free_days.CannotInvoice.later_invoice(1, _)
 
   records.contracts = []
