@@ -123,19 +123,13 @@ fn changes(trips: [Trip], on_record: [Invoice], as_of: Date) -> List<Run> {
 // Returns the named customers' changes. The rest wait for a later call.
 fn for_named(runs: [Run], named: Set<Text>) -> List<Run> {
   own = runs.filter(run => named.has(run.fee.customer))
-  waiting = runs.filter(run => run.times < 0 and not named.has(run.fee.customer))
 
   // A day that has moved to a named customer can't be charged while its credit waits.
-  credits = waiting.group_by(run => run.fee.container)
-  for run in own {
-    if run.times < 0 { continue }
-
-    for credit in credits.get(run.fee.container) else [] {
-      if credit.first <= run.last and run.first <= credit.last {
-        date = Date.from_day_number(max(run.first, credit.first))
-        fail CannotInvoice.invoiced_to_another(run.fee.container, date, credit.fee.customer)
-      }
-    }
+  charges = own.filter(run => run.times > 0)
+  waiting = runs.filter(run => run.times < 0 and not named.has(run.fee.customer))
+  if tally.find_overlap(charges, waiting) is some((charge, credit)) {
+    date = Date.from_day_number(max(charge.first, credit.first))
+    fail CannotInvoice.invoiced_to_another(charge.fee.container, date, credit.fee.customer)
   }
 
   own

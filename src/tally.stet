@@ -140,3 +140,27 @@ fn net_of_fee(fee: Fee, runs: [Run]) -> List<Run> {
 
   netted
 }
+
+// Returns a run from each list, if there are two that share a day of one container.
+pub fn find_overlap(take left: List<Run>, take right: List<Run>) -> (Run, Run)? {
+  left.sort_by(run => (run.fee.container[..], run.first))
+  right.sort_by(run => (run.fee.container[..], run.first))
+
+  // A run that ends before another starts also ends before all that are sorted after that one.
+  var i = 0, j = 0
+  while i < left.size and j < right.size {
+    if left[i].ends_before(right[j]) {
+      i += 1
+    } else if right[j].ends_before(left[i]) {
+      j += 1
+    } else {
+      return (left[i], right[j])
+    }
+  }
+
+  none
+}
+
+fn Run.ends_before(self, other: Run) -> Bool {
+  (@fee.container[..], @last) < (other.fee.container[..], other.first)
+}

@@ -42,3 +42,33 @@ test "netting agrees with a count of each day" (sketches: List<(Offset, Few, Boo
 
   expect net(runs).sorted_by(run => run.fee.tier) == expected
 }
+
+fn runs_from(sketches: [(Few, Offset, Few)]) -> List<Run> {
+  sketches.map(((container, first, more)) => {
+    var run = a_run(first, first + more, 1)
+    run.fee.container = "A{container}"
+    run
+  })
+}
+
+fn days_of(runs: [Run]) -> Set<(Text, Int)> {
+  var days = Set<(Text, Int)>()
+  for run in runs {
+    for day in run.first..=run.last { days.add((run.fee.container, day)) }
+  }
+
+  days
+}
+
+test "an overlap is found just when the lists share a container's day" (
+  left: List<(Few, Offset, Few)>,
+  right: List<(Few, Offset, Few)>,
+) {
+  match find_overlap(runs_from(left), runs_from(right)) {
+    none => expect not days_of(runs_from(left)).has_any(days_of(runs_from(right)))
+    some((a, b)) => {
+      expect runs_from(left).has(a) and runs_from(right).has(b)
+      expect days_of([a]).has_any(days_of([b]))
+    }
+  }
+}

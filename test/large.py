@@ -29,11 +29,11 @@ def movement(container, customer, discharged, **moves):
             "equipment": "40HC", "discharged": discharged, **moves}
 
 
-def save(path, contracts, movements, holds=(), refusals=()):
+def save(path, contracts, movements, holds=(), refusals=(), **rest):
     with open(path, "w") as file:
         json.dump({"currency": "USD", "terminals": {"North": {"closed_weekdays": ["sunday"]}},
                    "contracts": contracts, "movements": movements, "holds": holds,
-                   "refusals": refusals}, file)
+                   "refusals": refusals, **rest}, file)
 
 
 def price(counted_days):
@@ -112,5 +112,25 @@ def the_longest_trip():
     assert run("invoice", *arguments, "--customer", "Acme").endswith(f": {total}.00 USD\n")
 
 
+def many_charges_beside_many_credits():
+    """Comparing each of a container's charges with each credit that waits would take minutes."""
+    weekdays = contract("general", "0000-01-01")
+    weekdays["terms"]["free_time"]["shared"]["closed_days"] = "excused"
+    arguments = ["weeks.json", "--as-of", "9999-12-30", "--json"]
+
+    mistaken = movement("C1", "Acme", "0000-01-01", gate_out="0000-01-01", returned="4999-12-31")
+    save("weeks.json", [weekdays], [mistaken])
+    invoices = json.loads(run("invoice", *arguments))["invoices"]
+    save("weeks.json", [weekdays], [movement("C1", "Bolt", "5000-01-01")], invoices=invoices)
+
+    started = time.monotonic()
+    _, to_bolt = json.loads(run("invoice", *arguments))["invoices"]
+    halfway = time.monotonic()
+    named = json.loads(run("invoice", *arguments, "--customer", "Bolt"))["invoices"]
+    assert time.monotonic() - halfway < 20 * (halfway - started)
+    assert named == [{**to_bolt, "number": 2}]
+
+
 a_large_year()
 the_longest_trip()
+many_charges_beside_many_credits()
