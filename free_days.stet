@@ -149,13 +149,38 @@ pub fn invoice(records: Records, as_of: Date, customers: List<Text>? = none) -> 
     fails InvalidRecords | CannotInvoice {
   claim never panics
   claim (fails trip.InvalidRecords) == not trip.can_be_priced(records)
+  claim (fails invoicing.CannotInvoice.unknown_customers(_))
+    == (trip.can_be_priced(records) and not settlement.are_known(customers, records))
   claim (fails invoicing.CannotInvoice.later_invoice(_, _))
-    == (trip.can_be_priced(records) and any earlier in records.invoices { as_of < earlier.date })
+    == (trip.can_be_priced(records)
+      and settlement.are_known(customers, records)
+      and any earlier in records.invoices { as_of < earlier.date })
   claim if succeeds {
     result.as_of == as_of
       and result.currency == records.currency
-      and settlement.are_right(result.invoices, records.invoices, trip.match_up(records), as_of)
+      and settlement.are_right(
+        result.invoices,
+        records.invoices,
+        trip.match_up(records),
+        as_of,
+        customers,
+      )
       and result.total.units == result.invoices.sum(new => new.total.units)
+  }
+
+  claim if fails invoicing.CannotInvoice.invoiced_to_another(container, date, customer) {
+    any fee: Fee {
+      fee.container == container
+        and fee.customer == customer
+        and settlement.is_in_the_way(
+          fee,
+          date.day_number(),
+          records.invoices,
+          trip.match_up(records),
+          as_of,
+          customers,
+        )
+    }
   }
 
   claim if fails invoicing.CannotInvoice.number_too_large {
@@ -163,10 +188,11 @@ pub fn invoice(records: Records, as_of: Date, customers: List<Text>? = none) -> 
   }
 
   claim if fails invoicing.CannotInvoice.invoice_too_large(customer) {
-    not settlement.fits(
-      owed.billed_to(customer, trip.match_up(records), as_of)
-        - settlement.invoiced_to(customer, records.invoices)
-    )
+    settlement.is_chosen(customer, customers)
+      and not settlement.fits(
+        owed.billed_to(customer, trip.match_up(records), as_of)
+          - settlement.invoiced_to(customer, records.invoices)
+      )
   }
 
   claim if fails invoicing.CannotInvoice.total_too_large {

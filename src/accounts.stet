@@ -11,7 +11,7 @@ import ./movement { Movement }
 import ./owed
 import ./ranking { Today }
 import ./records { Records }
-import ./settlement { invoiced_to }
+import ./settlement { invoiced_to, is_chosen }
 import ./tally { Fee }
 import ./trip { Trip }
 
@@ -24,27 +24,41 @@ spec fn copies_in(after: Records, before: Records, new: [Invoice]) -> Bool {
   differ_only_in_invoices(after, before) and is_permutation(after.invoices, before.invoices + new)
 }
 
-pub proof fn new_invoices_are_accepted(before: Records, after: Records, as_of: Date) {
-  claim if free_days.invoice(before, as_of) returns new and copies_in(after, before, new.invoices) {
+pub proof fn new_invoices_are_accepted(
+  before: Records,
+  after: Records,
+  as_of: Date,
+  customers: List<Text>?,
+) {
+  claim if free_days.invoice(before, as_of, customers) returns new
+      and copies_in(after, before, new.invoices) {
     trip.can_be_priced(after)
   }
 
-  if free_days.invoice(before, as_of) returns new and copies_in(after, before, new.invoices) {
-    stay_good(before, after, new.invoices, trip.match_up(before), as_of)
+  if free_days.invoice(before, as_of, customers) returns new
+      and copies_in(after, before, new.invoices) {
+    stay_good(before, after, new.invoices, trip.match_up(before), as_of, customers)
   }
 }
 
-pub proof fn invoicing_again_gives_nothing(before: Records, after: Records, as_of: Date) {
-  claim if free_days.invoice(before, as_of) returns new and copies_in(after, before, new.invoices) {
-    free_days.invoice(after, as_of).invoices.is_empty()
+pub proof fn invoicing_again_gives_nothing(
+  before: Records,
+  after: Records,
+  as_of: Date,
+  customers: List<Text>?,
+) {
+  claim if free_days.invoice(before, as_of, customers) returns new
+      and copies_in(after, before, new.invoices) {
+    free_days.invoice(after, as_of, customers).invoices.is_empty()
   }
 
-  if free_days.invoice(before, as_of) returns new and copies_in(after, before, new.invoices) {
-    new_invoices_are_accepted(before, after, as_of)
+  if free_days.invoice(before, as_of, customers) returns new
+      and copies_in(after, before, new.invoices) {
+    new_invoices_are_accepted(before, after, as_of, customers)
     same_trips(after, before)
     order_is_ignored(after.invoices, before.invoices + new.invoices)
     prove every issued in after.invoices { issued.date <= as_of }
-    prove settlement.settle(after.invoices, trip.match_up(before), as_of)
+    prove settlement.settle(after.invoices, trip.match_up(before), as_of, customers)
   }
 }
 
@@ -63,21 +77,34 @@ spec fn is_charged(
 }
 
 // `days` fails only for a container with no movement, which no accepted invoice names.
-pub proof fn each_day_stands_once(records: Records, as_of: Date, fee: Fee, day: Int) {
-  claim if free_days.invoice(records, as_of) returns new
+pub proof fn each_day_stands_once(
+  records: Records,
+  as_of: Date,
+  customers: List<Text>?,
+  fee: Fee,
+  day: Int,
+) {
+  claim if free_days.invoice(records, as_of, customers) returns new
+      and is_chosen(fee.customer, customers)
       and free_days.days(records, as_of, fee.container) returns listing {
     times_invoiced(records.invoices + new.invoices, fee, day)
       == Int(is_charged(fee, day, listing.days, records.movements, as_of))
   }
 
-  if free_days.invoice(records, as_of) returns _
+  if free_days.invoice(records, as_of, customers) returns _
       and free_days.days(records, as_of, fee.container) returns listing {
     owed_if_charged(fee, day, listing.days, trip.match_up(records), records.movements, as_of)
   }
 }
 
-pub proof fn invoices_add_up_to_the_bills(records: Records, as_of: Date, customer: Text) {
-  claim if free_days.invoice(records, as_of) returns new
+pub proof fn invoices_add_up_to_the_bills(
+  records: Records,
+  as_of: Date,
+  customers: List<Text>?,
+  customer: Text,
+) {
+  claim if free_days.invoice(records, as_of, customers) returns new
+      and is_chosen(customer, customers)
       and free_days.charges(records, as_of) returns statement {
     invoiced_to(customer, records.invoices + new.invoices)
       == statement.bills.sum(bill => if bill.customer == customer {
@@ -87,7 +114,7 @@ pub proof fn invoices_add_up_to_the_bills(records: Records, as_of: Date, custome
       })
   }
 
-  if free_days.invoice(records, as_of) returns _
+  if free_days.invoice(records, as_of, customers) returns _
       and free_days.charges(records, as_of) returns statement {
     bills_add_up(statement.bills, trip.match_up(records), as_of, customer)
   }

@@ -6,7 +6,7 @@ import ./agreement { times_invoiced, times_on }
 import ./invoice { Invoice, InvoiceLine, InvoiceNumber }
 import ./owed
 import ./records { Records }
-import ./settlement { fits, invoiced_to }
+import ./settlement { fits, invoiced_to, is_a_customer, is_chosen, is_in_the_way }
 import ./tally { Fee, Run }
 import ./tariff { Money }
 import ./trip { Trip }
@@ -37,15 +37,28 @@ pub CannotInvoice is Shown {
 
 // A misspelled name would otherwise look like a customer who owes nothing.
 pub fn check_names(names: [Text], records: Records) {
-  var known = Set.of(records.customers else [])
-  for movement in records.movements { known.add(movement.customer) }
-  for issued in records.invoices { known.add(issued.customer) }
-  known.extend(records.contracts.filter_map(contract => contract.customer))
+  claim never panics
+  claim succeeds == every name in names { is_a_customer(name, records) }
+  claim if fails {
+    fails CannotInvoice.unknown_customers(unknown) and every name: Text {
+      unknown.has(name) == (names.has(name) and not is_a_customer(name, records))
+    }
+  }
 
-  unknown = Set.of(names).difference(known)
+  unknown = Set.of(names).difference(customers_in(records))
   if not unknown.is_empty() {
     fail CannotInvoice.unknown_customers(unknown.keys().sorted())
   }
+}
+
+fn customers_in(records: Records) -> Set<Text> {
+  claim every name: Text { result.has(name) == is_a_customer(name, records) }
+
+  var known = Set.of(records.customers else [])
+  known.extend(records.movements.map(movement => movement.customer))
+  known.extend(records.contracts.filter_map(contract => contract.customer))
+  known.extend(records.invoices.map(issued => issued.customer))
+  known
 }
 
 // Returns an invoice for each of `customers`, or of everyone, who has anything to be charged or
@@ -57,10 +70,30 @@ pub fn issue(
   customers: List<Text>?,
 ) -> List<Invoice> {
   proved require owed.are_apart(trips), have_right_figures(on_record)
-  claim if succeeds { settlement.are_right(result, on_record, trips, as_of) }
+  claim if succeeds {
+    settlement.are_right(result, on_record, trips, as_of, customers)
+  }
+
+  claim if succeeds {
+    every fee: Fee {
+      every day: Int {
+        not is_in_the_way(fee, day, on_record, trips, as_of, customers)
+      }
+    }
+  }
+
+  claim if fails CannotInvoice.invoiced_to_another(container, date, customer) {
+    any fee: Fee {
+      fee.container == container
+        and fee.customer == customer
+        and is_in_the_way(fee, date.day_number(), on_record, trips, as_of, customers)
+    }
+  }
+
   claim (fails CannotInvoice.later_invoice(_, _)) == any issued in on_record { as_of < issued.date }
   claim if fails CannotInvoice.invoice_too_large(customer) {
-    not fits(owed.billed_to(customer, trips, as_of) - invoiced_to(customer, on_record))
+    is_chosen(customer, customers)
+      and not fits(owed.billed_to(customer, trips, as_of) - invoiced_to(customer, on_record))
   }
 
   claim if fails CannotInvoice.number_too_large {
@@ -68,7 +101,8 @@ pub fn issue(
   }
 
   claim never (fails CannotInvoice.total_too_large)
-  claim if settlement.settle(on_record, trips, as_of)
+  claim never (fails CannotInvoice.unknown_customers(_))
+  claim if settlement.settle(on_record, trips, as_of, customers)
       and every issued in on_record { issued.date <= as_of } {
     succeeds and result.is_empty()
   }
@@ -81,8 +115,9 @@ pub fn issue(
 
   highest = on_record.map(issued => Int(issued.number)).max() else 0
   var runs = changes(trips, on_record, as_of)
-  if customers is some(names) { runs = for_named(runs, Set.of(names)) }
-  prove if settlement.settle(on_record, trips, as_of) and runs.size > 0 {
+  proof owed.one_item_a_day(trips, as_of)
+  if customers is some(names) { runs = for_named(runs, names) }
+  prove if settlement.settle(on_record, trips, as_of, customers) and runs.size > 0 {
     tally.count(runs, runs[0].fee, runs[0].first) == 0
   }
 
@@ -121,8 +156,25 @@ fn changes(trips: [Trip], on_record: [Invoice], as_of: Date) -> List<Run> {
 }
 
 // Returns the named customers' changes. The rest wait for a later call.
-fn for_named(runs: [Run], named: Set<Text>) -> List<Run> {
+fn for_named(runs: [Run], names: [Text]) -> List<Run> {
+  proved require tally.are_single(runs), every run in runs { run.is_longest_in(runs) }
+  claim never panics
+  claim if succeeds { are_just_for(names, result, runs) }
+  claim if succeeds {
+    every fee: Fee {
+      every day: Int { not holds_up_a_charge(fee, day, runs, names) }
+    }
+  } else {
+    fails CannotInvoice.invoiced_to_another(container, date, customer) and any fee: Fee {
+      fee.container == container
+        and fee.customer == customer
+        and holds_up_a_charge(fee, date.day_number(), runs, names)
+    }
+  }
+
+  named = Set.of(names)
   own = runs.filter(run => named.has(run.fee.customer))
+  proof just_the_named(names, own, runs)
 
   // A day that has moved to a named customer can't be charged while its credit waits.
   charges = own.filter(run => run.times > 0)
@@ -132,6 +184,7 @@ fn for_named(runs: [Run], named: Set<Text>) -> List<Run> {
     fail CannotInvoice.invoiced_to_another(charge.fee.container, date, credit.fee.customer)
   }
 
+  proof nothing_is_held_up(runs, names)
   own
 }
 
@@ -139,7 +192,9 @@ fn for_customers(runs: [Run], highest: Int, date: Date) -> List<Invoice> {
   proved require tally.are_single(runs), highest >= 0
   claim never panics
   claim if succeeds {
-    are_for(result, runs) and settlement.are_laid_out(result, date)
+    are_for(result, runs) and settlement.are_laid_out(result, date) and every issued in result {
+      any run in runs { run.fee.customer == issued.customer }
+    }
   }
 
   claim if succeeds and result.first() is some(first) { first.number == highest + 1 }

@@ -4,30 +4,93 @@ import time { Date }
 import ./agreement { sign_of, times_invoiced }
 import ./invoice { Invoice, InvoiceLine }
 import ./owed
+import ./records { Records }
 import ./tally { Fee }
 import ./trip { Trip }
 
-pub spec fn are_right(new: [Invoice], on_record: [Invoice], trips: [Trip], as_of: Date) -> Bool {
-  settle(on_record + new, trips, as_of)
-    and add_up_to_bills(on_record + new, trips, as_of)
+// With no list of names, the run is for everyone.
+pub spec fn is_chosen(customer: Text, customers: List<Text>?) -> Bool {
+  if customers is some(names) { names.has(customer) } else { true }
+}
+
+pub spec fn is_a_customer(name: Text, records: Records) -> Bool {
+  (any movement in records.movements { movement.customer == name })
+    or (any contract in records.contracts { contract.customer == name })
+    or (any issued in records.invoices { issued.customer == name })
+    or (records.customers is some(listed) and listed.has(name))
+}
+
+pub spec fn are_known(customers: List<Text>?, records: Records) -> Bool {
+  if customers is some(names) {
+    every name in names { is_a_customer(name, records) }
+  } else {
+    true
+  }
+}
+
+pub spec fn are_right(
+  new: [Invoice],
+  on_record: [Invoice],
+  trips: [Trip],
+  as_of: Date,
+  customers: List<Text>?,
+) -> Bool {
+  settle(on_record + new, trips, as_of, customers)
+    and add_up_to_bills(on_record + new, trips, as_of, customers)
+    and (every issued in new { is_chosen(issued.customer, customers) })
     and are_laid_out(new, as_of)
     and have_longest_lines(new)
     and if new.first() is some(first) { is_highest(first.number - 1, on_record) }
 }
 
-// Says whether each item that's owed stands invoiced exactly once, and no other does.
-pub spec fn settle(invoices: [Invoice], trips: [Trip], as_of: Date) -> Bool {
+// Says whether each of these customers' items that's owed stands invoiced exactly once, and no
+// other of theirs does.
+pub spec fn settle(
+  invoices: [Invoice],
+  trips: [Trip],
+  as_of: Date,
+  customers: List<Text>?,
+) -> Bool {
   every fee: Fee {
     every day: Int {
-      times_invoiced(invoices, fee, day) == Int(owed.is_owed(trips, as_of, fee, day))
+      if is_chosen(fee.customer, customers) {
+        times_invoiced(invoices, fee, day) == Int(owed.is_owed(trips, as_of, fee, day))
+      }
     }
   }
 }
 
-pub spec fn add_up_to_bills(invoices: [Invoice], trips: [Trip], as_of: Date) -> Bool {
+pub spec fn add_up_to_bills(
+  invoices: [Invoice],
+  trips: [Trip],
+  as_of: Date,
+  customers: List<Text>?,
+) -> Bool {
   every customer: Text {
-    invoiced_to(customer, invoices) == owed.billed_to(customer, trips, as_of)
+    if is_chosen(customer, customers) {
+      invoiced_to(customer, invoices) == owed.billed_to(customer, trips, as_of)
+    }
   }
+}
+
+// Says whether `standing` is on record for a customer who isn't chosen, while a chosen one is due
+// to be charged for the same container and day.
+pub spec fn is_in_the_way(
+  standing: Fee,
+  day: Int,
+  on_record: [Invoice],
+  trips: [Trip],
+  as_of: Date,
+  customers: List<Text>?,
+) -> Bool {
+  not is_chosen(standing.customer, customers)
+    and times_invoiced(on_record, standing, day) > 0
+    and any due: Fee {
+      is_chosen(due.customer, customers)
+        and due.container == standing.container
+        and owed.is_owed(trips, as_of, due, day)
+        and times_invoiced(on_record, due, day) == 0
+    }
 }
 
 // What a customer's invoices add up to, in hundredths.

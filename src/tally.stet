@@ -141,14 +141,34 @@ fn net_of_fee(fee: Fee, runs: [Run]) -> List<Run> {
   netted
 }
 
+pub spec fn overlap(a: Run, b: Run) -> Bool {
+  a.fee.container == b.fee.container and a.first <= b.last and b.first <= a.last
+}
+
 // Returns a run from each list, if there are two that share a day of one container.
 pub fn find_overlap(take left: List<Run>, take right: List<Run>) -> (Run, Run)? {
+  claim never panics
+  claim match result {
+    some((a, b)) => (old left).has(a) and (old right).has(b) and overlap(a, b)
+    none => every a in old left {
+      every b in old right { not overlap(a, b) }
+    }
+  }
+
   left.sort_by(run => (run.fee.container[..], run.first))
   right.sort_by(run => (run.fee.container[..], run.first))
 
   // A run that ends before another starts also ends before all that are sorted after that one.
   var i = 0, j = 0
   while i < left.size and j < right.size {
+    invariant every a in left[..i] {
+      every b in right { not overlap(a, b) }
+    }
+
+    invariant every a in left {
+      every b in right[..j] { not overlap(a, b) }
+    }
+
     if left[i].ends_before(right[j]) {
       i += 1
     } else if right[j].ends_before(left[i]) {

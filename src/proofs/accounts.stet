@@ -21,21 +21,40 @@ proof fn order_is_ignored(a: [Invoice], b: [Invoice]) {
   claim agreement.have_own_numbers(a) == agreement.have_own_numbers(b)
 }
 
-proof fn stay_good(before: Records, after: Records, new: [Invoice], trips: [Trip], as_of: Date) {
+proof fn others_get_nothing(new: [Invoice], customers: List<Text>?) {
+  require every issued in new { is_chosen(issued.customer, customers) }
+  claim every fee: Fee {
+    every day: Int {
+      if not is_chosen(fee.customer, customers) { times_invoiced(new, fee, day) == 0 }
+    }
+  }
+}
+
+proof fn stay_good(
+  before: Records,
+  after: Records,
+  new: [Invoice],
+  trips: [Trip],
+  as_of: Date,
+  customers: List<Text>?,
+) {
   require copies_in(after, before, new),
     agreement.has_good_invoices(before),
     are_for(trips, before.movements)
-  require settlement.are_right(new, before.invoices, trips, as_of),
+  require settlement.are_right(new, before.invoices, trips, as_of, customers),
     every issued in before.invoices { issued.date <= as_of }
   claim agreement.has_good_invoices(after)
 
   order_is_ignored(after.invoices, before.invoices + new)
+  others_get_nothing(new, customers)
   prove every issued in new {
     every line in issued.lines {
       agreement.adds_up(line, as_of) and agreement.is_known(line.container, before.movements)
     }
   } by {
-    line_is_sound(line, issued.customer, new, before.invoices, trips, before.movements, as_of)
+    line_is_sound(
+      line, issued.customer, new, before.invoices, trips, before.movements, as_of, customers,
+    )
   }
 }
 
@@ -48,12 +67,14 @@ proof fn line_is_sound(
   trips: [Trip],
   movements: [Movement],
   as_of: Date,
+  customers: List<Text>?,
 ) {
   spec fee = settlement.fee_of(line, customer)
   spec day = line.last.day_number()
 
   require settlement.is_longest(line, fee, new),
-    settlement.settle(on_record + new, trips, as_of),
+    is_chosen(customer, customers),
+    settlement.settle(on_record + new, trips, as_of, customers),
     are_for(trips, movements)
   require every issued in on_record {
     issued.date <= as_of and agreement.is_sound(issued, movements)

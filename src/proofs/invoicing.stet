@@ -107,3 +107,73 @@ proof fn lines_are_longest(invoices: [Invoice], runs: [Run]) {
   require are_for(invoices, runs), every run in runs { run.is_longest_in(runs) }
   claim settlement.have_longest_lines(invoices)
 }
+
+// Says whether `own` has all of the named customers' runs, and no others.
+spec fn are_just_for(names: [Text], own: [Run], runs: [Run]) -> Bool {
+  tally.are_single(own)
+    and (every run in own { names.has(run.fee.customer) and run.is_longest_in(own) })
+    and (every customer: Text {
+      tally.amount(own, customer)
+        == if names.has(customer) { tally.amount(runs, customer) } else { 0 }
+    })
+    and every fee: Fee {
+      every day: Int {
+        tally.count(own, fee, day)
+          == if names.has(fee.customer) { tally.count(runs, fee, day) } else { 0 }
+      }
+    }
+}
+
+spec fn holds_up_a_charge(credit: Fee, day: Int, runs: [Run], names: [Text]) -> Bool {
+  not names.has(credit.customer) and tally.count(runs, credit, day) < 0 and any charge: Fee {
+    names.has(charge.customer)
+      and charge.container == credit.container
+      and tally.count(runs, charge, day) > 0
+  }
+}
+
+proof fn just_the_named(names: [Text], own: [Run], runs: [Run]) {
+  require tally.are_single(runs), every run in runs { run.is_longest_in(runs) }
+  require own == runs.filter(run => names.has(run.fee.customer))
+  claim are_just_for(names, own, runs)
+
+  prove every fee: Fee {
+    every day: Int {
+      tally.count(own, fee, day)
+        == if names.has(fee.customer) { tally.count(runs, fee, day) } else { 0 }
+    }
+  }
+}
+
+proof fn nothing_is_held_up(runs: [Run], names: [Text]) {
+  require every charge in runs {
+    every credit in runs {
+      if charge.times > 0
+          and names.has(charge.fee.customer)
+          and credit.times < 0
+          and not names.has(credit.fee.customer) {
+        not tally.overlap(charge, credit)
+      }
+    }
+  }
+
+  claim every fee: Fee {
+    every day: Int { not holds_up_a_charge(fee, day, runs, names) }
+  }
+
+  prove every fee: Fee {
+    every day: Int {
+      if tally.count(runs, fee, day) > 0 {
+        any run in runs { run.has(fee, day) and run.times > 0 }
+      }
+    }
+  }
+
+  prove every fee: Fee {
+    every day: Int {
+      if tally.count(runs, fee, day) < 0 {
+        any run in runs { run.has(fee, day) and run.times < 0 }
+      }
+    }
+  }
+}

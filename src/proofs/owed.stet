@@ -68,3 +68,18 @@ proof fn diary_adds_up(days: [PricedDay], trip: Trip, as_of: Date) {
       == charges.total_cost(clocks.outside, terms.tariff(:outside))
   }
 }
+
+pub proof fn one_item_a_day(trips: [Trip], as_of: Date) {
+  require are_apart(trips)
+  claim every a: Fee {
+    every b: Fee {
+      every day: Int {
+        if a.container == b.container
+            and is_owed(trips, as_of, a, day)
+            and is_owed(trips, as_of, b, day) {
+          a == b
+        }
+      }
+    }
+  }
+}
