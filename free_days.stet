@@ -168,6 +168,12 @@ pub fn invoice(records: Records, as_of: Date, customers: List<Text>? = none) -> 
       and result.total.units == result.invoices.sum(new => new.total.units)
   }
 
+  claim if fails invoicing.CannotInvoice.unknown_customers(unknown) {
+    customers is some(names) and every name: Text {
+      unknown.has(name) == (names.has(name) and not settlement.is_a_customer(name, records))
+    }
+  }
+
   claim if fails invoicing.CannotInvoice.invoiced_to_another(container, date, customer) {
     any fee: Fee {
       fee.container == container

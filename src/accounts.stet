@@ -11,6 +11,7 @@ import ./movement { Movement }
 import ./owed
 import ./ranking { Today }
 import ./records { Records }
+import ./relief { Day }
 import ./settlement { invoiced_to, is_chosen }
 import ./tally { Fee }
 import ./trip { Trip }
@@ -118,6 +119,64 @@ pub proof fn invoices_add_up_to_the_bills(
       and free_days.charges(records, as_of) returns statement {
     bills_add_up(statement.bills, trip.match_up(records), as_of, customer)
   }
+}
+
+// No new line undoes another, so an item that's on one never comes to 0 here.
+pub proof fn naming_changes_no_item(
+  records: Records,
+  as_of: Date,
+  names: List<Text>,
+  fee: Fee,
+  day: Int,
+) {
+  claim if free_days.invoice(records, as_of, names) returns named
+      and free_days.invoice(records, as_of) returns everyone {
+    times_invoiced(named.invoices, fee, day)
+      == if names.has(fee.customer) { times_invoiced(everyone.invoices, fee, day) } else { 0 }
+  }
+
+  if free_days.invoice(records, as_of, names) returns named {
+    others_get_nothing(named.invoices, names)
+  }
+}
+
+// Once the new invoices charge a container's day, it doesn't stand invoiced in any other way.
+pub proof fn no_day_is_charged_twice(
+  records: Records,
+  as_of: Date,
+  customers: List<Text>?,
+  fee: Fee,
+  other: Fee,
+  day: Day,
+) {
+  require other != fee, other.container == fee.container
+  claim if free_days.invoice(records, as_of, customers) returns new
+      and times_invoiced(new.invoices, fee, day) > 0 {
+    times_invoiced(records.invoices + new.invoices, fee, day) == 1
+      and times_invoiced(records.invoices + new.invoices, other, day) == 0
+  }
+
+  if free_days.invoice(records, as_of, customers) returns new {
+    others_get_nothing(new.invoices, customers)
+    owed.one_item_a_day(trip.match_up(records), as_of)
+  }
+}
+
+// If the later run succeeds, `invoices_add_up_to_the_bills` applies to it as to any other.
+pub proof fn a_later_run_for_everyone_is_allowed(
+  before: Records,
+  after: Records,
+  as_of: Date,
+  names: List<Text>,
+  later: Date,
+) {
+  require as_of <= later
+  claim if free_days.invoice(before, as_of, names) returns new
+      and copies_in(after, before, new.invoices) {
+    trip.can_be_priced(after) and every issued in after.invoices { issued.date <= later }
+  }
+
+  new_invoices_are_accepted(before, after, as_of, names)
 }
 
 pub proof fn invoices_change_no_price(
