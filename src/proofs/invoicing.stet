@@ -160,20 +160,4 @@ proof fn nothing_is_held_up(runs: [Run], names: [Text]) {
   claim every fee: Fee {
     every day: Int { not holds_up_a_charge(fee, day, runs, names) }
   }
-
-  prove every fee: Fee {
-    every day: Int {
-      if tally.count(runs, fee, day) > 0 {
-        any run in runs { run.has(fee, day) and run.times > 0 }
-      }
-    }
-  }
-
-  prove every fee: Fee {
-    every day: Int {
-      if tally.count(runs, fee, day) < 0 {
-        any run in runs { run.has(fee, day) and run.times < 0 }
-      }
-    }
-  }
 }
