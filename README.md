@@ -1,6 +1,6 @@
 # Container Free Days
 
-Prices the days that a shipping container spends inside the terminal (demurrage) and outside it (detention). It picks each container's contract, runs the two clocks separately or from one shared allowance, excuses the days when a return was refused, and gives the charges by tier. It also ranks open containers by what another day would cost, and says when each will next be charged. And it invoices each customer for what hasn't been invoiced yet.
+Prices the days that a shipping container spends inside the terminal (demurrage) and outside it (detention). It picks each container's contract, runs the two clocks separately or from one shared allowance, excuses the days when a return was refused, and gives the charges by tier. It also ranks open containers by what another day would cost, and says when each will next be charged. And it invoices each customer, or just those that you name, for what hasn't been invoiced yet.
 
 ## The command
 `stet build` writes the program to tmp/main.
@@ -84,6 +84,24 @@ The records are all that it knows, which sets two limits:
 
 `invoice` refuses an `--as-of` before the date of an invoice on record, and a sum or a number that's too large to hold. Every command refuses invoices that don't add up, or that charge the same thing twice. NOTES.md has the rules.
 
+### Some of the customers
+With `--customer NAME`, which may be given several times, only those customers are invoiced. Everyone else's charges and credits wait for a later run. The numbers still go on from the highest on record, whoever's it is, so copy each run's invoices into the records before the next.
+
+    tmp/main invoice example/records.json --as-of 2027-01-08 --customer Acme
+
+    Invoice 1 for Acme, 2027-01-08
+    container    clock    first       last        tier  days    rate  amount
+    AZRU2000022  outside  2027-01-03  2027-01-07     1     5   60.00  300.00
+    AZRU2000022  outside  2027-01-08  2027-01-08     2     1  110.00  110.00
+    total                                                             410.00
+
+    Total as of 2027-01-08: 410.00 USD
+
+The records and `--as-of` are still checked against everyone's invoices. And there are two more cases where nothing is invoiced, and the exit code is 1:
+
+- **A name isn't in the records.** It has to be the customer of a movement, a contract or an invoice, or be on the `customers` list. Case matters.
+- **A day would be billed twice.** If you correct a trip's customer after it was invoiced, the new customer can't be charged for those days while they stand invoiced to the old one. Name both, or invoice the old one first.
+
 ## The library
 free_days.stet has `charges`, `rank`, `days` and `invoice`, and names every type that they take, return or fail with. They read no files and no clock. In your own project, run `stet add DIR billing/free_days`, where DIR is this folder. Then build the `Records` in code, or read them from JSON:
 
@@ -95,6 +113,8 @@ fn amount_owed(source: [u8], as_of: Date) -> Money {
   free_days.charges(Records.from_json(source), as_of).total
 }
 ```
+
+To invoice only some customers, call `free_days.invoice(records, as_of, customers: ["Acme"])`. An empty list invoices nobody.
 
 ## The records
 [example/records.json](example/records.json) shows the format. Fields in brackets are optional, dates are the terminal's own, and a range of dates includes both ends.
@@ -148,12 +168,15 @@ Proved of `charges`, `rank` and `days`, for all records and dates:
 - If a container stays where it is, its bill doesn't grow before the date of its next charge, and on that date it grows by just that amount. The date is within 60 days, and the amount is more than nothing. With no next charge, the bill doesn't grow for 60 days.
 - `days` has every day of the container's trips so far, once each and in order. The days between a bill's dates add up to that bill's total, and to its free, excused and charged days.
 
-Proved of `invoice`, for all records and dates:
+Proved of `invoice`, for all records, dates and choices of customers:
 
-- It never panics, and it refuses as invalid just the records that the other calls do. Of the rest, it refuses the date exactly when an invoice on record is later. Otherwise it fails only if a new invoice's total or their sum is too large to hold, or if a number on record is above 9,000,000,000,000,000,000.
+- It never panics, and it refuses as invalid just the records that the other calls do. Of the rest, it refuses the names exactly when the records lack one, and gives just those that they lack. After that, it refuses the date exactly when an invoice on record is later. Otherwise it fails only if a day that's due from a named customer stands invoiced to one who isn't named, if a new invoice's total or their sum is too large to hold, or if a number on record is above 9,000,000,000,000,000,000.
 - The records are still accepted once the new invoices are added, in any order.
-- Then each day that costs something stands invoiced exactly once, to its trip's customer and at the clock, tier and rate that `days` shows. Nothing else stands.
+- After a run for everyone, each day that costs something stands invoiced exactly once, to its trip's customer and at the clock, tier and rate that `days` shows. Nothing else stands.
 - Each customer's invoices then add up to their bills, and invoicing again for that date gives nothing.
+- A run for named customers does all that for them, and gives nobody else an invoice. If a run for everyone succeeds on the same records and date, the two charge and credit those customers just the same items.
+- After it, a run for everyone on that date or later accepts the records and the date. So unless a sum or a number is too large, it brings everyone up to date.
+- Once a run's invoices charge a container's day, that day stands invoiced just once, and to nobody else.
 - A customer gets one new invoice at most, and it has at least one line. The invoices have the date that was asked for, are in order of name, and are numbered on from the highest on record, or from 1.
 - No new line repeats or undoes another, none could be a day longer, and they're in the order that NOTES.md gives. Each is its days times its rate, the lines add up to their invoice, and the invoices add up to the total.
 - Accepted records that differ only in their invoices get the same bills, ranking and days.
@@ -167,10 +190,10 @@ Only tested:
 - Reading JSON, including the defaults, and printing tables and JSON. So it's only tested that printed invoices read back as they were.
 - The command line and the exit codes, and adding the library to another program.
 - Which conflicts are listed when records are refused, and their wording.
-- Which invoice is named when a date is too early, and that invoice numbers run out only at the very last one.
+- Which invoice is named when a date is too early, the order in which unknown names are given, and that invoice numbers run out only at the very last one.
 - That records which were accepted before still get the same bills. The tests pin the example's.
-- Speed. The built program is run on 100,000 containers and 2,000 contracts, which takes under a second, on 64,000 containers with a contract and a listed name each, and on the longest possible trip. Days are priced one at a time, so an `--as-of` in the year 9999 takes about 30 ms for each open container, and `days` then needs about 1 GB. Those 100,000 containers are also invoiced for 13 months in turn, which takes up to about 1.5 s a month. Every command checks the invoices on record, and a year of these adds about half a second.
+- Speed. The built program is run on 100,000 containers and 2,000 contracts, which takes under a second, on 64,000 containers with a contract and a listed name each, and on the longest possible trip. Days are priced one at a time, so an `--as-of` in the year 9999 takes about 30 ms for each open container, and `days` then needs about 1 GB. Those 100,000 containers are also invoiced for 13 months in turn, which takes up to about 1.5 s a month. A run for named customers still prices every trip, so it takes about as long. Every command checks the invoices on record, and a year of these adds about half a second.
 
-The tests also compare all four calls with an independent model. Its generated records have two lines, customers, terminals and kinds of equipment, many competing contracts, and up to three trips for each container. They're invoiced up to six times, with corrections in between. The list of conflicts is compared with a model's too, on records that are generated with no care for whether they agree.
+The tests also compare all four calls with an independent model. Its generated records have two lines, customers, terminals and kinds of equipment, many competing contracts, and up to three trips for each container. They're invoiced up to six times, for everyone or for named customers, with corrections in between. The list of conflicts is compared with a model's too, on records that are generated with no care for whether they agree.
 
 Checked at run time, as each record is read or built: the range of each number, the order of its tiers and dates, and the spelling of a container number. Reading a bad one fails, and building one in code panics.

@@ -131,6 +131,23 @@ test "invoice prints the two months in README.md" {
   })
 }
 
+test "invoice prints the run for one customer in README.md" {
+  stdout = """
+    Invoice 1 for Acme, 2027-01-08
+    container    clock    first       last        tier  days    rate  amount
+    AZRU2000022  outside  2027-01-03  2027-01-07     1     5   60.00  300.00
+    AZRU2000022  outside  2027-01-08  2027-01-08     2     1  110.00  110.00
+    total                                                             410.00
+
+    Total as of 2027-01-08: 410.00 USD
+
+    """
+  with_tool(() => {
+    expect run_command("invoice records.json --as-of 2027-01-08 --customer Acme")
+      == CommandResult { stdout }
+  })
+}
+
 test "each command can print JSON" {
   with_tool(() => {
     expect run_command("charges records.json --as-of 2026-12-18 --json").stdout
