@@ -153,32 +153,34 @@ A trip runs from the day of discharge through the day of return, or through `--a
 Proved of `charges`, `rank` and `days`, for all records and dates:
 
 - Records are refused as invalid exactly when they have one of the conflicts in NOTES.md. Otherwise a call fails only if the statement's total is too large to hold, or if `days` is asked for a container with no movement.
-- No call panics.
+- No call panics. But `rank` takes only a date before 9999-12-31, and passing it that one panics in the caller.
 - Each trip gets its terminal's calendar, exactly its container's holds and refusals, and the one fitting contract that outranks all others.
 - Where customers or equipment are listed, no trip is priced if it or its contract has such a name that isn't on the list.
 - A statement has one bill for each trip that has begun, in the order of the records, with the right container, customer, contract, dates and open or returned state.
-- No day is billed twice. Two bills for one container never share a day, each day of a trip is on exactly one clock, and the gate-out day is on the one that the terms name.
-- A refused day is never charged, and closed and held days are treated as the tariff says. Nobody is charged before all their free days are used, and only charged days advance the tier.
+- No day is billed twice. In a statement, two bills for one container never share a day, each day of a trip is on exactly one clock, and the gate-out day is on the one that the terms name.
+- A refused day is never charged, and closed and held days are treated as the tariff says. No clock charges a day before all its free days are used, and only charged days advance the tier.
 - A day is excused as held only if a hold on record covers it, and that hold either has a release or its container hasn't moved since it was placed.
 - The day of discharge is excused if the terms say so, and no other day has that excuse.
 - A bill's free, excused and charged days add up to the dates that it shows.
 - On each clock, a tier that was reached has one line, which is its days times its rate. The lines add up to the bill, the bills add up to the statement, and one bill can't overflow.
 - Adding refusals, holds or closures never makes any bill larger, as long as the records are still accepted.
-- The ranking has each open container once, with the dearest next day first and ties settled as NOTES.md says. That cost is nothing, or one of the rates of the clock that the container is on. Unless it leaves the terminal tomorrow, that's just what tomorrow's bill adds.
+- The ranking has each open container once, with the dearest next day first and ties settled as NOTES.md says. The next day costs nothing, or one of the rates of the clock that the container is on. Unless the container leaves the terminal tomorrow, that's just what tomorrow adds to its bill.
 - If a container stays where it is, its bill doesn't grow before the date of its next charge, and on that date it grows by just that amount. The date is within 60 days, and the amount is more than nothing. With no next charge, the bill doesn't grow for 60 days.
 - `days` has every day of the container's trips so far, once each and in order. The days between a bill's dates add up to that bill's total, and to its free, excused and charged days.
 
-Proved of `invoice`, for all records, dates and choices of customers:
+Proved of `invoice`, for all records, dates and choices of customers. A day *stands invoiced* if it has been charged and not credited. That goes by the invoices in the records, so these rules hold only if you copy in every invoice that you issue.
 
-- It never panics, and it refuses as invalid just the records that the other calls do. Of the rest, it refuses the names exactly when the records lack one, and gives just those that they lack. After that, it refuses the date exactly when an invoice on record is later. Otherwise it fails only if a day that's due from a named customer stands invoiced to one who isn't named, if a new invoice's total or their sum is too large to hold, or if a number on record is above 9,000,000,000,000,000,000.
+- It never panics.
+- It refuses as invalid just the records that the other calls do. Next, it refuses just the names that the records lack, and gives them all. Then it refuses the date exactly when an invoice on record is later.
+- It can fail in only three other ways: a day that's due from a named customer stands invoiced to one who isn't named, a new invoice's total or the sum of them all is too large to hold, or an invoice on record has a number above 9,000,000,000,000,000,000.
 - The records are still accepted once the new invoices are added, in any order.
-- After a run for everyone, each day that costs something stands invoiced exactly once, to its trip's customer and at the clock, tier and rate that `days` shows. Nothing else stands.
+- After a run for everyone, each day that costs something stands invoiced exactly once, to its trip's customer and at the clock, tier and rate that `days` shows. No other day does.
 - Each customer's invoices then add up to their bills, and invoicing again for that date gives nothing.
-- A run for named customers does all that for them, and gives nobody else an invoice. If a run for everyone succeeds on the same records and date, the two charge and credit those customers just the same items.
-- After it, a run for everyone on that date or later accepts the records and the date. So unless a sum or a number is too large, it brings everyone up to date.
-- Once a run's invoices charge a container's day, that day stands invoiced just once, and to nobody else.
+- A run for named customers brings them up to date in the same way, and gives nobody else an invoice. They get just the charges and credits that a run for everyone would give them, if that succeeds on the same records and date.
+- After a run for named customers, a run for everyone on that date or later brings everyone up to date, unless a sum or a number is too large.
+- Once a run charges a container's day, that day stands invoiced just once, and to nobody else.
 - A customer gets one new invoice at most, and it has at least one line. The invoices have the date that was asked for, are in order of name, and are numbered on from the highest on record, or from 1.
-- No new line repeats or undoes another, none could be a day longer, and they're in the order that NOTES.md gives. Each is its days times its rate, the lines add up to their invoice, and the invoices add up to the total.
+- No line of the new invoices repeats or undoes another, no two could be joined into one, and they're in the order that NOTES.md gives. Each is its days times its rate, the lines add up to their invoice, and the invoices add up to the total.
 - Accepted records that differ only in their invoices get the same bills, ranking and days.
 
 The claims are on the four calls and the functions below them, and in src/promises.stet, src/guarantees.stet and src/accounts.stet. They have their own definitions of a closed, held or excused day, of which contract fits and wins, of an open container, of a conflict and of what's owed and what stands, so a slip in the code can't change a claim with it.
