@@ -256,6 +256,52 @@ test "days names an excused day of discharge" {
   })
 }
 
+// Returns the example with each text replaced by the one beside it.
+fn edited(edits: [(Text, Text)]) -> Text {
+  var source = example.utf8_lossy()
+  for (before, after) in edits {
+    expect source.contains(before)
+    source = source.replace(before, after)
+  }
+
+  source
+}
+
+// An edit that adds an item to one of the example's lists.
+fn adding(list: Str, item: Str) -> (Text, Text) { ("\"{list}\": [", "\"{list}\": [{item}, ") }
+
+// An edit that gives AZRU1000011, which came back on 2027-01-05, another trip.
+fn second_trip(discharged: Str) -> (Text, Text) {
+  adding(
+    "movements",
+    `{"container": "AZRU1000011", "line": "Azure", "customer": "Acme", "terminal": "North Quay", `
+      + "\"equipment\": \"40HC\", \"discharged\": \"{discharged}\"}",
+  )
+}
+
+// Every command has to refuse a conflict, whatever the date.
+fn expect_conflicts(input: Str, messages: [Str]) {
+  stderr = messages.map(message => "free-days: {message}\n").join("")
+  for command in ["charges", "rank", "days AZRU3000033", "invoice"] {
+    for as_of in ["2026-12-31", "2027-01-07", "2027-01-31"] {
+      expect run_command("{command} - --as-of {as_of}", input: input)
+        == CommandResult { exit_code: 1, stderr }
+    }
+  }
+}
+
+test "one customer's hold doesn't excuse the next customer's days" {
+  hold = `{"container": "AZRU1000011", "placed": "2027-01-04", "released": "2027-01-20"}`
+  with_tool(() => {
+    expect run_command("charges - --as-of 2027-01-31", input: edited([
+      second_trip("2027-01-06"),
+    ])).stdout.contains(" 1510.00\n")
+    expect_conflicts(edited([second_trip("2027-01-06"), adding("holds", hold)]), [
+      "AZRU1000011: its hold from 2027-01-04 covers days of more than one trip",
+    ])
+  })
+}
+
 // The rest are the owner's cases. They share a terminal that's closed on weekends, and these terms.
 const general = contract(
   "general",
