@@ -11,7 +11,7 @@ import ./guarantees
 import ./ledger { Span }
 import ./movement { Movement }
 import ./ranking { OpenContainer, Today }
-import ./records { Records }
+import ./records { Hold, Records }
 import ./relief { Day }
 import ./trip { Trip }
 
@@ -203,6 +203,31 @@ pub proof fn only_held_days_are_excused_as_held(records: Records, as_of: Date, c
       has_real_holds(matched, records.movements[i], records, day.date)
     }
   }
+}
+
+// Says whether the bill has this date of this container.
+spec fn has_day(bill: Bill, container: Str, date: Date) -> Bool {
+  bill.container == container and bill.discharged <= date <= bill.through
+}
+
+// Any two billed days of a hold are on one bill, so it can't excuse another customer's.
+pub proof fn a_hold_excuses_one_trip_at_most(
+  records: Records,
+  as_of: Date,
+  hold: Hold,
+  first: Date,
+  last: Date,
+) {
+  require records.holds.has(hold), hold.placed <= first <= last <= (hold.released else last)
+  claim if free_days.charges(records, as_of) returns statement {
+    every i, a in statement.bills {
+      every j, b in statement.bills {
+        if has_day(a, hold.container, first) and has_day(b, hold.container, last) { i == j }
+      }
+    }
+  }
+
+  each_begun_trip_is_billed_once(records, as_of)
 }
 
 // Says whether `more` is `less`, perhaps with further refusals, holds and closures.
