@@ -13,7 +13,7 @@ Each says what the program does until the owner decides.
 5. Reporting a refusal, a hold or a closure never makes my bill larger.
 6. I'm billed under the contract that fits my container best, and never under a guess.
 7. The ranking has every open container, dearest first, at what one more day where it is would really add to its bill.
-8. A hold with no release never excuses a day if its container has moved since it was placed.
+8. A hold excuses days of one trip at most. One with no release never excuses a day if its container has moved since it was placed.
 9. If a container stays where it is, its bill doesn't grow before the date of its next charge, and on that date it grows by just that amount.
 10. Where I list my customers or my equipment, nothing is priced under a name that isn't on the list.
 11. Records that were accepted before, and are still accepted, get the same bills as before.
@@ -25,7 +25,8 @@ Each says what the program does until the owner decides.
 ### Conflicts
 - If any record is wrong, nothing is priced. A malformed or unknown field is reported alone, and conflicts between records are all listed at once.
 - These are conflicts, whatever the `--as-of` date: a movement with no contract or with two that tie, a terminal with no calendar, a repeated contract id, a hold or refusal for a container with no movement, and two trips of one container that share a day.
-- So is a hold with no release, if its container has a gate-out or a return on or after the day it was placed. Any other hold stands, even one that was placed before the discharge or after the gate-out, or released after the gate-out.
+- So is a hold with no release, if its container has a gate-out or a return on or after the day it was placed. So is a hold that covers days of two or more trips of its container, even if the terms count held days. A trip runs from discharge through return, and has no end until it has a return.
+- A hold that's wrong in both ways is reported once, for its missing release. Any other hold stands, even one that was placed before the discharge or after the gate-out, or released after the gate-out.
 - Where `customers` or `equipment` is given, even as an empty list, such a name in a movement or a contract that isn't on it is a conflict. A list may repeat a name, and `null` is the same as no list.
 - A contract whose customer or equipment is `""` is a conflict, list or no list. It isn't also reported as missing from the list.
 - Invoices on record are in conflict if two have one number, if a total isn't the sum of its lines, or if an item's charges less its credits come to neither 0 nor 1. So is a line that ends before it starts or after its invoice's date, whose `days`, sign aside, isn't the count of its dates, whose amount isn't days times rate, or whose container has no movement.

@@ -61,14 +61,28 @@ pub spec fn is_known(container: Str, trips: [Movement]) -> Bool {
   any trip in trips { trip.container == container }
 }
 
-// A container can't have left the terminal or come back while it was still held.
+// A container can't have left the terminal or come back while it was still held, and a hold is for
+// one trip's cargo.
 pub spec fn is_plausible(hold: Hold, trips: [Movement]) -> Bool {
-  is_known(hold.container, trips) and every trip in trips {
-    if trip.container == hold.container and hold.released is none {
-      (if trip.gate_out is some(left) { left < hold.placed })
-        and (if trip.returned is some(returned) { returned < hold.placed })
+  is_known(hold.container, trips)
+    and trips.count(trip => covers_a_day(hold, trip)) <= 1
+    and every trip in trips {
+      if trip.container == hold.container and hold.released is none {
+        (if trip.gate_out is some(left) { left < hold.placed })
+          and (if trip.returned is some(returned) { returned < hold.placed })
+      }
     }
-  }
+}
+
+// If they share any day, they share the one on which the later of them begins.
+pub spec fn covers_a_day(hold: Hold, trip: Movement) -> Bool {
+  date = if hold.placed < trip.discharged { trip.discharged } else { hold.placed }
+  is_on(trip, hold.container, date) and date <= (hold.released else date)
+}
+
+// A trip has no end until it has a return.
+pub spec fn is_on(trip: Movement, container: Str, date: Date) -> Bool {
+  trip.container == container and trip.discharged <= date <= (trip.returned else date)
 }
 
 pub spec fn has_good_invoices(records: Records) -> Bool {

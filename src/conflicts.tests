@@ -175,6 +175,12 @@ fn expected_conflicts(records: Records) -> List<Text> {
     moves = trips.filter_map(trip => trip.gate_out) + trips.filter_map(trip => trip.returned)
     if hold.released is none and moves.any(date => date >= hold.placed) {
       found.push("endless hold {hold.container} {hold.placed}")
+    } else {
+      // Every trip has begun by day 24.
+      held = hold.placed.through(hold.released else on(24))
+      if trips.count(trip => held.any(date => has_day(trip, date))) > 1 {
+        found.push("shared hold {hold.container} {hold.placed}")
+      }
     }
   }
 
@@ -235,6 +241,7 @@ fn describe(problem: Problem, records: Records) -> Text {
     :hold_without_trip(hold) => "stray hold {hold.container} {hold.placed}"
     :hold_never_released(hold) | :left_while_held(hold) =>
       "endless hold {hold.container} {hold.placed}"
+    :hold_across_trips(hold) => "shared hold {hold.container} {hold.placed}"
     :refusal_without_trip(refusal) => "stray refusal {refusal.container} {refusal.date}"
     :trip_without_calendar(movement) => "no calendar {name_of(movement)}"
     :trip_without_contract(movement) => "no contract {name_of(movement)}"

@@ -111,7 +111,7 @@ pub fn Cargo.movement(
 }
 
 // `discharged`, the holds and the refusals count from the day after the previous trip ended. So a
-// hold or a refusal may fall before its trip, or run on into the next.
+// hold or a refusal may fall before its trip, or in the next.
 data TripSketch {
   cargo: Cargo,
   discharged: Few,
@@ -161,6 +161,18 @@ fn World.contracts(self) -> List<Contract> {
   contracts
 }
 
+// A hold that would run on into another trip is released the day before, or the records are
+// refused.
+fn within_one_trip(hold: Hold, movements: [Movement]) -> Hold {
+  released = hold.released else return hold
+  arrivals = movements
+    .filter(trip => trip.container == hold.container)
+    .filter(trip => hold.placed <= (trip.returned else hold.placed))
+    .map(trip => trip.discharged)
+  second = arrivals.sorted().get(1) else return hold
+  Hold { ..hold, released: min(released, Date.from_day_number(second.day_number() - 1)) }
+}
+
 pub fn World.records(self) -> Records {
   var movements = List<(Int, Movement)>(), holds = List<Hold>(), refusals = List<Refusal>()
   for index, sketch in @containers {
@@ -190,12 +202,13 @@ pub fn World.records(self) -> Records {
     }
   }
 
+  shuffled = movements.sorted_by(pair => pair.0).map(pair => pair.1)
   Records {
     currency: "USD",
     terminals: Map.of_pairs([("north", @north.build()), ("south", @south.build())]),
     contracts: @contracts(),
-    movements: movements.sorted_by(pair => pair.0).map(pair => pair.1),
-    holds,
+    movements: shuffled,
+    holds: holds.map(hold => within_one_trip(hold, shuffled)),
     refusals,
   }
 }

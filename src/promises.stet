@@ -227,7 +227,17 @@ pub proof fn a_hold_excuses_one_trip_at_most(
     }
   }
 
-  each_begun_trip_is_billed_once(records, as_of)
+  if free_days.charges(records, as_of) returns statement {
+    spec billed = begun(records.movements, as_of)
+    each_begun_trip_is_billed_once(records, as_of)
+    prove every i, bill in statement.bills {
+      if has_day(bill, hold.container, first) or has_day(bill, hold.container, last) {
+        agreement.covers_a_day(hold, billed[i])
+      }
+    }
+
+    covers_one_at_most(hold, records.movements, as_of)
+  }
 }
 
 // Says whether `more` is `less`, perhaps with further refusals, holds and closures.

@@ -56,6 +56,7 @@ pub type Problem =
   | hold_without_trip(Hold)
   | hold_never_released(Hold)
   | left_while_held(Hold)
+  | hold_across_trips(Hold)
   | refusal_without_trip(Refusal)
   | trip_without_calendar(Movement)
   | trip_without_contract(Movement)
@@ -83,6 +84,8 @@ pub Problem is Shown {
         "{hold.container}: returned, but its hold from {hold.placed} was never released"
       :left_while_held(hold) =>
         "{hold.container}: left the terminal, but its hold from {hold.placed} was never released"
+      :hold_across_trips(hold) =>
+        "{hold.container}: its hold from {hold.placed} covers days of more than one trip"
       :refusal_without_trip(refusal) =>
         "{refusal.container}: refused on {refusal.date}, but has no movement"
       :trip_without_calendar(trip) => "{name_of(trip)}: {trip.terminal} has no calendar"
@@ -133,19 +136,8 @@ pub fn Records.conflicts(self) -> List<Problem> {
     invariant bad_holds.is_empty()
       == every earlier in @holds[..at] { is_plausible(earlier, @movements) }
 
-    trips = trips_by_container.get(hold.container) else {
-      bad_holds.push(:hold_without_trip(hold))
-      continue
-    }
-
-    if hold.released is not none { continue }
-
-    // A container that has moved isn't held any more, yet the hold would excuse every later day.
-    if trips.any(trip => trip.returned is some(returned) and hold.placed <= returned) {
-      bad_holds.push(:hold_never_released(hold))
-    } else if trips.any(trip => trip.gate_out is some(left) and hold.placed <= left) {
-      bad_holds.push(:left_while_held(hold))
-    }
+    trips = trips_by_container.get(hold.container) else []
+    if hold_conflict(hold, trips) is some(problem) { bad_holds.push(problem) }
   }
 
   // A mistyped number here would leave a refused day on somebody's bill.
@@ -158,6 +150,37 @@ pub fn Records.conflicts(self) -> List<Problem> {
     + bad_holds
     + strays.map(refusal => Problem.refusal_without_trip(refusal))
     + @invoice_conflicts()
+}
+
+// Returns the first thing that's wrong with a hold, given its container's trips.
+fn hold_conflict(hold: Hold, trips: [Movement]) -> Problem? {
+  proved require every trip in trips { trip.container == hold.container }
+  claim (result is none) == is_plausible(hold, trips)
+
+  if trips.is_empty() { return :hold_without_trip(hold) }
+
+  // A container that has moved isn't held any more, yet the hold would excuse every later day.
+  if hold.released is none {
+    if trips.any(trip => trip.returned is some(returned) and hold.placed <= returned) {
+      return :hold_never_released(hold)
+    }
+
+    if trips.any(trip => trip.gate_out is some(left) and hold.placed <= left) {
+      return :left_while_held(hold)
+    }
+  }
+
+  // It came back empty in between, so the next trip's cargo wasn't what customs held.
+  if trips.count(trip => meets(trip, hold.placed, hold.released)) > 1 {
+    return :hold_across_trips(hold)
+  }
+
+  none
+}
+
+// Says whether the trip has any day from `first` through `last`, or from `first` on.
+fn meets(trip: Movement, first: Date, last: Date?) -> Bool {
+  not is_back_before(trip, first) and not (last is some(end) and end < trip.discharged)
 }
 
 fn contract_conflicts(contracts: [Contract], terminals: Map<Text, Calendar>) -> List<Problem> {

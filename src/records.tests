@@ -109,6 +109,43 @@ test "a hold needs a release if its container left on or after the day it was pl
   expect messages(records) == []
 }
 
+fn a_hold(placed: Str, released: Str) -> Hold {
+  Hold { container: "A1", placed: date(placed), released: date(released) }
+}
+
+test "a hold may run up to another trip, but can't have a day of each" {
+  var records = records_of([
+    a_movement("2027-01-25"),
+    a_round_trip("2027-01-04", "2027-01-10"),
+    a_round_trip("2027-01-15", "2027-01-20"),
+    Movement { ..a_movement("2027-01-04"), container: "B2" },
+  ])
+  records.holds = [
+    a_hold("2026-01-01", "2027-01-14"),
+    a_hold("2027-01-11", "2027-01-14"),
+    a_hold("2027-01-11", "2027-01-24"),
+    a_hold("2027-01-21", "9999-12-31"),
+  ]
+  expect messages(records) == []
+
+  hold = each(
+    a_hold("2027-01-10", "2027-01-15"),
+    a_hold("2027-01-20", "2027-01-25"),
+    a_hold("2026-01-01", "9999-12-31"),
+  )
+  records.holds = [hold]
+  expect messages(records) == ["A1: its hold from {hold.placed} covers days of more than one trip"]
+}
+
+test "a hold with no release is reported once, even if its trips overlap" {
+  var records = records_of([a_movement("2027-01-04"), a_movement("2027-01-10")])
+  records.holds = [Hold { container: "A1", placed: date("2027-01-05") }]
+  expect messages(records) == [
+    "A1, discharged 2027-01-10: overlaps its trip from 2027-01-04",
+    "A1: its hold from 2027-01-05 covers days of more than one trip",
+  ]
+}
+
 const example: [u8] = embed "../example/records.json"
 
 // Returns what's wrong with the example once `before` is replaced by `after`.

@@ -95,6 +95,20 @@ proof fn has_real_holds(trip: Trip, movement: Movement, records: Records, date: 
   }
 }
 
+proof fn covers_one_at_most(hold: Hold, movements: [Movement], as_of: Date) {
+  spec billed = begun(movements, as_of)
+
+  require agreement.is_plausible(hold, movements)
+
+  claim every i, a in billed {
+    every j, b in billed {
+      if agreement.covers_a_day(hold, a) and agreement.covers_a_day(hold, b) { i == j }
+    }
+  }
+
+  prove billed.count(movement => agreement.covers_a_day(hold, movement)) <= 1
+}
+
 spec fn has_more_relief(a: Trip, b: Trip) -> Bool {
   opaque
   a.movement == b.movement
