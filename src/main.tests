@@ -302,6 +302,18 @@ test "one customer's hold doesn't excuse the next customer's days" {
   })
 }
 
+test "a refusal whose date is mistyped doesn't leave the refused day on the bill" {
+  between_trips = adding("refusals", `{"container": "AZRU1000011", "date": "2027-01-06"}`)
+  with_tool(() => {
+    expect_conflicts(edited([("2026-12-29", "2025-12-29")]), [
+      "AZRU1000011: refused on 2025-12-29, which is on none of its trips",
+    ])
+    expect_conflicts(edited([second_trip("2027-01-11"), between_trips]), [
+      "AZRU1000011: refused on 2027-01-06, which is on none of its trips",
+    ])
+  })
+}
+
 // The rest are the owner's cases. They share a terminal that's closed on weekends, and these terms.
 const general = contract(
   "general",
