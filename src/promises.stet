@@ -11,7 +11,7 @@ import ./guarantees
 import ./ledger { Span }
 import ./movement { Movement }
 import ./ranking { OpenContainer, Today }
-import ./records { Hold, Records }
+import ./records { Hold, Records, Refusal }
 import ./relief { Day }
 import ./trip { Trip }
 
@@ -158,6 +158,17 @@ pub proof fn every_refusal_is_honored(records: Records, as_of: Date, container: 
       has_own_refusals(matched, records.movements[i], records, day.date)
     }
   }
+}
+
+// No refusal is passed over. Once its date has come, that day is on a trip and is excused.
+pub proof fn every_refusal_excuses_a_day(records: Records, as_of: Date, refusal: Refusal) {
+  require records.refusals.has(refusal), refusal.date <= as_of
+  claim if trip.can_be_priced(records) {
+    free_days.days(records, as_of, refusal.container) returns listing
+      and any day in listing.days { day.date == refusal.date and day.is_refused() }
+  }
+
+  every_refusal_is_honored(records, as_of, refusal.container)
 }
 
 // Says whether the container left the terminal or came back on one of these days.
