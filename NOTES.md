@@ -7,7 +7,7 @@ Each says what the program does until the owner decides.
 
 ## Rules that must always hold
 1. No day is billed twice. The day a container leaves the terminal is on one clock only.
-2. A day when the line refused the return is never charged, and never advances the tier.
+2. A day when the line refused the return is never charged, and never advances the tier. Every refusal on record falls on a trip.
 3. Free, excused and charged days add up to the whole span.
 4. I get all my free days before I pay, and then each day costs its tier's rate. The tiers add up to the total.
 5. Reporting a refusal, a hold or a closure never makes my bill larger.
@@ -27,6 +27,7 @@ Each says what the program does until the owner decides.
 - These are conflicts, whatever the `--as-of` date: a movement with no contract or with two that tie, a terminal with no calendar, a repeated contract id, a hold or refusal for a container with no movement, and two trips of one container that share a day.
 - So is a hold with no release, if its container has a gate-out or a return on or after the day it was placed. So is a hold that covers days of two or more trips of its container, even if the terms count held days. A trip runs from discharge through return, and has no end until it has a return.
 - A hold that's wrong in both ways is reported once, for its missing release. Any other hold stands, even one that was placed before the discharge or after the gate-out, or released after the gate-out.
+- A refusal whose date is on no trip of its container is a conflict. One for a container with no movement is reported just for that.
 - Where `customers` or `equipment` is given, even as an empty list, such a name in a movement or a contract that isn't on it is a conflict. A list may repeat a name, and `null` is the same as no list.
 - A contract whose customer or equipment is `""` is a conflict, list or no list. It isn't also reported as missing from the list.
 - Invoices on record are in conflict if two have one number, if a total isn't the sum of its lines, or if an item's charges less its credits come to neither 0 nor 1. So is a line that ends before it starts or after its invoice's date, whose `days`, sign aside, isn't the count of its dates, whose amount isn't days times rate, or whose container has no movement.
@@ -44,7 +45,7 @@ Each says what the program does until the owner decides.
 - Under `excused_in_free_time`, a closed or held day straight after the last free day is charged.
 - The day of return counts, and so does the day of discharge unless the terms excuse it. Then it stays in the span, on whichever clock has it, but isn't charged, uses no free time and doesn't advance the tier. That holds even if it's also the day of return.
 - A closure, hold or refusal may be listed twice. A day with several excuses is excused once. It's shown as a refusal if it is one, then as a hold, then as a closure, and then as the day of discharge.
-- A hold or a refusal on a day outside all of its container's trips has no effect.
+- A held day outside all of its container's trips has no effect.
 - Both clocks use the calendar of the terminal where the container was discharged.
 - A gate-out or return after `--as-of` is ignored, and a container that's discharged after it is left out.
 - All the records use one currency, with two decimal places. A rate is from 0 to ten billion, so that no bill can overflow. Rates usually rise from tier to tier, but needn't.

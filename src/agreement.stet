@@ -4,7 +4,7 @@ import time { Date }
 import ./contract { Contract }
 import ./invoice { Invoice, InvoiceLine }
 import ./movement { Movement }
-import ./records { Hold, Records }
+import ./records { Hold, Records, Refusal }
 import ./relief { Calendar, Day }
 import ./tally { Fee }
 
@@ -15,7 +15,7 @@ pub spec fn agree(records: Records) -> Bool {
     and are_apart(records.movements)
     and has_good_invoices(records)
     and (every hold in records.holds { is_plausible(hold, records.movements) })
-    and every refusal in records.refusals { is_known(refusal.container, records.movements) }
+    and every refusal in records.refusals { is_on_a_trip(refusal, records.movements) }
 }
 
 // Says whether each contract has its own id, and a calendar for any terminal that it names.
@@ -78,6 +78,10 @@ pub spec fn is_plausible(hold: Hold, trips: [Movement]) -> Bool {
 pub spec fn covers_a_day(hold: Hold, trip: Movement) -> Bool {
   date = if hold.placed < trip.discharged { trip.discharged } else { hold.placed }
   is_on(trip, hold.container, date) and date <= (hold.released else date)
+}
+
+pub spec fn is_on_a_trip(refusal: Refusal, trips: [Movement]) -> Bool {
+  any trip in trips { is_on(trip, refusal.container, refusal.date) }
 }
 
 // A trip has no end until it has a return.

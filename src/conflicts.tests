@@ -185,8 +185,11 @@ fn expected_conflicts(records: Records) -> List<Text> {
   }
 
   for refusal in records.refusals {
-    if records.movements.all(movement => movement.container != refusal.container) {
+    trips = records.movements.filter(movement => movement.container == refusal.container)
+    if trips.is_empty() {
       found.push("stray refusal {refusal.container} {refusal.date}")
+    } else if trips.all(trip => not has_day(trip, refusal.date)) {
+      found.push("misdated refusal {refusal.container} {refusal.date}")
     }
   }
 
@@ -243,6 +246,7 @@ fn describe(problem: Problem, records: Records) -> Text {
       "endless hold {hold.container} {hold.placed}"
     :hold_across_trips(hold) => "shared hold {hold.container} {hold.placed}"
     :refusal_without_trip(refusal) => "stray refusal {refusal.container} {refusal.date}"
+    :refusal_outside_trips(refusal) => "misdated refusal {refusal.container} {refusal.date}"
     :trip_without_calendar(movement) => "no calendar {name_of(movement)}"
     :trip_without_contract(movement) => "no contract {name_of(movement)}"
     :contracts_tie(movement, id, other_id) => {

@@ -111,7 +111,7 @@ pub fn Cargo.movement(
 }
 
 // `discharged`, the holds and the refusals count from the day after the previous trip ended. So a
-// hold or a refusal may fall before its trip, or in the next.
+// hold may fall before its trip, and either may fall in the next.
 data TripSketch {
   cargo: Cargo,
   discharged: Few,
@@ -173,6 +173,14 @@ fn within_one_trip(hold: Hold, movements: [Movement]) -> Hold {
   Hold { ..hold, released: min(released, Date.from_day_number(second.day_number() - 1)) }
 }
 
+// The records are refused if a refusal is on no trip.
+pub fn on_trips(refusals: [Refusal], movements: [Movement]) -> List<Refusal> {
+  refusals.filter(refusal => movements.any(trip => {
+    trip.container == refusal.container
+      and trip.discharged <= refusal.date <= (trip.returned else refusal.date)
+  }))
+}
+
 pub fn World.records(self) -> Records {
   var movements = List<(Int, Movement)>(), holds = List<Hold>(), refusals = List<Refusal>()
   for index, sketch in @containers {
@@ -209,6 +217,6 @@ pub fn World.records(self) -> Records {
     contracts: @contracts(),
     movements: shuffled,
     holds: holds.map(hold => within_one_trip(hold, shuffled)),
-    refusals,
+    refusals: on_trips(refusals, shuffled),
   }
 }

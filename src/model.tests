@@ -5,7 +5,7 @@ import time { Date }
 import ./charges
 import ./contract { Contract }
 import ../free_days
-import ./generated { AnyDay, Customer, Few, Offset, World, on }
+import ./generated { AnyDay, Customer, Few, Offset, World, on, on_trips }
 import ./invoice { Invoice, InvoiceLine }
 import ./ledger { Side }
 import ./movement { Movement }
@@ -315,10 +315,9 @@ fn correct(edit records: Records, correction: Correction) {
 
   match correction {
     :late_refusal(nth, day) => {
-      records.refusals.push(Refusal {
-        container: records.movements[nth % size].container,
-        date: on(day),
-      })
+      trip = records.movements[nth % size]
+      date = Date.from_day_number(trip.discharged.day_number() + day)
+      records.refusals.push(Refusal { container: trip.container, date })
     }
     :other_customer(nth) => {
       edit trip = records.movements[nth % size]
@@ -342,6 +341,8 @@ fn correct(edit records: Records, correction: Correction) {
       }
     }
   }
+
+  records.refusals = on_trips(records.refusals, records.movements)
 }
 
 type Rounds = List<(Offset, Correction?)> where it.size <= 6

@@ -168,7 +168,17 @@ pub proof fn every_refusal_excuses_a_day(records: Records, as_of: Date, refusal:
       and any day in listing.days { day.date == refusal.date and day.is_refused() }
   }
 
-  every_refusal_is_honored(records, as_of, refusal.container)
+  if free_days.days(records, as_of, refusal.container) returns listing {
+    every_refusal_is_honored(records, as_of, refusal.container)
+    spec trips = trip.match_up(records)
+    prove every i, movement in records.movements {
+      if agreement.is_on(movement, refusal.container, refusal.date) {
+        any day in listing.days { day.date == refusal.date }
+      }
+    } by {
+      has_each_date(listing.days, trips[i], refusal.date, as_of)
+    }
+  }
 }
 
 // Says whether the container left the terminal or came back on one of these days.

@@ -1,7 +1,7 @@
 // What the billing team supplies, and the checks that its parts agree with each other.
 import json { Json }
 import time { Date }
-import ./agreement { are_apart, are_usable, is_plausible, trips_of }
+import ./agreement { are_apart, are_usable, is_on_a_trip, is_plausible, trips_of }
 import ./contract { Contract }
 import ./invoice { Invoice, InvoiceLine }
 import ./movement { ContainerNumber, Movement }
@@ -58,6 +58,7 @@ pub type Problem =
   | left_while_held(Hold)
   | hold_across_trips(Hold)
   | refusal_without_trip(Refusal)
+  | refusal_outside_trips(Refusal)
   | trip_without_calendar(Movement)
   | trip_without_contract(Movement)
   | contracts_tie(Movement, id: Text, other_id: Text)
@@ -88,6 +89,8 @@ pub Problem is Shown {
         "{hold.container}: its hold from {hold.placed} covers days of more than one trip"
       :refusal_without_trip(refusal) =>
         "{refusal.container}: refused on {refusal.date}, but has no movement"
+      :refusal_outside_trips(refusal) =>
+        "{refusal.container}: refused on {refusal.date}, which is on none of its trips"
       :trip_without_calendar(trip) => "{name_of(trip)}: {trip.terminal} has no calendar"
       :trip_without_contract(trip) => "{name_of(trip)}: no contract applies"
       :contracts_tie(trip, id, other_id) =>
@@ -140,15 +143,26 @@ pub fn Records.conflicts(self) -> List<Problem> {
     if hold_conflict(hold, trips) is some(problem) { bad_holds.push(problem) }
   }
 
-  // A mistyped number here would leave a refused day on somebody's bill.
-  strays = @refusals.filter(refusal => not trips_by_container.has(refusal.container))
+  // A mistyped number or date here would leave a refused day on somebody's bill.
+  var bad_refusals = List<Problem>()
+  for at, refusal in @refusals {
+    invariant bad_refusals.is_empty()
+      == every earlier in @refusals[..at] { is_on_a_trip(earlier, @movements) }
+
+    trips = trips_by_container.get(refusal.container) else []
+    if trips.is_empty() {
+      bad_refusals.push(:refusal_without_trip(refusal))
+    } else if not trips.any(trip => meets(trip, refusal.date, refusal.date)) {
+      bad_refusals.push(:refusal_outside_trips(refusal))
+    }
+  }
 
   contract_conflicts(@contracts, @terminals)
     + @name_conflicts(:customer)
     + @name_conflicts(:equipment)
     + overlapping
     + bad_holds
-    + strays.map(refusal => Problem.refusal_without_trip(refusal))
+    + bad_refusals
     + @invoice_conflicts()
 }
 

@@ -146,6 +146,24 @@ test "a hold with no release is reported once, even if its trips overlap" {
   ]
 }
 
+test "a refusal has to be on a trip, which has no end until it has a return" {
+  var records = records_of([
+    a_movement("2027-01-15"),
+    a_round_trip("2027-01-04", "2027-01-10"),
+    Movement { ..a_movement("2026-01-01"), container: "B2" },
+  ])
+  records.refusals = ["2027-01-04", "2027-01-10", "2027-01-15", "9999-12-31"].map(text => Refusal {
+    container: "A1",
+    date: date(text),
+  })
+
+  expect messages(records) == []
+
+  text = each("2027-01-03", "2027-01-11", "2027-01-14")
+  records.refusals.push(Refusal { container: "A1", date: date(text) })
+  expect messages(records) == ["A1: refused on {text}, which is on none of its trips"]
+}
+
 const example: [u8] = embed "../example/records.json"
 
 // Returns what's wrong with the example once `before` is replaced by `after`.

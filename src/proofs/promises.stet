@@ -88,6 +88,16 @@ proof fn has_own_refusals(trip: Trip, movement: Movement, records: Records, date
   claim trip.refusals.has(date.day_number()) == was_refused(records, movement.container, date)
 }
 
+proof fn has_each_date(days: [PricedDay], trip: Trip, date: Date, as_of: Date) {
+  spec own_days = diary.between(days, trip.movement.discharged, trip.movement.last_day(as_of))
+
+  require diary.are_for(own_days, trip, as_of), diary.has_date(trip, date, as_of)
+
+  claim any day in days { day.date == date }
+
+  prove own_days[date.day_number() - trip.movement.discharged.day_number()].date == date
+}
+
 proof fn has_real_holds(trip: Trip, movement: Movement, records: Records, date: Date) {
   require agreement.agree(records), trip.is_for(movement, records)
   claim if trip.relief().has_hold_on(date.day_number()) {
