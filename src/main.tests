@@ -270,6 +270,9 @@ fn edited(edits: [(Text, Text)]) -> Text {
 // An edit that adds an item to one of the example's lists.
 fn adding(list: Str, item: Str) -> (Text, Text) { ("\"{list}\": [", "\"{list}\": [{item}, ") }
 
+// An edit that adds fields to the example.
+fn with_fields(fields: Str) -> (Text, Text) { (`"holds":`, "{fields}, \"holds\":") }
+
 // An edit that gives AZRU1000011, which came back on 2027-01-05, another trip.
 fn second_trip(discharged: Str) -> (Text, Text) {
   adding(
@@ -311,6 +314,20 @@ test "a refusal whose date is mistyped doesn't leave the refused day on the bill
     expect_conflicts(edited([second_trip("2027-01-11"), between_trips]), [
       "AZRU1000011: refused on 2027-01-06, which is on none of its trips",
     ])
+  })
+}
+
+test "a misspelled shipping line is refused if the lines are listed" {
+  misspelled = (Text(`"Azure",` + "\n      \"customer\""), Text(`"AZURE", "customer"`))
+  lists = `"customers": ["Acme", "Bolt"], "equipment": ["40HC", "20DC"], "shipping_lines": `
+  with_tool(() => {
+    expect_conflicts(edited([misspelled, with_fields(lists + `["Azure"]`)]), [
+      `contract azure-acme: the line "AZURE" isn't on the list`,
+    ])
+
+    // With no list, Acme gets the general terms.
+    input = edited([misspelled, with_fields(lists + "null")])
+    expect run_command("charges - --as-of 2027-01-07", input: input).stdout.contains(" 155.00\n")
   })
 }
 
