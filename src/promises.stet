@@ -5,6 +5,7 @@ part proofs/promises
 import time { Date }
 import ./agreement { are_apart }
 import ./bill { Bill }
+import ./contract { Contract }
 import ./diary { Figure, PricedDay }
 import ../free_days
 import ./guarantees
@@ -122,9 +123,12 @@ spec fn has_listed_names(trip: Trip, records: Records) -> Bool {
     names.has(trip.movement.customer)
       and if trip.contract.customer is some(name) { names.has(name) }
   })
-    and if records.equipment is some(names) {
+    and (if records.equipment is some(names) {
       names.has(trip.movement.equipment)
         and if trip.contract.equipment is some(name) { names.has(name) }
+    })
+    and if records.shipping_lines is some(names) {
+      names.has(trip.movement.line) and names.has(trip.contract.line)
     }
 }
 
@@ -132,6 +136,21 @@ spec fn has_listed_names(trip: Trip, records: Records) -> Bool {
 pub proof fn only_listed_names_are_priced(records: Records) {
   claim if trip.match_up(records) returns trips {
     every matched in trips { has_listed_names(matched, records) }
+  }
+}
+
+// A contract under a misspelled name would fit no trip, so the claim above would never meet it.
+pub proof fn no_contract_is_lost_to_an_unlisted_name(records: Records, contract: Contract) {
+  require records.contracts.has(contract)
+  claim if trip.can_be_priced(records) {
+    (if records.shipping_lines is some(names) { names.has(contract.line) })
+      and (if records.customers is some(names) and contract.customer is some(name) {
+        names.has(name)
+      })
+      and (if records.equipment is some(names) and contract.equipment is some(name) {
+        names.has(name)
+      })
+      and if contract.terminal is some(name) { records.terminals.has(name) }
   }
 }
 

@@ -15,8 +15,8 @@ pub data Hold { container: ContainerNumber, placed: Date, released: Date? = none
 // `date` is the day for which a return appointment was refused.
 pub data Refusal { container: ContainerNumber, date: Date }
 
-// Every rate is in `currency`. The lists may be in any order. If `customers` or `equipment` is
-// given, movements and contracts may only use the names in it.
+// Every rate is in `currency`. The lists may be in any order. If `customers`, `equipment` or
+// `shipping_lines` is given, movements and contracts may only use the names in it.
 pub data Records {
   currency: Text,
   terminals: Map<Text, Calendar>,
@@ -26,6 +26,7 @@ pub data Records {
   refusals: List<Refusal> = [],
   customers: List<Text>? = none,
   equipment: List<Text>? = none,
+  shipping_lines: List<Text>? = none,
   invoices: List<Invoice> = [],
 }
 
