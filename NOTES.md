@@ -15,7 +15,7 @@ Each says what the program does until the owner decides.
 7. The ranking has every open container, dearest first, at what one more day where it is would really add to its bill.
 8. A hold excuses days of one trip at most. One with no release never excuses a day if its container has moved since it was placed.
 9. If a container stays where it is, its bill doesn't grow before the date of its next charge, and on that date it grows by just that amount.
-10. Where I list my customers or my equipment, nothing is priced under a name that isn't on the list.
+10. Where I list my customers, my equipment or my shipping lines, nothing is priced under a name that isn't on the list.
 11. Records that were accepted before, and are still accepted, get the same bills as before.
 12. The new invoices are always accepted as records. Once those of a run for everyone are there, every day that costs something stands invoiced exactly once, to its customer at its price, and no other day does. So each customer's invoices add up to their bills, and invoicing again for that date gives nothing. A run for named customers does the same for them, and a later run for everyone still does it for all.
 13. Invoices on record, if accepted, never change a bill, the ranking or a container's days.
@@ -28,8 +28,8 @@ Each says what the program does until the owner decides.
 - So is a hold with no release, if its container has a gate-out or a return on or after the day it was placed. So is a hold that covers days of two or more trips of its container, even if the terms count held days. A trip runs from discharge through return, and has no end until it has a return.
 - A hold that's wrong in both ways is reported once, for its missing release. Any other hold stands, even one that was placed before the discharge or after the gate-out, or released after the gate-out.
 - A refusal whose date is on no trip of its container is a conflict. One for a container with no movement is reported just for that.
-- Where `customers` or `equipment` is given, even as an empty list, such a name in a movement or a contract that isn't on it is a conflict. A list may repeat a name, and `null` is the same as no list.
-- A contract whose customer or equipment is `""` is a conflict, list or no list. It isn't also reported as missing from the list.
+- Where `customers`, `equipment` or `shipping_lines` is given, even as an empty list, such a name in a movement or a contract that isn't on it is a conflict. A list may repeat a name, and `null` is the same as no list.
+- A contract whose customer or equipment is `""` is a conflict, list or no list. It isn't also reported as missing from the list. A line that's `""` is a name like any other.
 - Invoices on record are in conflict if two have one number, if a total isn't the sum of its lines, or if an item's charges less its credits come to neither 0 nor 1. So is a line that ends before it starts or after its invoice's date, whose `days`, sign aside, isn't the count of its dates, whose amount isn't days times rate, or whose container has no movement.
 - An invoice's customer needn't be on the `customers` list, so that a misspelled one can be credited.
 - A repeated invoice number is reported once, and so is a run of dates whose items are wrong in the same way.

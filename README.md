@@ -129,9 +129,10 @@ To invoice only some customers, call `free_days.invoice(records, as_of, customer
 | [`refusals`] | `container`, and the `date` for which its return was refused |
 | [`customers`] | The name of every customer |
 | [`equipment`] | The name of every kind of equipment |
+| [`shipping_lines`] | The name of every shipping line |
 | [`invoices`] | `number` (from 1), `customer`, `date`, `lines` (perhaps `[]`), `total` |
 
-If you give `customers` or `equipment`, records with such a name that isn't on the list are refused. **Without a list, a misspelling isn't caught:** a movement for `ACME` gets the line's general terms, and not those for `Acme`.
+If you give `customers`, `equipment` or `shipping_lines`, records with such a name that isn't on the list are refused. **Without a list, a misspelling isn't caught:** a movement for `ACME` gets the line's general terms, and not those for `Acme`. So does Acme if its contract has the line `AZURE`, and not `Azure`.
 
 An invoice's line has `container`, `side`, `first`, `last`, `tier`, `days`, `rate` and `amount`. It charges every date from `first` through `last`, or credits them if `days` is negative.
 

@@ -12,6 +12,7 @@ pub spec fn agree(records: Records) -> Bool {
   are_usable(records.contracts, records.terminals)
     and has_good_customers(records)
     and has_good_equipment(records)
+    and has_good_lines(records)
     and are_apart(records.movements)
     and has_good_invoices(records)
     and (every hold in records.holds { is_plausible(hold, records.movements) })
@@ -36,6 +37,11 @@ pub spec fn has_good_equipment(records: Records) -> Bool {
   (every contract in records.contracts {
     if contract.equipment is some(name) { name != "" and allows(records.equipment, name) }
   }) and every trip in records.movements { allows(records.equipment, trip.equipment) }
+}
+
+pub spec fn has_good_lines(records: Records) -> Bool {
+  (every contract in records.contracts { allows(records.shipping_lines, contract.line) })
+    and every trip in records.movements { allows(records.shipping_lines, trip.line) }
 }
 
 spec fn allows(list: List<Text>?, name: Text) -> Bool {

@@ -3,7 +3,7 @@
 import time { Date }
 import ./contract { Contract }
 import ../free_days
-import ./generated { Cargo, Customer, Equipment, Few, Offset, Scope, Terminal, on }
+import ./generated { Cargo, Customer, Equipment, Few, Line, Offset, Scope, Terminal, on }
 import ./helpers { a_contract }
 import ./invoice { Invoice, InvoiceLine }
 import ./model { best_contracts, invoiced }
@@ -63,14 +63,17 @@ data CarelessWorld {
   refusals: List<(Number, Offset)>,
   customers: List<Customer>?,
   equipment: List<Equipment>?,
+  lines: List<Line>?,
   empty_name: NameKind?,
   invoices: List<CarelessInvoice>,
 }
 
-// With `empty_name`, the customer bolt or the equipment reefer is called "" wherever it appears.
+// With `empty_name`, the customer bolt, the equipment reefer or the line coral is called ""
+// wherever it appears.
 fn CarelessWorld.spell(self, name: Str) -> Text {
   is_empty = (@empty_name == :customer and name == "bolt")
     or (@empty_name == :equipment and name == "reefer")
+    or (@empty_name == :line and name == "coral")
   if is_empty { "" } else { name }
 }
 
@@ -81,6 +84,7 @@ fn CarelessWorld.records(self) -> Records {
     terminals: Map.of(known, terminal => (Text(terminal.name), Calendar {})),
     contracts: @contracts.map(((id, scope)) => Contract {
       ..scope.contract("{id}", a_contract().terms),
+      line: @spell(scope.line.name),
       customer: scope.customer.map(customer => @spell(customer.name)),
       equipment: scope.equipment.map(equipment => @spell(equipment.name)),
     }),
@@ -88,6 +92,7 @@ fn CarelessWorld.records(self) -> Records {
       back: Few? = if gate_out is none { none } else { returned }
       Movement {
         ..cargo.movement(number.name.upper_ascii(), discharged, gate_out, back),
+        line: @spell(cargo.line.name),
         customer: @spell(cargo.customer.name),
         equipment: @spell(cargo.equipment.name),
       }
@@ -102,6 +107,7 @@ fn CarelessWorld.records(self) -> Records {
     }),
     customers: @customers.map(list => list.map(customer => @spell(customer.name))),
     equipment: @equipment.map(list => list.map(equipment => @spell(equipment.name))),
+    shipping_lines: @lines.map(list => list.map(line => @spell(line.name))),
     invoices: @invoices.map(sketch => sketch.build()),
   }
 }
@@ -136,6 +142,10 @@ fn expected_conflicts(records: Records) -> List<Text> {
     if contract.equipment is some(name) and name != "" and is_unlisted(name, records.equipment) {
       found.push("unlisted equipment {name} in {contract.id}")
     }
+
+    if is_unlisted(contract.line, records.shipping_lines) {
+      found.push("unlisted line {contract.line} in {contract.id}")
+    }
   }
 
   for index, movement in records.movements {
@@ -149,6 +159,10 @@ fn expected_conflicts(records: Records) -> List<Text> {
 
     if is_unlisted(movement.equipment, records.equipment) {
       found.push("unlisted equipment {movement.equipment} {name_of(movement)}")
+    }
+
+    if is_unlisted(movement.line, records.shipping_lines) {
+      found.push("unlisted line {movement.line} {name_of(movement)}")
     }
 
     best = best_contracts(records, movement)

@@ -37,7 +37,7 @@ pub fn Records.from_json(source: [u8]) -> Records fails json.Error {
   json.decode_strict<Records>(source)
 }
 
-pub type NameKind = customer | equipment
+pub type NameKind = customer | equipment | line
 
 pub type LineFault =
   | ends_before_start
@@ -161,6 +161,7 @@ pub fn Records.conflicts(self) -> List<Problem> {
   contract_conflicts(@contracts, @terminals)
     + @name_conflicts(:customer)
     + @name_conflicts(:equipment)
+    + @name_conflicts(:line)
     + overlapping
     + bad_holds
     + bad_refusals
@@ -224,14 +225,26 @@ fn Records.name_conflicts(self, kind: NameKind) -> List<Problem> {
   claim result.is_empty() == match kind {
     :customer => agreement.has_good_customers(self)
     :equipment => agreement.has_good_equipment(self)
+    :line => agreement.has_good_lines(self)
   }
 
-  list = if kind is :customer { @customers } else { @equipment }
+  list = match kind {
+    :customer => @customers
+    :equipment => @equipment
+    :line => @shipping_lines
+  }
+
   listed = list.map(names => Set.of(names))
   var problems = List<Problem>()
   for contract in @contracts {
-    name = (if kind is :customer { contract.customer } else { contract.equipment }) else continue
-    if name.is_empty() {
+    name = match kind {
+      :customer => contract.customer else continue
+      :equipment => contract.equipment else continue
+      :line => contract.line
+    }
+
+    // A line can't be left out, so an empty one isn't taken to mean all of them.
+    if name.is_empty() and kind is not :line {
       problems.push(:contract_with_empty_name(contract.id, kind))
     } else if listed is some(names) and not names.has(name) {
       problems.push(:contract_with_unlisted_name(contract.id, kind, name))
@@ -239,7 +252,12 @@ fn Records.name_conflicts(self, kind: NameKind) -> List<Problem> {
   }
 
   for trip in @movements {
-    name = if kind is :customer { trip.customer } else { trip.equipment }
+    name = match kind {
+      :customer => trip.customer
+      :equipment => trip.equipment
+      :line => trip.line
+    }
+
     if listed is some(names) and not names.has(name) {
       problems.push(:trip_with_unlisted_name(trip, kind, name))
     }

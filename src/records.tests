@@ -43,15 +43,20 @@ test "where there's a list, even an empty one, each name has to be on it exactly
   expect messages(records) == []
 
   records.customers = ["Bolt", "Acme", "Bolt", "Crane"]
+  records.shipping_lines = ["Azure", "Coral", "Azure"]
   expect messages(records) == []
 
   records.customers = ["ACME", "Bolt "]
   records.equipment = []
+  records.shipping_lines = ["azure"]
   expect messages(records) == [
     `contract cold: the customer "Bolt" isn't on the list`,
     `A1, discharged 2027-01-04: the customer "Acme" isn't on the list`,
     `contract cold: the equipment "40RF" isn't on the list`,
     `A1, discharged 2027-01-04: the equipment "40HC" isn't on the list`,
+    `contract general: the line "Azure" isn't on the list`,
+    `contract cold: the line "Azure" isn't on the list`,
+    `A1, discharged 2027-01-04: the line "Azure" isn't on the list`,
   ]
 }
 
@@ -64,9 +69,22 @@ test "a contract's customer or equipment can't be empty, list or no list" {
   ]
 }
 
+test "an empty line is a name like any other" {
+  records = Records { ..records_of([]), contracts: [Contract { ..a_contract(), line: "" }] }
+  expect messages(Records { ..records, shipping_lines: each<List<Text>?>(none, [""]) }) == []
+  expect messages(Records { ..records, shipping_lines: [] })
+    == [`contract general: the line "" isn't on the list`]
+}
+
 test "listing the right names changes no bill" (world: World, as_of: AnyDay) {
   records = world.records()
-  listed = Records { ..records, customers: ["acme", "bolt"], equipment: ["dry", "reefer"] }
+  listed = Records {
+    ..records,
+    customers: ["acme", "bolt"],
+    equipment: ["dry", "reefer"],
+    shipping_lines: ["azure", "coral"],
+  }
+
   expect free_days.charges(listed, on(as_of)) == free_days.charges(records, on(as_of))
 }
 

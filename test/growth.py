@@ -22,6 +22,7 @@ def cpu_seconds(field, count):
     }
     records["customers"] = ["Acme", *names]
     records["equipment"] = ["40HC", *names]
+    records["shipping_lines"] = ["Azure", *names]
     before = resource.getrusage(resource.RUSAGE_CHILDREN)
     output = subprocess.run([os.environ["PROGRAM"], "charges", "-", "--as-of", "2027-01-07", "--json"],
                             input=json.dumps(records), text=True, check=True, stdout=subprocess.PIPE)
