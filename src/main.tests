@@ -331,6 +331,45 @@ test "a misspelled shipping line is refused if the lines are listed" {
   })
 }
 
+// An edit that copies in the example's invoices of 2027-01-07, as the command prints them.
+fn first_invoices() -> (Text, Text) {
+  printed = run_command("invoice records.json --as-of 2027-01-07 --json").stdout
+  with_fields(
+    printed.trim_prefix(`{"as_of":"2027-01-07","currency":"USD",`)
+      .trim_suffix(`,"total":1315.00}` + "\n")
+  )
+}
+
+test "a corrected container is charged, and its withdrawn number is credited, as in README.md" {
+  stdout = """
+    Invoice 3 for Acme, 2027-01-07
+    container    clock    first       last        tier  days   rate   amount
+    AZRU2000022  outside  2027-01-03  2027-01-07     1    -5  60.00  -300.00
+    AZRU2000023  outside  2027-01-03  2027-01-07     1     5  60.00   300.00
+    total                                                               0.00
+
+    Total as of 2027-01-07: 0.00 USD
+
+    """
+  with_tool(() => {
+    withdrawn = with_fields(`"withdrawn_containers": ["AZRU2000022", "AZRU2000022"]`)
+    input = edited([("AZRU2000022", "AZRU2000023"), first_invoices(), withdrawn])
+    expect run_command("invoice - --as-of 2027-01-07", input: input) == CommandResult { stdout }
+    expect run_command("days AZRU2000022 - --as-of 2027-01-07", input: input)
+      == CommandResult { exit_code: 1, stderr: "free-days: AZRU2000022 has no movement\n" }
+  })
+}
+
+test "an invoiced container with no movement is refused unless it's withdrawn" {
+  with_tool(() => {
+    withdrawn = with_fields(`"withdrawn_containers": ` + each(`["AZRU2000021"]`, "[]", "null"))
+    expect_conflicts(edited([("AZRU2000022", "AZRU2000023"), first_invoices(), withdrawn]), [
+      "invoice 1: its line for AZRU2000022 from 2027-01-03 names a container that has no movement "
+        + "and isn't in withdrawn_containers",
+    ])
+  })
+}
+
 // The rest are the owner's cases. They share a terminal that's closed on weekends, and these terms.
 const general = contract(
   "general",
