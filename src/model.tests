@@ -8,7 +8,7 @@ import ../free_days
 import ./generated { AnyDay, Customer, Few, Offset, World, on, on_trips }
 import ./invoice { Invoice, InvoiceLine }
 import ./ledger { Side }
-import ./movement { Movement }
+import ./movement { ContainerNumber, Movement }
 import ./ranking { NextCharge, OpenContainer }
 import ./records { Records, Refusal }
 import ./relief { Weekday }
@@ -304,6 +304,7 @@ fn model_invoices(records: Records, today: Date) -> List<Invoice> {
 type Correction =
   | late_refusal(Few, Offset)
   | other_customer(Few)
+  | other_number(Few)
   | other_gate_out_day
   | other_rates
   | other_contracts(World)
@@ -323,6 +324,11 @@ fn correct(edit records: Records, correction: Correction) {
       edit trip = records.movements[nth % size]
       trip.customer = if trip.customer == "acme" { "bolt" } else { "acme" }
     }
+    :other_number(nth) => {
+      wrong = copy records.movements[nth % size].container
+      renumber(edit records, wrong, "{wrong}X")
+      withdraw(edit records, wrong)
+    }
     :other_gate_out_day => for edit contract in records.contracts {
       contract.terms.gate_out_day = if contract.terms.gate_out_day is :inside {
         :outside
@@ -335,14 +341,33 @@ fn correct(edit records: Records, correction: Correction) {
     }
     :other_contracts(world) => records.contracts = world.records().contracts
     :trip_removed(nth) => {
-      container = records.movements[nth % size].container
-      if records.movements.count(trip => trip.container == container) > 1 {
-        _ = records.movements.remove(nth % size)
+      container = records.movements.remove(nth % size).container
+      if records.movements.all(trip => trip.container != container) {
+        records.holds.retain(hold => hold.container != container)
+        withdraw(edit records, container)
       }
     }
   }
 
   records.refusals = on_trips(records.refusals, records.movements)
+}
+
+fn renumber(edit records: Records, wrong: Str, right: Str) {
+  for edit trip in records.movements {
+    if trip.container == wrong { trip.container = right }
+  }
+
+  for edit hold in records.holds {
+    if hold.container == wrong { hold.container = right }
+  }
+
+  for edit refusal in records.refusals {
+    if refusal.container == wrong { refusal.container = right }
+  }
+}
+
+fn withdraw(edit records: Records, container: ContainerNumber) {
+  records.withdrawn_containers = (records.withdrawn_containers else []) + [container]
 }
 
 type Rounds = List<(Offset, Correction?)> where it.size <= 6

@@ -28,6 +28,7 @@ pub data Records {
   equipment: List<Text>? = none,
   shipping_lines: List<Text>? = none,
   invoices: List<Invoice> = [],
+  withdrawn_containers: List<ContainerNumber>? = none,  // numbers that were entered by mistake
 }
 
 pub Records is Json
