@@ -30,11 +30,12 @@ Each says what the program does until the owner decides.
 - A refusal whose date is on no trip of its container is a conflict. One for a container with no movement is reported just for that.
 - Where `customers`, `equipment` or `shipping_lines` is given, even as an empty list, such a name in a movement or a contract that isn't on it is a conflict. A list may repeat a name, and `null` is the same as no list.
 - A contract whose customer or equipment is `""` is a conflict, list or no list. It isn't also reported as missing from the list. A line that's `""` is a name like any other.
-- Invoices on record are in conflict if two have one number, if a total isn't the sum of its lines, or if an item's charges less its credits come to neither 0 nor 1. So is a line that ends before it starts or after its invoice's date, whose `days`, sign aside, isn't the count of its dates, whose amount isn't days times rate, or whose container has no movement.
+- Invoices on record are in conflict if two have one number, if a total isn't the sum of its lines, or if an item's charges less its credits come to neither 0 nor 1. So is a line that ends before it starts or after its invoice's date, whose `days`, sign aside, isn't the count of its dates, whose amount isn't days times rate, or whose container has no movement and isn't in `withdrawn_containers`.
+- `withdrawn_containers` may repeat a number, and `null` is the same as no list. It does nothing but let an invoice's line name those containers. One that has a movement is priced as usual, and a hold or a refusal still needs a movement.
 - An invoice's customer needn't be on the `customers` list, so that a misspelled one can be credited.
 - A repeated invoice number is reported once, and so is a run of dates whose items are wrong in the same way.
 - A trip that begins during several others is reported once, and if more than two contracts tie, two of them are named.
-- A container number is capital letters and digits, and its check digit isn't verified. Other names have to match exactly, including case.
+- A container number, even a withdrawn one, is capital letters and digits, and its check digit isn't verified. Other names have to match exactly, including case.
 
 ### Pricing
 - The terms in force on the day of discharge apply to the whole trip. A contract that names the customer beats one that names the terminal, which beats one that names the equipment. Then the latest start wins.

@@ -80,9 +80,28 @@ In January a late refusal arrives, so add `{"container": "AZRU1000011", "date": 
 The records are all that it knows, which sets two limits:
 
 - **An invoice that's left off the records is charged again.** If a later one on record credits any of its days, the records are refused instead.
-- **A trip that's removed from the records is credited,** if its container has another. If it has none, the records are refused. So keep a trip for as long as you keep its invoices.
+- **A trip that's removed from the records is credited,** if its container has another or is in `withdrawn_containers`. Otherwise the records are refused, as they are if its refusals are left behind. So keep a trip for as long as you keep its invoices.
 
 `invoice` refuses an `--as-of` before the date of an invoice on record, and a sum or a number that's too large to hold. Every command refuses invoices that don't add up, or that charge the same thing twice. NOTES.md has the rules.
+
+### Correcting a container's number
+Say that you've invoiced the example as of 2027-01-07 and copied the invoices in, and then find that AZRU2000022 should have been AZRU2000023. Correct the number in its movement, and in any holds and refusals. Leave the invoices as they are, and add the old number to the records:
+
+    "withdrawn_containers": ["AZRU2000022"]
+
+The next invoice credits the old number, and charges the new one:
+
+    tmp/main invoice records.json --as-of 2027-01-07
+
+    Invoice 3 for Acme, 2027-01-07
+    container    clock    first       last        tier  days   rate   amount
+    AZRU2000022  outside  2027-01-03  2027-01-07     1    -5  60.00  -300.00
+    AZRU2000023  outside  2027-01-03  2027-01-07     1     5  60.00   300.00
+    total                                                               0.00
+
+    Total as of 2027-01-07: 0.00 USD
+
+Keep the old number on the list for as long as any invoice names it. The list does nothing else, so a listed container that still has a movement is priced as usual. Nothing links the two numbers, so if you correct the customer as well, invoice both customers in one run.
 
 ### Some of the customers
 With `--customer NAME`, which may be given several times, only those customers are invoiced. Everyone else's charges and credits wait for a later run. The numbers still go on from the highest on record, whoever's it is, so copy each run's invoices into the records before the next.
@@ -131,6 +150,7 @@ To invoice only some customers, call `free_days.invoice(records, as_of, customer
 | [`equipment`] | The name of every kind of equipment |
 | [`shipping_lines`] | The name of every shipping line |
 | [`invoices`] | `number` (from 1), `customer`, `date`, `lines` (perhaps `[]`), `total` |
+| [`withdrawn_containers`] | Container numbers that were entered by mistake |
 
 If you give `customers`, `equipment` or `shipping_lines`, records with such a name that isn't on the list are refused. **Without a list, a misspelling isn't caught:** a movement for `ACME` gets the line's general terms, and not those for `Acme`. So does Acme if its contract has the line `AZURE`, and not `Azure`.
 

@@ -77,7 +77,7 @@ spec fn is_charged(
   }
 }
 
-// `days` fails only for a container with no movement, which no accepted invoice names.
+// `days` fails only for a container with no movement, which the next claim covers.
 pub proof fn each_day_stands_once(
   records: Records,
   as_of: Date,
@@ -95,6 +95,25 @@ pub proof fn each_day_stands_once(
   if free_days.invoice(records, as_of, customers) returns _
       and free_days.days(records, as_of, fee.container) returns listing {
     owed_if_charged(fee, day, listing.days, trip.match_up(records), records.movements, as_of)
+  }
+}
+
+// So whatever stood for a withdrawn number is credited, once, and nothing is charged to it.
+pub proof fn nothing_stands_without_a_movement(
+  records: Records,
+  as_of: Date,
+  customers: List<Text>?,
+  fee: Fee,
+  day: Day,
+) {
+  require every movement in records.movements { movement.container != fee.container }
+  claim if free_days.invoice(records, as_of, customers) returns new
+      and is_chosen(fee.customer, customers) {
+    times_invoiced(records.invoices + new.invoices, fee, day) == 0
+  }
+
+  if free_days.invoice(records, as_of, customers) returns _ {
+    prove every matched in trip.match_up(records) { not owed.is_owed_for(matched, as_of, fee, day) }
   }
 }
 
@@ -194,6 +213,32 @@ pub proof fn invoices_change_no_price(
   claim free_days.rank(a, today) == free_days.rank(b, today)
   claim if free_days.days(a, as_of, container) returns listing {
     free_days.days(b, as_of, container) == listing
+  }
+
+  same_trips(a, b)
+}
+
+pub proof fn withdrawing_changes_no_answer(
+  a: Records,
+  b: Records,
+  as_of: Date,
+  today: Today,
+  container: Str,
+  customers: List<Text>?,
+) {
+  require identical(a, Records { ..b, withdrawn_containers: a.withdrawn_containers })
+  require trip.can_be_priced(a), trip.can_be_priced(b)
+  claim if free_days.charges(a, as_of) returns statement {
+    free_days.charges(b, as_of) == statement
+  }
+
+  claim free_days.rank(a, today) == free_days.rank(b, today)
+  claim if free_days.days(a, as_of, container) returns listing {
+    free_days.days(b, as_of, container) == listing
+  }
+
+  claim if free_days.invoice(a, as_of, customers) returns new {
+    free_days.invoice(b, as_of, customers) == new
   }
 
   same_trips(a, b)

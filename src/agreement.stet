@@ -98,7 +98,7 @@ pub spec fn is_on(trip: Movement, container: Str, date: Date) -> Bool {
 pub spec fn has_good_invoices(records: Records) -> Bool {
   opaque
   have_own_numbers(records.invoices)
-    and (every issued in records.invoices { is_sound(issued, records.movements) })
+    and (every issued in records.invoices { is_sound(issued, records) })
     and charge_once_at_most(records.invoices)
 }
 
@@ -137,10 +137,16 @@ pub spec fn have_own_numbers(invoices: [Invoice]) -> Bool {
   }
 }
 
-pub spec fn is_sound(issued: Invoice, trips: [Movement]) -> Bool {
+pub spec fn is_sound(issued: Invoice, records: Records) -> Bool {
   issued.total.units == issued.lines.sum(line => line.amount.units) and every line in issued.lines {
-    adds_up(line, issued.date) and is_known(line.container, trips)
+    adds_up(line, issued.date) and may_be_invoiced(line.container, records)
   }
+}
+
+pub spec fn may_be_invoiced(container: Str, records: Records) -> Bool {
+  is_known(container, records.movements)
+    or (records.withdrawn_containers is some(numbers)
+      and any number in numbers { number == container })
 }
 
 // Says whether a line's dates and figures are right, on an invoice with this date.

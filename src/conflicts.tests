@@ -7,7 +7,7 @@ import ./generated { Cargo, Customer, Equipment, Few, Line, Offset, Scope, Termi
 import ./helpers { a_contract }
 import ./invoice { Invoice, InvoiceLine }
 import ./model { best_contracts, invoiced }
-import ./movement { Movement }
+import ./movement { ContainerNumber, Movement }
 import ./records { Hold, NameKind, Problem, Records, Refusal }
 import ./relief { Calendar }
 import ./tariff { Money }
@@ -66,6 +66,7 @@ data CarelessWorld {
   lines: List<Line>?,
   empty_name: NameKind?,
   invoices: List<CarelessInvoice>,
+  withdrawn: List<Number>?,
 }
 
 // With `empty_name`, the customer bolt, the equipment reefer or the line coral is called ""
@@ -109,6 +110,9 @@ fn CarelessWorld.records(self) -> Records {
     equipment: @equipment.map(list => list.map(equipment => @spell(equipment.name))),
     shipping_lines: @lines.map(list => list.map(line => @spell(line.name))),
     invoices: @invoices.map(sketch => sketch.build()),
+    withdrawn_containers: @withdrawn.map(
+      list => list.map(number => ContainerNumber(number.name.upper_ascii()))
+    ),
   }
 }
 
@@ -228,7 +232,8 @@ fn invoice_conflicts(records: Records) -> List<Text> {
 
       if line.last > issued.date { found.push("ends_after_invoice {name}") }
       if line.amount != line.rate * line.days { found.push("wrong_amount {name}") }
-      if records.movements.all(movement => movement.container != line.container) {
+      if records.movements.all(movement => movement.container != line.container)
+          and (records.withdrawn_containers else []).all(number => number != line.container) {
         found.push("no_movement {name}")
       }
     }

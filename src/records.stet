@@ -117,7 +117,7 @@ table describe(fault: LineFault) -> Str {
   :ends_after_invoice => "ends after the invoice's date"
   :wrong_days         => "has days that aren't the count of its dates"
   :wrong_amount       => "has an amount that isn't its days times its rate"
-  :no_movement        => "names a container with no movement"
+  :no_movement        => "names a container that has no movement and isn't in withdrawn_containers"
 }
 
 // Lists every place where the records disagree.
@@ -307,12 +307,14 @@ fn Records.invoice_conflicts(self) -> List<Problem> {
 
   if @invoices.is_empty() { return [] }
 
-  containers = Set.of(@movements.map(trip => Text(trip.container)))
+  // A withdrawn number stays on its invoices, and on those that credit it.
+  var containers = Set.of(@movements.map(trip => Text(trip.container)))
+  containers.extend((@withdrawn_containers else []).map(number => Text(number)))
 
   var mistakes = List<Problem>()
   for at, issued in @invoices {
     invariant mistakes.is_empty()
-      == every earlier in @invoices[..at] { agreement.is_sound(earlier, @movements) }
+      == every earlier in @invoices[..at] { agreement.is_sound(earlier, self) }
 
     mistakes.append(mistakes_in(issued, containers))
   }

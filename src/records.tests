@@ -88,9 +88,10 @@ test "listing the right names changes no bill" (world: World, as_of: AnyDay) {
   expect free_days.charges(listed, on(as_of)) == free_days.charges(records, on(as_of))
 }
 
-test "holds and refusals have to name a known container" {
+test "holds and refusals have to name a container with a movement, even if it's withdrawn" {
   records = Records {
     ..records_of([a_movement("2027-01-04")]),
+    withdrawn_containers: each<List<ContainerNumber>?>(none, ["A7", "AI"]),
     holds: [Hold { container: "A7", placed: date("2027-01-05") }],
     refusals: [Refusal { container: "AI", date: date("2027-01-06") }],
   }
@@ -243,6 +244,11 @@ test "a misspelled or repeated name is refused" {
     == `"terminals.*, line 5": appears twice`
 }
 
+test "a withdrawn number is spelled like any other" {
+  expect read_error(`"holds"`, `"withdrawn_containers": ["azru2000022"], "holds"`)
+    == `"withdrawn_containers[0]": must be capital letters and digits, such as MSKU1234565`
+}
+
 test "a bad tariff is refused, with where and why" {
   at = "\"contracts[1].terms.free_time.shared"
   expect read_error(`"free_days": 10`, `"free_days": -1`) == "{at}.free_days\": must be at least 0"
@@ -292,7 +298,10 @@ test "a wrong line is reported with its invoice" {
     (InvoiceLine { ..good, days: 0, amount: 0 }, "has days that aren't the count of its dates"),
     (a_line("2027-01-06", 27), "ends after the invoice's date"),
     (InvoiceLine { ..good, amount: -100 }, "has an amount that isn't its days times its rate"),
-    (InvoiceLine { ..good, container: "a1" }, "names a container with no movement"),
+    (
+      InvoiceLine { ..good, container: "a1" },
+      "names a container that has no movement and isn't in withdrawn_containers",
+    ),
   )
   expect invoice_messages([an_invoice(7, [line])])
     == ["invoice 7: its line for {line.container} from 2027-01-06 {message}"]

@@ -6,7 +6,12 @@ spec fn are_for(trips: [Trip], movements: [Movement]) -> Bool {
 }
 
 proof fn same_trips(a: Records, b: Records) {
-  require differ_only_in_invoices(a, b)
+  require identical(a, Records {
+    ..b,
+    invoices: a.invoices,
+    withdrawn_containers: a.withdrawn_containers,
+  })
+
   claim if trip.match_up(a) returns first and trip.match_up(b) returns second {
     identical(first, second)
   }
@@ -49,23 +54,21 @@ proof fn stay_good(
   others_get_nothing(new, customers)
   prove every issued in new {
     every line in issued.lines {
-      agreement.adds_up(line, as_of) and agreement.is_known(line.container, before.movements)
+      agreement.adds_up(line, as_of) and agreement.may_be_invoiced(line.container, before)
     }
   } by {
-    line_is_sound(
-      line, issued.customer, new, before.invoices, trips, before.movements, as_of, customers,
-    )
+    line_is_sound(line, issued.customer, new, before, trips, as_of, customers)
   }
 }
 
-// A new line's last item is either owed or on record, and both are past days of a known container.
+// A new line's last item is either owed or on record, and both are past days of a known or
+// withdrawn container.
 proof fn line_is_sound(
   line: InvoiceLine,
   customer: Text,
   new: [Invoice],
-  on_record: [Invoice],
+  records: Records,
   trips: [Trip],
-  movements: [Movement],
   as_of: Date,
   customers: List<Text>?,
 ) {
@@ -74,15 +77,15 @@ proof fn line_is_sound(
 
   require settlement.is_longest(line, fee, new),
     is_chosen(customer, customers),
-    settlement.settle(on_record + new, trips, as_of, customers),
-    are_for(trips, movements)
-  require every issued in on_record {
-    issued.date <= as_of and agreement.is_sound(issued, movements)
+    settlement.settle(records.invoices + new, trips, as_of, customers),
+    are_for(trips, records.movements)
+  require every issued in records.invoices {
+    issued.date <= as_of and agreement.is_sound(issued, records)
   }
 
-  claim agreement.adds_up(line, as_of) and agreement.is_known(line.container, movements)
+  claim agreement.adds_up(line, as_of) and agreement.may_be_invoiced(line.container, records)
 
-  if not owed.is_owed(trips, as_of, fee, day) { is_on_a_line(on_record, fee, day) }
+  if not owed.is_owed(trips, as_of, fee, day) { is_on_a_line(records.invoices, fee, day) }
 }
 
 proof fn is_on_a_line(invoices: [Invoice], fee: Fee, day: Int) {
