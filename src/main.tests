@@ -370,6 +370,17 @@ test "an invoiced container with no movement is refused unless it's withdrawn" {
   })
 }
 
+test "a day that was charged in dollars isn't credited in euros" {
+  in_euros = (Text(`"currency": "USD"`), Text(`"currency": "EUR"`))
+  late = adding("refusals", `{"container": "AZRU1000011", "date": "2027-01-05"}`)
+  with_tool(() => {
+    expect_conflicts(edited([in_euros, late, first_invoices()]), [
+      `invoice 1: its currency is "USD", but the records' is "EUR"`,
+      `invoice 2: its currency is "USD", but the records' is "EUR"`,
+    ])
+  })
+}
+
 // The rest are the owner's cases. They share a terminal that's closed on weekends, and these terms.
 const general = contract(
   "general",
