@@ -198,6 +198,33 @@ pub proof fn a_later_run_for_everyone_is_allowed(
   new_invoices_are_accepted(before, after, as_of, names)
 }
 
+// Once an invoice is on record, every later one is in the currency that it was issued in, whatever
+// else has changed. So nothing is credited in another.
+pub proof fn the_currency_never_changes(
+  before: Records,
+  after: Records,
+  as_of: Date,
+  later: Date,
+  customers: List<Text>?,
+  later_customers: List<Text>?,
+) {
+  claim if free_days.invoice(before, as_of, customers) returns first
+      and (any issued in first.invoices { after.invoices.has(issued) })
+      and free_days.invoice(after, later, later_customers) returns next {
+    next.currency == first.currency
+      and every issued in next.invoices { issued.currency == first.currency }
+  }
+}
+
+// This covers an invoice that was entered by hand, too.
+pub proof fn no_other_currency_is_on_record(records: Records, as_of: Date, customers: List<Text>?) {
+  claim if free_days.invoice(records, as_of, customers) returns new {
+    every issued in records.invoices {
+      if issued.currency is some(currency) { currency == new.currency }
+    }
+  }
+}
+
 pub proof fn invoices_change_no_price(
   a: Records,
   b: Records,

@@ -25,6 +25,7 @@ pub data Invoice {
   number: InvoiceNumber,
   customer: Text,
   date: Date,
+  currency: Text? = none,  // if there's none, it's taken to be the records'
   lines: List<InvoiceLine>,
   total: Money,
 }
