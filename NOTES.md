@@ -20,6 +20,7 @@ Each says what the program does until the owner decides.
 12. The new invoices are always accepted as records. Once those of a run for everyone are there, every day that costs something stands invoiced exactly once, to its customer at its price, and no other day does. So each customer's invoices add up to their bills, and invoicing again for that date gives nothing. A run for named customers does the same for them, and a later run for everyone still does it for all.
 13. Invoices on record, if accepted, never change a bill, the ranking or a container's days.
 14. A run for named customers never charges or credits an item that a run for everyone, on the same records and date, wouldn't.
+15. Nothing is credited in a currency other than the one that its invoice gives.
 
 ## Other rules
 ### Conflicts
@@ -32,6 +33,7 @@ Each says what the program does until the owner decides.
 - A contract whose customer or equipment is `""` is a conflict, list or no list. It isn't also reported as missing from the list. A line that's `""` is a name like any other.
 - Invoices on record are in conflict if two have one number, if a total isn't the sum of its lines, or if an item's charges less its credits come to neither 0 nor 1. So is a line that ends before it starts or after its invoice's date, whose `days`, sign aside, isn't the count of its dates, whose amount isn't days times rate, or whose container has no movement and isn't in `withdrawn_containers`.
 - `withdrawn_containers` may repeat a number, and `null` is the same as no list. It does nothing but let an invoice's line name those containers. One that has a movement is priced as usual, and a hold or a refusal still needs a movement.
+- An invoice on record whose currency isn't exactly the records' is a conflict, even if it has no lines or has been credited in full. One with no `currency`, or `null`, is taken to be in the records'.
 - An invoice's customer needn't be on the `customers` list, so that a misspelled one can be credited.
 - A repeated invoice number is reported once, and so is a run of dates whose items are wrong in the same way.
 - A trip that begins during several others is reported once, and if more than two contracts tie, two of them are named.
@@ -61,7 +63,7 @@ Each says what the program does until the owner decides.
 ### Invoices
 - An item is one date of one container, with its customer, clock, tier and rate. It's owed if the records, priced through `--as-of`, charge just that, at more than 0.00. It stands if the invoices on record charge it once more than they credit it.
 - Each item that's owed and doesn't stand is charged. Each that stands and isn't owed is credited, as it was charged and to the customer who was charged.
-- Each customer with any such item gets one invoice, dated `--as-of`, even if its total is 0.00 or less. They're in order of name, by character code, and numbered on from the highest number on record, or from 1.
+- Each customer with any such item gets one invoice, dated `--as-of` and in the records' currency, even if its total is 0.00 or less. They're in order of name, by character code, and numbered on from the highest number on record, or from 1.
 - A line is a longest run of consecutive dates with the same container, clock, tier and rate, all charged or all credited. It may run across two trips, or two earlier invoices.
 - Lines go by container, then first date, credits before charges, inside before outside, tier, and rate.
 - A line on record may have any tier, and any rate that a tariff could have. One at 0.00 is never owed, so it's credited.

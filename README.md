@@ -48,7 +48,7 @@ Add `--json` for JSON, and give `-` as the file to read standard input. The exit
 The command writes no file. Run it with `--json`, and copy the invoices that it prints into the records' `invoices`:
 
     "invoices": [
-      {"number":1,"customer":"Bolt","date":"2026-12-31","lines":[
+      {"number":1,"customer":"Bolt","date":"2026-12-31","currency":"USD","lines":[
         {"container":"AZRU1000011","side":"inside","first":"2026-12-18","last":"2026-12-20","tier":1,"days":3,"rate":75.00,"amount":225.00},
         {"container":"AZRU1000011","side":"inside","first":"2026-12-21","last":"2026-12-22","tier":2,"days":2,"rate":150.00,"amount":300.00},
         {"container":"AZRU1000011","side":"outside","first":"2026-12-28","last":"2026-12-28","tier":1,"days":1,"rate":40.00,"amount":40.00},
@@ -82,7 +82,7 @@ The records are all that it knows, which sets two limits:
 - **An invoice that's left off the records is charged again.** If a later one on record credits any of its days, the records are refused instead.
 - **A trip that's removed from the records is credited,** if its container has another or is in `withdrawn_containers`. Otherwise the records are refused, as they are if its refusals are left behind. So keep a trip for as long as you keep its invoices.
 
-`invoice` refuses an `--as-of` before the date of an invoice on record, and a sum or a number that's too large to hold. Every command refuses invoices that don't add up, or that charge the same thing twice. NOTES.md has the rules.
+`invoice` refuses an `--as-of` before the date of an invoice on record, and a sum or a number that's too large to hold. Every command refuses invoices that don't add up, that charge the same thing twice, or whose `currency` isn't the records'. NOTES.md has the rules.
 
 ### Correcting a container's number
 Say that you've invoiced the example as of 2027-01-07 and copied the invoices in, and then find that AZRU2000022 should have been AZRU2000023. Correct the number in its movement, and in any holds and refusals. Leave the invoices as they are, and add the old number to the records:
@@ -149,7 +149,7 @@ To invoice only some customers, call `free_days.invoice(records, as_of, customer
 | [`customers`] | The name of every customer |
 | [`equipment`] | The name of every kind of equipment |
 | [`shipping_lines`] | The name of every shipping line |
-| [`invoices`] | `number` (from 1), `customer`, `date`, `lines` (perhaps `[]`), `total` |
+| [`invoices`] | `number` (from 1), `customer`, `date`, [`currency`], `lines` (perhaps `[]`), `total` |
 | [`withdrawn_containers`] | Container numbers that were entered by mistake |
 
 If you give `customers`, `equipment` or `shipping_lines`, records with such a name that isn't on the list are refused. **Without a list, a misspelling isn't caught:** a movement for `ACME` gets the line's general terms, and not those for `Acme`. So does Acme if its contract has the line `AZURE`, and not `Azure`.

@@ -165,6 +165,7 @@ pub fn invoice(records: Records, as_of: Date, customers: List<Text>? = none) -> 
         as_of,
         customers,
       )
+      and (every new in result.invoices { new.currency == records.currency })
       and result.total.units == result.invoices.sum(new => new.total.units)
   }
 
@@ -203,7 +204,7 @@ pub fn invoice(records: Records, as_of: Date, customers: List<Text>? = none) -> 
 
   claim if fails invoicing.CannotInvoice.total_too_large {
     not settlement.fits(
-      invoicing.issue(trip.match_up(records), records.invoices, as_of, customers)
+      invoicing.issue(trip.match_up(records), records.invoices, as_of, records.currency, customers)
         .sum(new => new.total.units)
     )
   }
@@ -211,6 +212,6 @@ pub fn invoice(records: Records, as_of: Date, customers: List<Text>? = none) -> 
   trips = trip.match_up(records)
   if customers is some(names) { invoicing.check_names(names, records) }
 
-  invoices = invoicing.issue(trips, records.invoices, as_of, customers)
+  invoices = invoicing.issue(trips, records.invoices, as_of, records.currency, customers)
   NewInvoices { as_of, currency: records.currency, total: invoicing.total(invoices), invoices }
 }

@@ -138,9 +138,11 @@ pub spec fn have_own_numbers(invoices: [Invoice]) -> Bool {
 }
 
 pub spec fn is_sound(issued: Invoice, records: Records) -> Bool {
-  issued.total.units == issued.lines.sum(line => line.amount.units) and every line in issued.lines {
-    adds_up(line, issued.date) and may_be_invoiced(line.container, records)
-  }
+  (issued.currency is none or issued.currency == records.currency)
+    and issued.total.units == issued.lines.sum(line => line.amount.units)
+    and every line in issued.lines {
+      adds_up(line, issued.date) and may_be_invoiced(line.container, records)
+    }
 }
 
 pub spec fn may_be_invoiced(container: Str, records: Records) -> Bool {

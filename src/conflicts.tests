@@ -14,6 +14,8 @@ import ./tariff { Money }
 
 type Number = a1 | b2 | c3
 
+type Currency = dollars | euros
+
 type Length = Int where -1 <= it <= 3
 type Slip = Int where -1 <= it <= 1
 
@@ -45,6 +47,7 @@ data CarelessInvoice {
   number: Few,
   customer: Customer,
   date: Few,
+  currency: Currency?,
   lines: List<CarelessLine>,
   slip: Slip?,
 }
@@ -52,7 +55,8 @@ data CarelessInvoice {
 fn CarelessInvoice.build(self) -> Invoice {
   lines = @lines.map(line => line.build())
   total = lines.sum(line => line.amount) + Money.units(@slip else 0)
-  Invoice { number: @number + 1, customer: @customer.name, date: on(@date), lines, total }
+  currency = @currency.map(given => Text(given.name))
+  Invoice { number: @number + 1, customer: @customer.name, date: on(@date), currency, lines, total }
 }
 
 data CarelessWorld {
@@ -81,7 +85,7 @@ fn CarelessWorld.spell(self, name: Str) -> Text {
 fn CarelessWorld.records(self) -> Records {
   known = Terminal.all.filter(terminal => terminal != @no_calendar)
   Records {
-    currency: "USD",
+    currency: "dollars",
     terminals: Map.of(known, terminal => (Text(terminal.name), Calendar {})),
     contracts: @contracts.map(((id, scope)) => Contract {
       ..scope.contract("{id}", a_contract().terms),
@@ -222,6 +226,10 @@ fn invoice_conflicts(records: Records) -> List<Text> {
     }
 
     if issued.total != issued.lines.sum(line => line.amount) { found.push("total {issued.number}") }
+    if issued.currency is some(currency) and currency != records.currency {
+      found.push("currency {issued.number} {currency} {records.currency}")
+    }
+
     for line in issued.lines {
       name = "{issued.number} {line}"
       if line.last < line.first {
@@ -277,6 +285,7 @@ fn describe(problem: Problem, records: Records) -> Text {
     :repeated_invoice(number) => "repeated invoice {number}"
     :wrong_invoice_line(number, line, fault) => "{fault.name} {number} {line}"
     :wrong_invoice_total(number) => "total {number}"
+    :wrong_invoice_currency(number, currency, expected) => "currency {number} {currency} {expected}"
     :wrongly_invoiced(fee, first, last, times) =>
       first.through(last).map(date => "item {fee} {date} {times}").join("\n")
   }

@@ -67,11 +67,13 @@ pub fn issue(
   trips: [Trip],
   on_record: [Invoice],
   as_of: Date,
+  currency: Text,
   customers: List<Text>?,
 ) -> List<Invoice> {
   proved require owed.are_apart(trips), have_right_figures(on_record)
   claim if succeeds {
     settlement.are_right(result, on_record, trips, as_of, customers)
+      and every issued in result { issued.currency == currency }
   }
 
   claim if succeeds {
@@ -121,7 +123,7 @@ pub fn issue(
     tally.count(runs, runs[0].fee, runs[0].first) == 0
   }
 
-  invoices = for_customers(runs, highest, as_of)
+  invoices = for_customers(runs, highest, as_of, currency)
   proof lines_are_longest(invoices, runs)
   invoices
 }
@@ -188,12 +190,12 @@ fn for_named(runs: [Run], names: [Text]) -> List<Run> {
   own
 }
 
-fn for_customers(runs: [Run], highest: Int, date: Date) -> List<Invoice> {
+fn for_customers(runs: [Run], highest: Int, date: Date, currency: Text) -> List<Invoice> {
   proved require tally.are_single(runs), highest >= 0
   claim never panics
   claim if succeeds {
     are_for(result, runs) and settlement.are_laid_out(result, date) and every issued in result {
-      any run in runs { run.fee.customer == issued.customer }
+      issued.currency == currency and any run in runs { run.fee.customer == issued.customer }
     }
   }
 
@@ -223,6 +225,7 @@ fn for_customers(runs: [Run], highest: Int, date: Date) -> List<Invoice> {
     invariant every i, issued in invoices {
       issued.number == highest + i + 1
         and issued.customer == customers[i]
+        and issued.currency == currency
         and settlement.is_laid_out(issued, date)
         and is_for(issued, runs)
     }
@@ -230,14 +233,20 @@ fn for_customers(runs: [Run], highest: Int, date: Date) -> List<Invoice> {
     own = by_customer[customer]
     prove own == runs_for(customer, runs)
     proof only_their_own(customer, runs)
-    invoices.push(for_customer(customer, own, highest + at + 1, date))
+    invoices.push(for_customer(customer, own, highest + at + 1, date, currency))
   }
 
   proof one_each(invoices, runs)
   invoices
 }
 
-fn for_customer(customer: Str, runs: [Run], number: InvoiceNumber, date: Date) -> Invoice {
+fn for_customer(
+  customer: Str,
+  runs: [Run],
+  number: InvoiceNumber,
+  date: Date,
+  currency: Text,
+) -> Invoice {
   proved require tally.are_single(runs),
     runs.size > 0,
     every run in runs { run.fee.customer == customer }
@@ -245,6 +254,7 @@ fn for_customer(customer: Str, runs: [Run], number: InvoiceNumber, date: Date) -
   claim if succeeds {
     result.number == number
       and result.customer == customer
+      and result.currency == currency
       and settlement.is_laid_out(result, date)
       and is_for(result, runs)
   } else {
@@ -261,7 +271,7 @@ fn for_customer(customer: Str, runs: [Run], number: InvoiceNumber, date: Date) -
   proof lines_match_runs(lines, unsorted, customer, runs)
   sum = invoice.sum_of(lines.map(line => line.amount))
     else fail CannotInvoice.invoice_too_large(customer)
-  Invoice { number, customer, date, lines, total: sum }
+  Invoice { number, customer, date, currency, lines, total: sum }
 }
 
 fn line_for(run: Run) -> InvoiceLine {

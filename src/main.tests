@@ -381,6 +381,15 @@ test "a day that was charged in dollars isn't credited in euros" {
   })
 }
 
+test "an invoice whose currency is null is taken to be in the records'" {
+  in_euros = (Text(`"currency": "USD"`), Text(`"currency": "EUR"`))
+  with_tool(() => {
+    input = edited([in_euros, first_invoices(), (`"currency":"USD"`, `"currency":null`)])
+    expect run_command("invoice - --as-of 2027-01-07", input: input)
+      == CommandResult { stdout: "Total as of 2027-01-07: 0.00 EUR\n" }
+  })
+}
+
 // The rest are the owner's cases. They share a terminal that's closed on weekends, and these terms.
 const general = contract(
   "general",
@@ -595,7 +604,7 @@ fn azru(
   box(number, customer, discharged, moves).replace("BOX", "AZRU")
 }
 
-// Writes an invoice as the command does. Each line is given as a row of its table.
+// Writes an invoice with no currency. Each line is given as a row of its table.
 fn invoice_json(number: Int, customer: Str, date: Str, total: Str, rows: [Str]) -> Text {
   lines = rows.map(row => {
     [container, side, first, last, tier, days, rate, amount] =
@@ -681,10 +690,10 @@ test "the next month's invoices have only its days, and go on from the highest n
     [acme_january(1041), bolt_january(1007)],
   )
   stdout = `{"as_of":"2027-02-28","currency":"USD","invoices":[`
-    + `{"number":1042,"customer":"Acme","date":"2027-02-28","lines":[`
+    + `{"number":1042,"customer":"Acme","date":"2027-02-28","currency":"USD","lines":[`
     + `{"container":"AZRU2","side":"outside","first":"2027-02-01","last":"2027-02-02",`
     + `"tier":3,"days":2,"rate":110.00,"amount":220.00}],"total":220.00},`
-    + `{"number":1043,"customer":"Bolt","date":"2027-02-28","lines":[`
+    + `{"number":1043,"customer":"Bolt","date":"2027-02-28","currency":"USD","lines":[`
     + `{"container":"AZRU3","side":"inside","first":"2027-02-01","last":"2027-02-01",`
     + `"tier":2,"days":1,"rate":150.00,"amount":150.00}],"total":150.00}],"total":370.00}`
     + "\n"
@@ -741,12 +750,12 @@ test "a misspelled customer is credited, though it isn't on the list" {
   trip = azru(2, "Acme", "2027-01-18", "2027-01-21", "2027-01-25")
   input = invoiced([trip], [misspelled], `, "customers": ["Acme"]`)
   stdout = `{"as_of":"2027-02-05","currency":"USD","invoices":[`
-    + `{"number":2,"customer":"ACME","date":"2027-02-05","lines":[`
+    + `{"number":2,"customer":"ACME","date":"2027-02-05","currency":"USD","lines":[`
     + `{"container":"AZRU2","side":"inside","first":"2027-01-20","last":"2027-01-21",`
     + `"tier":1,"days":-2,"rate":75.00,"amount":-150.00},`
     + `{"container":"AZRU2","side":"outside","first":"2027-01-25","last":"2027-01-25",`
     + `"tier":1,"days":-1,"rate":40.00,"amount":-40.00}],"total":-190.00},`
-    + `{"number":3,"customer":"Acme","date":"2027-02-05","lines":[`
+    + `{"number":3,"customer":"Acme","date":"2027-02-05","currency":"USD","lines":[`
     + `{"container":"AZRU2","side":"outside","first":"2027-01-22","last":"2027-01-25",`
     + `"tier":2,"days":4,"rate":60.00,"amount":240.00}],"total":240.00}],"total":50.00}`
     + "\n"
@@ -849,7 +858,7 @@ test "only the named customer is invoiced" {
 test "a named customer's number goes on from another customer's" {
   input = invoiced(january_trips(), bolt_weekly())
   stdout = `{"as_of":"2027-01-31","currency":"USD","invoices":[`
-    + acme_january(3)
+    + acme_january(3).replace(`"lines"`, `"currency":"USD","lines"`)
     + `],"total":460.00}`
     + "\n"
   with_tool(() => {

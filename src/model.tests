@@ -294,7 +294,14 @@ fn model_invoices(records: Records, today: Date) -> List<Invoice> {
 
     number = ((records.invoices + invoices).map(issued => Int(issued.number)).max() else 0) + 1
     total = lines.sum(line => line.amount)
-    invoices.push(Invoice { number, customer, date: today, lines, total })
+    invoices.push(Invoice {
+      number,
+      customer,
+      date: today,
+      currency: records.currency,
+      lines,
+      total,
+    })
   }
 
   invoices

@@ -67,6 +67,7 @@ pub type Problem =
   | repeated_invoice(number: Int)
   | wrong_invoice_line(number: Int, InvoiceLine, LineFault)
   | wrong_invoice_total(number: Int)
+  | wrong_invoice_currency(number: Int, currency: Text, expected: Text)
   | wrongly_invoiced(Fee, first: Date, last: Date, times: Int)  // its charges less its credits
 
 pub Problem is Shown {
@@ -101,6 +102,8 @@ pub Problem is Shown {
       :wrong_invoice_line(number, line, fault) =>
         "invoice {number}: its line for {line.container} from {line.first} {describe(fault)}"
       :wrong_invoice_total(number) => "invoice {number}: its total isn't the sum of its lines"
+      :wrong_invoice_currency(number, currency, expected) =>
+        "invoice {number}: its currency is \"{currency}\", but the records' is \"{expected}\""
       :wrongly_invoiced(fee, first, last, times) => {
         dates = if first == last { "on {first}" } else { "on each day from {first} to {last}" }
         "{fee.container}, {dates}: {fee.customer}'s charges less credits for {fee.side.name} tier "
@@ -317,6 +320,9 @@ fn Records.invoice_conflicts(self) -> List<Problem> {
       == every earlier in @invoices[..at] { agreement.is_sound(earlier, self) }
 
     mistakes.append(mistakes_in(issued, containers))
+    if issued.currency is some(currency) and currency != @currency {
+      mistakes.push(:wrong_invoice_currency(issued.number, currency, @currency))
+    }
   }
 
   repeated_numbers(@invoices) + mistakes + wrong_items(@invoices)

@@ -313,6 +313,15 @@ test "an invoice's total has to be the sum of its lines" {
     == ["invoice 7: its total isn't the sum of its lines"]
 }
 
+test "an invoice's currency, if it gives one, has to be exactly the records'" {
+  issued = an_invoice(7, [])
+  expect invoice_messages([Invoice { ..issued, currency: each<Text?>(none, "USD") }]) == []
+
+  currency = each("EUR", "usd", "USD ", "")
+  expect invoice_messages([Invoice { ..issued, currency }])
+    == ["invoice 7: its currency is \"{currency}\", but the records' is \"USD\""]
+}
+
 test "figures that are too large to work with are refused like any other" {
   line = InvoiceLine {
     ..a_line("2027-01-06", 1),

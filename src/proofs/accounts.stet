@@ -48,6 +48,7 @@ proof fn stay_good(
     are_for(trips, before.movements)
   require settlement.are_right(new, before.invoices, trips, as_of, customers),
     every issued in before.invoices { issued.date <= as_of }
+  require every issued in new { issued.currency == before.currency }
   claim agreement.has_good_invoices(after)
 
   order_is_ignored(after.invoices, before.invoices + new)
