@@ -390,6 +390,69 @@ test "an invoice whose currency is null is taken to be in the records'" {
   })
 }
 
+test "holds and refusals that keep to one trip stand, and so does a listed container's bill" {
+  stdout = """
+    Invoice 1 for Acme, 2027-01-25
+    container    clock    first       last        tier  days    rate   amount
+    AZRU1000011  inside   2027-01-23  2027-01-25     1     3   60.00   180.00
+    AZRU2000022  outside  2027-01-03  2027-01-07     1     5   60.00   300.00
+    AZRU2000022  outside  2027-01-08  2027-01-25     2    18  110.00  1980.00
+    total                                                             2460.00
+
+    Invoice 2 for Bolt, 2027-01-25
+    container    clock    first       last        tier  days    rate   amount
+    AZRU1000011  inside   2026-12-18  2026-12-20     1     3   75.00   225.00
+    AZRU1000011  inside   2026-12-21  2026-12-22     2     2  150.00   300.00
+    AZRU1000011  outside  2026-12-28  2026-12-28     1     1   40.00    40.00
+    AZRU1000011  outside  2026-12-31  2026-12-31     1     1   40.00    40.00
+    AZRU3000033  inside   2027-01-05  2027-01-07     1     3   75.00   225.00
+    AZRU3000033  inside   2027-01-08  2027-01-25     2    18  150.00  2700.00
+    total                                                             3530.00
+
+    Total as of 2027-01-25: 5990.00 USD
+
+    """
+  input = edited([
+    second_trip("2027-01-11"),
+    adding(
+      "holds",
+      `{"container": "AZRU1000011", "placed": "2027-01-04", "released": "2027-01-10"}`,
+    ),
+    adding(
+      "holds",
+      `{"container": "AZRU1000011", "placed": "2027-01-06", "released": "2027-01-12"}`,
+    ),
+    adding("refusals", `{"container": "AZRU1000011", "date": "2027-01-05"}`),
+    adding("refusals", `{"container": "AZRU1000011", "date": "2027-01-11"}`),
+    adding("refusals", `{"container": "AZRU2000022", "date": "2027-03-01"}`),
+    with_fields(`"shipping_lines": ["Azure", "Coral", "Azure"]`),
+    with_fields(`"withdrawn_containers": ["AZRU3000033"]`),
+  ])
+  with_tool(() => {
+    expect run_command("invoice - --as-of 2027-01-25", input: input) == CommandResult { stdout }
+  })
+}
+
+test "a withdrawn number is credited in JSON, though only some invoices on record have a currency" {
+  stdout = `{"as_of":"2027-01-07","currency":"USD","invoices":[`
+    + `{"number":3,"customer":"Acme","date":"2027-01-07","currency":"USD","lines":[`
+    + `{"container":"AZRU2000022","side":"outside","first":"2027-01-03","last":"2027-01-07",`
+    + `"tier":1,"days":-5,"rate":60.00,"amount":-300.00},`
+    + `{"container":"AZRU2000023","side":"outside","first":"2027-01-03","last":"2027-01-07",`
+    + `"tier":1,"days":5,"rate":60.00,"amount":300.00}],"total":0.00}],"total":0.00}`
+    + "\n"
+  with_tool(() => {
+    input = edited([
+      ("AZRU2000022", "AZRU2000023"),
+      first_invoices(),
+      (`"Bolt","date":"2027-01-07","currency":"USD"`, `"Bolt","date":"2027-01-07"`),
+      with_fields(`"withdrawn_containers": ["AZRU2000022"]`),
+    ])
+    expect run_command("invoice - --as-of 2027-01-07 --json", input: input)
+      == CommandResult { stdout }
+  })
+}
+
 // The rest are the owner's cases. They share a terminal that's closed on weekends, and these terms.
 const general = contract(
   "general",

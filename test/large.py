@@ -65,6 +65,7 @@ def a_large_year():
     assert len(run("days", "C1", *arguments).splitlines()) == 2 + 20
     half_of_the_customers(arguments)
     monthly_invoices("year.json", today, bills)
+    every_number_corrected("year.json", today, total)
 
 
 def half_of_the_customers(arguments):
@@ -98,6 +99,22 @@ def monthly_invoices(path, today, bills):
     assert invoiced == billed
     assert run("invoice", path, "--as-of", str(today)) == f"Total as of {today}: 0.00 USD\n"
     assert json.loads(run("charges", path, "--as-of", str(today), "--json"))["bills"] == bills
+
+
+def every_number_corrected(path, today, total):
+    with open(path) as file:
+        records = json.load(file)
+
+    records["withdrawn_containers"] = [trip["container"] for trip in records["movements"]]
+    for record in records["movements"] + records["holds"] + records["refusals"]:
+        record["container"] += "X"
+    with open(path, "w") as file:
+        json.dump(records, file)
+
+    invoices = json.loads(run("invoice", path, "--as-of", str(today), "--json"))["invoices"]
+    lines = [line for invoice in invoices for line in invoice["lines"]]
+    assert sum(line["amount"] for line in lines if line["container"].endswith("X")) == total
+    assert all(invoice["total"] == 0 for invoice in invoices)
 
 
 def the_longest_trip():
