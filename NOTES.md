@@ -1,9 +1,7 @@
 # Notes
 
 ## Open questions
-Each says what the program does until the owner decides.
-
-1. **May a named customer be charged for a day that still stands invoiced to a customer who isn't named?** That happens when a trip's customer is corrected after it was invoiced. The ticket has the charge go out while the credit waits, but then two customers are billed for one day, against rules 1 and 12. So the run is refused until the other customer is named too, or has been credited.
+None.
 
 ## Rules that must always hold
 1. No day is billed twice. The day a container leaves the terminal is on one clock only.
@@ -16,11 +14,12 @@ Each says what the program does until the owner decides.
 8. A hold excuses days of one trip at most. One with no release never excuses a day if its container has moved since it was placed.
 9. If a container stays where it is, its bill doesn't grow before the date of its next charge, and on that date it grows by just that amount.
 10. Where I list my customers, my equipment or my shipping lines, nothing is priced under a name that isn't on the list.
-11. Records that were accepted before, and are still accepted, get the same bills as before.
+11. Records that were accepted before, and are still accepted, get the same bills, charges and credits as before.
 12. The new invoices are always accepted as records. Once those of a run for everyone are there, every day that costs something stands invoiced exactly once, to its customer at its price, and no other day does. So each customer's invoices add up to their bills, and invoicing again for that date gives nothing. A run for named customers does the same for them, and a later run for everyone still does it for all.
 13. Invoices on record, if accepted, never change a bill, the ranking or a container's days.
 14. A run for named customers never charges or credits an item that a run for everyone, on the same records and date, wouldn't.
 15. Nothing is credited in a currency other than the one that its invoice gives.
+16. A named customer is never charged for a day that still stands invoiced to a customer who isn't named. That run is refused until the other customer is named too, or has been credited.
 
 ## Other rules
 ### Conflicts
@@ -73,5 +72,5 @@ Each says what the program does until the owner decides.
 ### Invoices for named customers
 - Only the named customers get invoices, and a repeated name counts once. Everyone else's charges and credits wait, and take no numbers. In the library, an empty list names nobody.
 - A name has to be the customer of a movement, a contract or an invoice on record, or be on the `customers` list. Otherwise nothing is invoiced, and the message gives each such name once, in order of name.
-- The run is refused if it would charge a container's day that stands invoiced to a customer who isn't named, on any clock and at any tier or rate. The message gives one such container, date and customer. A credit never has to wait for a charge.
+- Rule 16 goes by the container and the date, on any clock and at any tier or rate. The message gives one such container, date and customer. A credit never has to wait for a charge.
 - The records are checked as a whole, then the names, and then `--as-of` against every invoice on record, whoever's it is. Only the invoices that are issued have to fit.
