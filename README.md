@@ -77,10 +77,11 @@ In January a late refusal arrives, so add `{"container": "AZRU1000011", "date": 
 
     Total as of 2027-01-31: 6857.50 USD
 
-The records are all that it knows, which sets two limits:
+The records are all that it knows, which sets three limits:
 
 - **An invoice that's left off the records is charged again.** If a later one on record credits any of its days, the records are refused instead.
 - **A trip that's removed from the records is credited,** if its container has another or is in `withdrawn_containers`. Otherwise the records are refused, as they are if its refusals are left behind. So keep a trip for as long as you keep its invoices.
+- **A change of currency isn't caught under invoices that have none.** They're taken to be in the records' currency, whatever that is now. So add `currency` to any invoice that lacks it.
 
 `invoice` refuses an `--as-of` before the date of an invoice on record, and a sum or a number that's too large to hold. Every command refuses invoices that don't add up, that charge the same thing twice, or whose `currency` isn't the records'. NOTES.md has the rules.
 
@@ -154,6 +155,8 @@ To invoice only some customers, call `free_days.invoice(records, as_of, customer
 
 If you give `customers`, `equipment` or `shipping_lines`, records with such a name that isn't on the list are refused. **Without a list, a misspelling isn't caught:** a movement for `ACME` gets the line's general terms, and not those for `Acme`. So does Acme if its contract has the line `AZURE`, and not `Azure`.
 
+A refusal has to fall on one of its container's trips, and a hold can't cover days of more than one. For these checks, a trip has no end until it has a return. **A mistyped date that still falls within a trip isn't caught:** the wrong day is excused, and the right one may be charged.
+
 An invoice's line has `container`, `side`, `first`, `last`, `tier`, `days`, `rate` and `amount`. It charges every date from `first` through `last`, or credits them if `days` is negative.
 
 A contract's `terms` have:
@@ -176,11 +179,13 @@ Proved of `charges`, `rank` and `days`, for all records and dates:
 - Records are refused as invalid exactly when they have one of the conflicts in NOTES.md. Otherwise a call fails only if the statement's total is too large to hold, or if `days` is asked for a container with no movement.
 - No call panics. But `rank` takes only a date before 9999-12-31, and passing it that one panics in the caller.
 - Each trip gets its terminal's calendar, exactly its container's holds and refusals, and the one fitting contract that outranks all others.
-- Where customers or equipment are listed, no trip is priced if it or its contract has such a name that isn't on the list.
+- Where customers, equipment or shipping lines are listed, no trip is priced if it or any contract has such a name that isn't on the list.
 - A statement has one bill for each trip that has begun, in the order of the records, with the right container, customer, contract, dates and open or returned state.
 - No day is billed twice. In a statement, two bills for one container never share a day, each day of a trip is on exactly one clock, and the gate-out day is on the one that the terms name.
 - A refused day is never charged, and closed and held days are treated as the tariff says. No clock charges a day before all its free days are used, and only charged days advance the tier.
+- Every refusal on record falls on a trip, and once its date has come, `days` shows that day as refused.
 - A day is excused as held only if a hold on record covers it, and that hold either has a release or its container hasn't moved since it was placed.
+- A hold covers days of one bill at most.
 - The day of discharge is excused if the terms say so, and no other day has that excuse.
 - A bill's free, excused and charged days add up to the dates that it shows.
 - On each clock, a tier that was reached has one line, which is its days times its rate. The lines add up to the bill, the bills add up to the statement, and one bill can't overflow.
@@ -196,13 +201,16 @@ Proved of `invoice`, for all records, dates and choices of customers. A day *sta
 - It can fail in only three other ways: a day that's due from a named customer stands invoiced to one who isn't named, a new invoice's total or the sum of them all is too large to hold, or an invoice on record has a number above 9,000,000,000,000,000,000.
 - The records are still accepted once the new invoices are added, in any order.
 - After a run for everyone, each day that costs something stands invoiced exactly once, to its trip's customer and at the clock, tier and rate that `days` shows. No other day does.
+- So nothing then stands for a container with no movement, such as a withdrawn number.
 - Each customer's invoices then add up to their bills, and invoicing again for that date gives nothing.
 - A run for named customers brings them up to date in the same way, and gives nobody else an invoice. They get just the charges and credits that a run for everyone would give them, if that succeeds on the same records and date.
 - After a run for named customers, a run for everyone on that date or later brings everyone up to date, unless a sum or a number is too large.
 - Once a run charges a container's day, that day stands invoiced just once, and to nobody else.
 - A customer gets one new invoice at most, and it has at least one line. The invoices have the date that was asked for, are in order of name, and are numbered on from the highest on record, or from 1.
+- Each new invoice gives the records' currency, and so does each invoice on record that gives one. So nothing is credited in a currency other than the one that its invoice gives.
 - No line of the new invoices repeats or undoes another, no two could be joined into one, and they're in the order that NOTES.md gives. Each is its days times its rate, the lines add up to their invoice, and the invoices add up to the total.
 - Accepted records that differ only in their invoices get the same bills, ranking and days.
+- Accepted records that differ only in `withdrawn_containers` get the same bills, ranking, days and new invoices.
 
 The claims are on the four calls and the functions below them, and in src/promises.stet, src/guarantees.stet and src/accounts.stet. They have their own definitions of a closed, held or excused day, of which contract fits and wins, of an open container, of a conflict and of what's owed and what stands, so a slip in the code can't change a claim with it.
 
@@ -214,8 +222,8 @@ Only tested:
 - The command line and the exit codes, and adding the library to another program.
 - Which conflicts are listed when records are refused, and their wording.
 - Which invoice is named when a date is too early, the order in which unknown names are given, and that invoice numbers run out only at the very last one.
-- That records which were accepted before still get the same bills. The tests pin the example's.
-- Speed. The built program is run on 100,000 containers and 2,000 contracts, which takes under a second, on 64,000 containers with a contract and a listed name each, and on the longest possible trip. Days are priced one at a time, so an `--as-of` in the year 9999 takes about 30 ms for each open container, and `days` then needs about 1 GB. Those 100,000 containers are also invoiced for 13 months in turn, which takes up to about 1.5 s a month. A run for named customers still prices every trip, so it takes about as long. Every command checks the invoices on record, and a year of these adds about half a second.
+- That records which were accepted before still get the same bills, charges and credits. The tests pin the example's.
+- Speed. The built program is run on 100,000 containers and 2,000 contracts, which takes under a second, on 64,000 containers with a contract and a listed name each, and on the longest possible trip. Days are priced one at a time, so an `--as-of` in the year 9999 takes about 30 ms for each open container, and `days` then needs about 1 GB. Those 100,000 containers are also invoiced for 13 months in turn, which takes up to about 1.5 s a month, and then once more with every number corrected. A run for named customers still prices every trip, so it takes about as long. Every command checks the invoices on record, and a year of these adds about half a second.
 
 The tests also compare all four calls with an independent model. Its generated records have two lines, customers, terminals and kinds of equipment, many competing contracts, and up to three trips for each container. They're invoiced up to six times, for everyone or for named customers, with corrections in between. The list of conflicts is compared with a model's too, on records that are generated with no care for whether they agree.
 
