@@ -16,6 +16,7 @@ import ./src/invoicing
 import ./src/ledger
 import ./src/movement
 import ./src/owed
+import ./src/problem
 import ./src/ranking
 import ./src/records as input
 import ./src/relief
@@ -63,9 +64,9 @@ pub type Excuse = clock.Excuse
 
 // Why a call fails.
 pub type InvalidRecords = trip.InvalidRecords
-pub type Problem = input.Problem
-pub type NameKind = input.NameKind
-pub type LineFault = input.LineFault
+pub type Problem = problem.Problem
+pub type NameKind = problem.NameKind
+pub type LineFault = problem.LineFault
 pub type Fee = tally.Fee
 pub type TotalTooLarge = bill.TotalTooLarge
 pub type CannotInvoice = invoicing.CannotInvoice

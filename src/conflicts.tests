@@ -8,7 +8,8 @@ import ./helpers { a_contract }
 import ./invoice { Invoice, InvoiceLine }
 import ./model { best_contracts, invoiced }
 import ./movement { ContainerNumber, Movement }
-import ./records { Hold, NameKind, Problem, Records, Refusal }
+import ./problem { NameKind, Problem }
+import ./records { Hold, Records, Refusal }
 import ./relief { Calendar }
 import ./tariff { Money }
 

@@ -2,7 +2,8 @@
 import ./agreement
 import ./contract { Catalog, Contract }
 import ./movement { Movement }
-import ./records { Hold, Problem, Records, Refusal }
+import ./problem { Problem }
+import ./records { Hold, Records, Refusal }
 import ./relief { Calendar, Day, HeldDays, Relief }
 
 // All that it takes to price one movement.
