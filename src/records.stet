@@ -3,11 +3,11 @@ import json { Json }
 import time { Date }
 import ./agreement { are_apart, are_usable, is_on_a_trip, is_plausible, trips_of }
 import ./contract { Contract }
-import ./invoice { Invoice, InvoiceLine }
+import ./invoice { Invoice }
+import ./invoice_conflicts
 import ./movement { ContainerNumber, Movement }
-import ./problem { LineFault, NameKind, Problem }
+import ./problem { NameKind, Problem }
 import ./relief { Calendar }
-import ./tally
 
 // A hold covers the day it's placed and the day it's released.
 pub data Hold { container: ContainerNumber, placed: Date, released: Date? = none }
@@ -85,7 +85,7 @@ pub fn Records.conflicts(self) -> List<Problem> {
     + overlapping
     + bad_holds
     + bad_refusals
-    + @invoice_conflicts()
+    + invoice_conflicts.find(self)
 }
 
 // Returns the first thing that's wrong with a hold, given its container's trips.
@@ -218,101 +218,4 @@ fn overlaps(trips: [Movement]) -> List<Problem> {
 
 fn is_back_before(trip: Movement, date: Date) -> Bool {
   trip.returned is some(returned) and returned < date
-}
-
-// What's on record decides what's invoiced next, so a slip in copying it mustn't get through.
-fn Records.invoice_conflicts(self) -> List<Problem> {
-  claim result.is_empty() == agreement.has_good_invoices(self)
-
-  if @invoices.is_empty() { return [] }
-
-  // A withdrawn number stays on its invoices, and on those that credit it.
-  var containers = Set.of(@movements.map(trip => Text(trip.container)))
-  containers.extend((@withdrawn_containers else []).map(number => Text(number)))
-
-  var mistakes = List<Problem>()
-  for at, issued in @invoices {
-    invariant mistakes.is_empty()
-      == every earlier in @invoices[..at] { agreement.is_sound(earlier, self) }
-
-    mistakes.append(mistakes_in(issued, containers))
-    if issued.currency is some(currency) and currency != @currency {
-      mistakes.push(:wrong_invoice_currency(issued.number, currency, @currency))
-    }
-  }
-
-  repeated_numbers(@invoices) + mistakes + wrong_items(@invoices)
-}
-
-fn repeated_numbers(invoices: [Invoice]) -> List<Problem> {
-  claim result.is_empty() == agreement.have_own_numbers(invoices)
-
-  var seen = Set<Int>(), repeated = Set<Int>()
-  for at, issued in invoices {
-    invariant every number: Int {
-      seen.has(number) == invoices[..at].any(earlier => earlier.number == number)
-    }
-
-    invariant repeated.is_empty() == agreement.have_own_numbers(invoices[..at])
-
-    if seen.has(issued.number) { repeated.add(issued.number) }
-    seen.add(issued.number)
-  }
-
-  repeated.keys().map(number => Problem.repeated_invoice(number))
-}
-
-fn mistakes_in(issued: Invoice, containers: Set<Text>) -> List<Problem> {
-  claim result.is_empty()
-    == (issued.total.units == issued.lines.sum(line => line.amount.units)
-      and every line in issued.lines {
-        agreement.adds_up(line, issued.date) and containers.has(line.container)
-      })
-
-  var problems = List<Problem>()
-  for at, line in issued.lines {
-    invariant problems.is_empty() == every earlier in issued.lines[..at] {
-      agreement.adds_up(earlier, issued.date) and containers.has(earlier.container)
-    }
-
-    faults = faults_of(line, issued.date, containers)
-    problems.append(faults.map(fault => Problem.wrong_invoice_line(issued.number, line, fault)))
-  }
-
-  if invoice.sum_of(issued.lines.map(line => line.amount)) != issued.total {
-    problems.push(:wrong_invoice_total(issued.number))
-  }
-
-  problems
-}
-
-fn faults_of(line: InvoiceLine, date: Date, containers: Set<Text>) -> List<LineFault> {
-  claim result.is_empty() == (agreement.adds_up(line, date) and containers.has(line.container))
-
-  var faults = List<LineFault>()
-  dates = line.last.day_number() - line.first.day_number() + 1
-  if dates < 1 {
-    faults.push(:ends_before_start)
-  } else if line.days != dates and line.days != -dates {
-    faults.push(:wrong_days)
-  }
-
-  if date < line.last { faults.push(:ends_after_invoice) }
-  if line.days.checked_mul(line.rate.units) != line.amount.units { faults.push(:wrong_amount) }
-  if not containers.has(line.container) { faults.push(:no_movement) }
-  faults
-}
-
-// Lists the items that are charged twice, or credited without being charged.
-fn wrong_items(invoices: [Invoice]) -> List<Problem> {
-  claim result.is_empty() == agreement.charge_once_at_most(invoices)
-
-  runs = invoice.runs_of(invoices)
-  netted = tally.net(runs)
-  proof tally.once_at_most(netted, runs)
-  wrong = netted.filter(run => run.times != 1)
-  wrong.map(run => {
-    first = Date.from_day_number(run.first)
-    Problem.wrongly_invoiced(run.fee, first, Date.from_day_number(run.last), run.times)
-  })
 }
