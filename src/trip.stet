@@ -49,7 +49,8 @@ spec fn has_terms(movement: Movement, records: Records) -> Bool {
   }
 }
 
-// Returns a trip for each movement, in order, or fails with every problem that it finds.
+// Returns a trip for each movement, in order. If it can't, it fails with all the conflicts in the
+// records: those of `Records.conflicts`, and then each movement that lacks a calendar or terms.
 pub fn match_up(records: Records) -> List<Trip> {
   claim succeeds == can_be_priced(records)
   claim if succeeds {
