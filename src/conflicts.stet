@@ -18,9 +18,9 @@ pub fn find(records: Records) -> List<Problem> {
 
   by_container = records.movements.group_by(movement => movement.container)
   in_contracts(records.contracts, records.terminals)
-    + in_names(records, :customer)
-    + in_names(records, :equipment)
-    + in_names(records, :line)
+    + in_customers(records)
+    + in_equipment(records)
+    + in_lines(records)
     + in_movements(records, by_container)
     + in_holds(records, by_container)
     + in_refusals(records, by_container)
@@ -55,49 +55,53 @@ fn in_contracts(contracts: [Contract], terminals: Map<Text, Calendar>) -> List<P
 }
 
 // A misspelled or empty name would put a movement under the wrong contract.
-fn in_names(records: Records, kind: NameKind) -> List<Problem> {
-  claim result.is_empty() == match kind {
-    :customer => agreement.has_good_customers(records)
-    :equipment => agreement.has_good_equipment(records)
-    :line => agreement.has_good_lines(records)
-  }
+fn in_customers(records: Records) -> List<Problem> {
+  claim result.is_empty() == agreement.has_good_customers(records)
 
-  list = match kind {
-    :customer => records.customers
-    :equipment => records.equipment
-    :line => records.shipping_lines
-  }
+  list = NameList(:customer, records.customers)
+  records.contracts.filter_map(contract => list.check_optional(contract, contract.customer))
+    + records.movements.filter_map(movement => list.check_movement(movement, movement.customer))
+}
 
-  listed = list.map(names => Set.of(names))
-  var problems = List<Problem>()
-  for contract in records.contracts {
-    name = match kind {
-      :customer => contract.customer else continue
-      :equipment => contract.equipment else continue
-      :line => contract.line
-    }
+fn in_equipment(records: Records) -> List<Problem> {
+  claim result.is_empty() == agreement.has_good_equipment(records)
 
-    // A line can't be left out, so an empty one isn't taken to mean all of them.
-    if name.is_empty() and kind is not :line {
-      problems.push(:contract_with_empty_name(contract.id, kind))
-    } else if listed is some(names) and not names.has(name) {
-      problems.push(:contract_with_unlisted_name(contract.id, kind, name))
-    }
-  }
+  list = NameList(:equipment, records.equipment)
+  records.contracts.filter_map(contract => list.check_optional(contract, contract.equipment))
+    + records.movements.filter_map(movement => list.check_movement(movement, movement.equipment))
+}
 
-  for movement in records.movements {
-    name = match kind {
-      :customer => movement.customer
-      :equipment => movement.equipment
-      :line => movement.line
-    }
+fn in_lines(records: Records) -> List<Problem> {
+  claim result.is_empty() == agreement.has_good_lines(records)
 
-    if listed is some(names) and not names.has(name) {
-      problems.push(:trip_with_unlisted_name(movement, kind, name))
-    }
-  }
+  list = NameList(:line, records.shipping_lines)
+  records.contracts.filter_map(contract => list.check_contract(contract, contract.line))
+    + records.movements.filter_map(movement => list.check_movement(movement, movement.line))
+}
 
-  problems
+// The names of one kind that the records allow. With no list, they allow any.
+data NameList { kind: NameKind, names: Set<Text>? }
+
+fn NameList.new(kind: NameKind, names: List<Text>?) -> NameList {
+  NameList { kind, names: names.map(listed => Set.of(listed)) }
+}
+
+fn NameList.lacks(self, name: Text) -> Bool { @names is some(names) and not names.has(name) }
+
+fn NameList.check_movement(self, movement: Movement, name: Text) -> Problem? {
+  if @lacks(name) { :trip_with_unlisted_name(movement, @kind, name) } else { none }
+}
+
+fn NameList.check_contract(self, contract: Contract, name: Text) -> Problem? {
+  if @lacks(name) { :contract_with_unlisted_name(contract.id, @kind, name) } else { none }
+}
+
+// Checks a field that a contract may leave out to mean all of them. An empty name there was
+// probably meant in that way, but would fit none.
+fn NameList.check_optional(self, contract: Contract, field: Text?) -> Problem? {
+  name = try field
+  if name.is_empty() { return :contract_with_empty_name(contract.id, @kind) }
+  @check_contract(contract, name)
 }
 
 fn in_movements(records: Records, by_container: ByContainer) -> List<Problem> {
