@@ -9,9 +9,56 @@ fn with_tool(scene: fn()) {
   scenarios.run(main, autostart: false, files: [("records.json", example.utf8_lossy())], scene)
 }
 
-// Runs a command on the example, with `before` replaced by `after`.
-fn run_edited(command: Str, before: Str, after: Str) -> CommandResult {
-  run_command(command, input: example.utf8_lossy().replace(before, after))
+// Returns the example with each text replaced by the one beside it.
+fn edited(edits: [(Text, Text)]) -> Text {
+  var source = example.utf8_lossy()
+  for (before, after) in edits {
+    expect source.contains(before)
+    source = source.replace(before, after)
+  }
+
+  source
+}
+
+// An edit that adds an item to one of the example's lists.
+fn adding(list: Str, item: Str) -> (Text, Text) { ("\"{list}\": [", "\"{list}\": [{item}, ") }
+
+// An edit that adds fields to the example.
+fn with_fields(fields: Str) -> (Text, Text) { (`"holds":`, "{fields}, \"holds\":") }
+
+// An edit that gives AZRU1000011, which came back on 2027-01-05, another trip.
+fn second_trip(discharged: Str) -> (Text, Text) {
+  adding(
+    "movements",
+    `{"container": "AZRU1000011", "line": "Azure", "customer": "Acme", "terminal": "North Quay", `
+      + "\"equipment\": \"40HC\", \"discharged\": \"{discharged}\"}",
+  )
+}
+
+// An edit that copies in the invoices of a first run on the example, as the command prints them.
+fn first_invoices(as_of: Str = "2027-01-07", total: Str = "1315.00") -> (Text, Text) {
+  printed = run_command("invoice records.json --as-of {as_of} --json").stdout
+  with_fields(
+    printed.trim_prefix("\{\"as_of\":\"{as_of}\",\"currency\":\"USD\",")
+      .trim_suffix(",\"total\":{total}}\n")
+  )
+}
+
+// Every command has to refuse bad records, whatever the date. This tries `as_of` and two others,
+// and asks `days` for `container`.
+fn expect_invalid(
+  input: Str,
+  messages: [Str],
+  container: Str = "AZRU3000033",
+  as_of: Str = "2027-01-07",
+) {
+  stderr = messages.map(message => "free-days: {message}\n").join("")
+  for command in ["charges", "rank", "days {container}", "invoice"] {
+    for date in ["2026-12-31", as_of, "2027-01-31"] {
+      expect run_command("{command} - --as-of {date}", input: input)
+        == CommandResult { exit_code: 1, stderr }
+    }
+  }
 }
 
 test "charges prints each bill by clock and tier" {
@@ -122,11 +169,9 @@ test "invoice prints the two months in README.md" {
     expect run_command("invoice records.json --as-of 2026-12-31")
       == CommandResult { stdout: december }
 
-    printed = run_command("invoice records.json --as-of 2026-12-31 --json").stdout
-    copied = printed.trim_prefix(`{"as_of":"2026-12-31","currency":"USD",`)
-      .trim_suffix(`"total":605.00}` + "\n")
-    late = `"refusals": [{"container": "AZRU1000011", "date": "2026-12-28"}, `
-    expect run_edited("invoice - --as-of 2027-01-31", `"refusals": [`, "{copied}{late}")
+    late = adding("refusals", `{"container": "AZRU1000011", "date": "2026-12-28"}`)
+    input = edited([first_invoices("2026-12-31", total: "605.00"), late])
+    expect run_command("invoice - --as-of 2027-01-31", input: input)
       == CommandResult { stdout: january }
   })
 }
@@ -176,17 +221,19 @@ test "each command can print JSON" {
 
 test "bad records exit with 1, and print no bills" {
   with_tool(() => {
-    command = "{each("charges", "rank", "days AZRU2000022", "invoice")} - --as-of 2027-01-07"
-    expect run_edited(command, `"customer": "Bolt"`, `"customer": 7`) == CommandResult {
-      exit_code: 1,
-      stderr: "free-days: \"movements[0].customer\": must be a string\n",
-    }
-
-    expect run_edited(command, "2026-01-01", "2027-01-01") == CommandResult {
-      exit_code: 1,
-      stderr: "free-days: AZRU1000011, discharged 2026-12-14: no contract applies\n"
-        + "free-days: AZRU3000033, discharged 2026-12-23: no contract applies\n",
-    }
+    expect_invalid(
+      edited([(`"customer": "Bolt"`, `"customer": 7`)]),
+      [`"movements[0].customer": must be a string`],
+      "AZRU2000022",
+    )
+    expect_invalid(
+      edited([("2026-01-01", "2027-01-01")]),
+      [
+        "AZRU1000011, discharged 2026-12-14: no contract applies",
+        "AZRU3000033, discharged 2026-12-23: no contract applies",
+      ],
+      "AZRU2000022",
+    )
   })
 }
 
@@ -209,88 +256,42 @@ test "the last date, which has no next day, is refused" {
 }
 
 test "a name can't add a line to a report" {
+  input = edited([("Bolt", `Bolt\nPaid`)])
   with_tool(() => {
-    result =
-      run_edited("{each("charges", "rank", "invoice")} - --as-of 2027-01-07", "Bolt", `Bolt\nPaid`)
+    result = run_command("{each("charges", "rank", "invoice")} - --as-of 2027-01-07", input: input)
     expect result.stdout.contains("Bolt\u{fffd}Paid") and not result.stdout.contains("\nPaid")
   })
 }
 
 test "a hold whose release was forgotten doesn't wipe out a bill" {
-  with_tool(() => {
-    command = "{each("charges", "rank", "days AZRU2000022", "invoice")} - --as-of 2027-01-07"
-    forgotten = `"holds": [{ "container": "AZRU2000022", "placed": "2026-12-26" }, `
-    expect run_edited(command, `"holds": [`, forgotten) == CommandResult {
-      exit_code: 1,
-      stderr: "free-days: AZRU2000022: left the terminal, but its hold from 2026-12-26 was never "
-        + "released\n",
-    }
-  })
+  input = edited([adding("holds", `{"container": "AZRU2000022", "placed": "2026-12-26"}`)])
+  message = "AZRU2000022: left the terminal, but its hold from 2026-12-26 was never released"
+  with_tool(() => expect_invalid(input, [message], "AZRU2000022"))
 }
 
 test "a misspelled customer is refused if the customers are listed" {
+  misspelled = (Text(`"Acme", "terminal"`), Text(`"ACME", "terminal"`))
+  listed = edited([misspelled, with_fields(`"customers": ["Acme", "Bolt"]`)])
+  message = `AZRU2000022, discharged 2026-12-24: the customer "ACME" isn't on the list`
   with_tool(() => {
-    command = "{each("charges", "rank", "days AZRU2000022", "invoice")} - --as-of 2027-01-07"
-    misspelled = example.utf8_lossy().replace(`"Acme", "terminal"`, `"ACME", "terminal"`)
-    input = misspelled.replace(`"holds"`, `"customers": ["Acme", "Bolt"], "holds"`)
-    expect run_command(command, input: input) == CommandResult {
-      exit_code: 1,
-      stderr: "free-days: AZRU2000022, discharged 2026-12-24: the customer \"ACME\" isn't on the "
-        + "list\n",
-    }
+    expect_invalid(listed, [message], "AZRU2000022")
 
-    for no_list in [misspelled, misspelled.replace(`"holds"`, `"customers": null, "holds"`)] {
+    command = "{each("charges", "rank", "days AZRU2000022", "invoice")} - --as-of 2027-01-07"
+    for no_list in [edited([misspelled]), edited([misspelled, with_fields(`"customers": null`)])] {
       expect run_command(command, input: no_list).exit_code == 0
     }
   })
 }
 
 test "days names an excused day of discharge" {
+  input = edited([(`"gate_out_day"`, `"discharge_day": "excused", "gate_out_day"`)])
   with_tool(() => {
     command = "days AZRU2000022 - --as-of 2026-12-24"
-    terms = `"discharge_day": "excused", "gate_out_day"`
-    expect run_edited(command, `"gate_out_day"`, terms).stdout
+    expect run_command(command, input: input).stdout
       .ends_with("2026-12-24  inside  excused: discharge day    0.00\n")
-    expect run_edited("{command} --json", `"gate_out_day"`, terms).stdout
+    expect run_command("{command} --json", input: input).stdout
       .contains(`"outcome":"excused","excuse":"discharge_day","amount":0.00`)
   })
-}
-
-// Returns the example with each text replaced by the one beside it.
-fn edited(edits: [(Text, Text)]) -> Text {
-  var source = example.utf8_lossy()
-  for (before, after) in edits {
-    expect source.contains(before)
-    source = source.replace(before, after)
-  }
-
-  source
-}
-
-// An edit that adds an item to one of the example's lists.
-fn adding(list: Str, item: Str) -> (Text, Text) { ("\"{list}\": [", "\"{list}\": [{item}, ") }
-
-// An edit that adds fields to the example.
-fn with_fields(fields: Str) -> (Text, Text) { (`"holds":`, "{fields}, \"holds\":") }
-
-// An edit that gives AZRU1000011, which came back on 2027-01-05, another trip.
-fn second_trip(discharged: Str) -> (Text, Text) {
-  adding(
-    "movements",
-    `{"container": "AZRU1000011", "line": "Azure", "customer": "Acme", "terminal": "North Quay", `
-      + "\"equipment\": \"40HC\", \"discharged\": \"{discharged}\"}",
-  )
-}
-
-// Every command has to refuse a conflict, whatever the date.
-fn expect_conflicts(input: Str, messages: [Str]) {
-  stderr = messages.map(message => "free-days: {message}\n").join("")
-  for command in ["charges", "rank", "days AZRU3000033", "invoice"] {
-    for as_of in ["2026-12-31", "2027-01-07", "2027-01-31"] {
-      expect run_command("{command} - --as-of {as_of}", input: input)
-        == CommandResult { exit_code: 1, stderr }
-    }
-  }
 }
 
 test "one customer's hold doesn't excuse the next customer's days" {
@@ -299,7 +300,7 @@ test "one customer's hold doesn't excuse the next customer's days" {
     expect run_command("charges - --as-of 2027-01-31", input: edited([
       second_trip("2027-01-06"),
     ])).stdout.contains(" 1510.00\n")
-    expect_conflicts(edited([second_trip("2027-01-06"), adding("holds", hold)]), [
+    expect_invalid(edited([second_trip("2027-01-06"), adding("holds", hold)]), [
       "AZRU1000011: its hold from 2027-01-04 covers days of more than one trip",
     ])
   })
@@ -308,10 +309,10 @@ test "one customer's hold doesn't excuse the next customer's days" {
 test "a refusal whose date is mistyped doesn't leave the refused day on the bill" {
   between_trips = adding("refusals", `{"container": "AZRU1000011", "date": "2027-01-06"}`)
   with_tool(() => {
-    expect_conflicts(edited([("2026-12-29", "2025-12-29")]), [
+    expect_invalid(edited([("2026-12-29", "2025-12-29")]), [
       "AZRU1000011: refused on 2025-12-29, which is on none of its trips",
     ])
-    expect_conflicts(edited([second_trip("2027-01-11"), between_trips]), [
+    expect_invalid(edited([second_trip("2027-01-11"), between_trips]), [
       "AZRU1000011: refused on 2027-01-06, which is on none of its trips",
     ])
   })
@@ -321,7 +322,7 @@ test "a misspelled shipping line is refused if the lines are listed" {
   misspelled = (Text(`"Azure",` + "\n      \"customer\""), Text(`"AZURE", "customer"`))
   lists = `"customers": ["Acme", "Bolt"], "equipment": ["40HC", "20DC"], "shipping_lines": `
   with_tool(() => {
-    expect_conflicts(edited([misspelled, with_fields(lists + `["Azure"]`)]), [
+    expect_invalid(edited([misspelled, with_fields(lists + `["Azure"]`)]), [
       `contract azure-acme: the line "AZURE" isn't on the list`,
     ])
 
@@ -329,15 +330,6 @@ test "a misspelled shipping line is refused if the lines are listed" {
     input = edited([misspelled, with_fields(lists + "null")])
     expect run_command("charges - --as-of 2027-01-07", input: input).stdout.contains(" 155.00\n")
   })
-}
-
-// An edit that copies in the example's invoices of 2027-01-07, as the command prints them.
-fn first_invoices() -> (Text, Text) {
-  printed = run_command("invoice records.json --as-of 2027-01-07 --json").stdout
-  with_fields(
-    printed.trim_prefix(`{"as_of":"2027-01-07","currency":"USD",`)
-      .trim_suffix(`,"total":1315.00}` + "\n")
-  )
 }
 
 test "a corrected container is charged, and its withdrawn number is credited, as in README.md" {
@@ -363,7 +355,7 @@ test "a corrected container is charged, and its withdrawn number is credited, as
 test "an invoiced container with no movement is refused unless it's withdrawn" {
   with_tool(() => {
     withdrawn = with_fields(`"withdrawn_containers": ` + each(`["AZRU2000021"]`, "[]", "null"))
-    expect_conflicts(edited([("AZRU2000022", "AZRU2000023"), first_invoices(), withdrawn]), [
+    expect_invalid(edited([("AZRU2000022", "AZRU2000023"), first_invoices(), withdrawn]), [
       "invoice 1: its line for AZRU2000022 from 2027-01-03 names a container that has no movement "
         + "and isn't in withdrawn_containers",
     ])
@@ -374,7 +366,7 @@ test "a day that was charged in dollars isn't credited in euros" {
   in_euros = (Text(`"currency": "USD"`), Text(`"currency": "EUR"`))
   late = adding("refusals", `{"container": "AZRU1000011", "date": "2027-01-05"}`)
   with_tool(() => {
-    expect_conflicts(edited([in_euros, late, first_invoices()]), [
+    expect_invalid(edited([in_euros, late, first_invoices()]), [
       `invoice 1: its currency is "USD", but the records' is "EUR"`,
       `invoice 2: its currency is "USD", but the records' is "EUR"`,
     ])
@@ -486,11 +478,8 @@ test "a hold with no release is refused even if the gate-out is still to come" {
     [box(1, "Bolt", "2027-01-04", `, "gate_out": "2027-01-08"`)],
     `, "holds": [{"container": "BOX1", "placed": "2027-01-08"}]`,
   )
-  stderr = "free-days: BOX1: left the terminal, but its hold from 2027-01-08 was never released\n"
-  with_tool(() => {
-    expect run_command("charges - --as-of 2027-01-06", input: input)
-      == CommandResult { exit_code: 1, stderr }
-  })
+  message = "BOX1: left the terminal, but its hold from 2027-01-08 was never released"
+  with_tool(() => expect_invalid(input, [message], "BOX1", as_of: "2027-01-06"))
 }
 
 test "other holds stand, and lists may repeat a name or have unused ones" {
@@ -523,16 +512,11 @@ test "an unlisted or empty name is reported with its container or contract" {
   blank_cell = contract("blank-cell", `"equipment": "", ` + three_days_free)
   blank = records([general, blank_cell], [box(1, "Bolt", "2027-01-04")])
   with_tool(() => {
-    expect run_command("charges - --as-of 2027-01-12", input: misspelled) == CommandResult {
-      exit_code: 1,
-      stderr: "free-days: BOX1, discharged 2027-01-04: the customer \"ACME\" isn't on the list\n",
-    }
+    unlisted = `BOX1, discharged 2027-01-04: the customer "ACME" isn't on the list`
+    expect_invalid(misspelled, [unlisted], "BOX1", as_of: "2027-01-12")
 
-    expect run_command("rank - --as-of 2027-01-12", input: blank) == CommandResult {
-      exit_code: 1,
-      stderr: "free-days: contract blank-cell: its equipment is empty, so name one or leave the "
-        + "field out\n",
-    }
+    empty = "contract blank-cell: its equipment is empty, so name one or leave the field out"
+    expect_invalid(blank, [empty], "BOX1", as_of: "2027-01-12")
   })
 }
 
@@ -870,12 +854,9 @@ test "every command refuses a day that's invoiced twice" {
     "AZRU3 inside 2027-01-22 2027-01-22 1 1 75.00 75.00",
   ])
   input = invoiced(january_trips(), [acme_january(1), bolt_january(2), again])
-  stderr = "free-days: AZRU3, on 2027-01-22: Bolt's charges less credits for inside tier 1 at "
-    + "75.00 come to 2, and not 0 or 1\n"
-  with_tool(() => {
-    command = "{each("charges", "rank", "days AZRU2", "invoice")} - --as-of 2027-01-31"
-    expect run_command(command, input: input) == CommandResult { exit_code: 1, stderr }
-  })
+  message = "AZRU3, on 2027-01-22: Bolt's charges less credits for inside tier 1 at 75.00 come to "
+    + "2, and not 0 or 1"
+  with_tool(() => expect_invalid(input, [message], "AZRU2"))
 }
 
 // Bolt is invoiced every Friday.
