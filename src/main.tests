@@ -445,38 +445,70 @@ test "a withdrawn number is credited in JSON, though only some invoices on recor
   })
 }
 
-// The rest are the owner's cases. They share a terminal that's closed on weekends, and these terms.
-const general = contract(
-  "general",
-  `"terms": {"free_time": {"separate": {"inside": {"free_days": 2, `
-    + `"tiers": [{"from_day": 1, "rate": 75}, {"from_day": 4, "rate": 150}]}, `
-    + `"outside": {"free_days": 1, "tiers": [{"from_day": 1, "rate": 40}]}}}}`,
-)
+// Joins fields into a JSON object, and leaves out any that are "".
+fn object(fields: [Str]) -> Text { "\{{fields.filter(field => field != "").join(", ")}}" }
 
-const three_days_free = `"terms": {"free_time": {"shared": {"free_days": 3, `
-  + `"tiers": [{"from_day": 1, "rate": 60}]}}}`
-
-const acme = contract("acme", `"customer": "Acme", ` + three_days_free)
-
-fn contract(id: Str, fields: Str) -> Text {
-  "\{\"id\": \"{id}\", \"line\": \"Azure\", \"valid_from\": \"2026-01-01\", {fields}}"
+// Each tier is its first day and its rate.
+fn tariff(free_days: Int, tiers: [(Int, F64)], fields: Str = "") -> Text {
+  ladder = tiers.map(((from_day, rate)) => "\{\"from_day\": {from_day}, \"rate\": {rate}}")
+  object(["\"free_days\": {free_days}", "\"tiers\": [{ladder.join(", ")}]", fields])
 }
 
-fn box(number: Int, customer: Str, discharged: Str, moves: Str = "") -> Text {
-  "\{\"container\": \"BOX{number}\", \"line\": \"Azure\", \"customer\": \"{customer}\", "
-    + "\"terminal\": \"Quay\", \"equipment\": \"40HC\", \"discharged\": \"{discharged}\"{moves}}"
+const closed_days_counted = `"closed_days": "counted"`
+
+fn shared_terms(both: Str, fields: Str = "") -> Text {
+  object([fields, "\"free_time\": \{\"shared\": {both}}"])
 }
 
-fn records(contracts: [Text], movements: [Text], rest: Str = "") -> Text {
-  `{"currency": "USD", "terminals": {"Quay": {"closed_weekdays": ["saturday", "sunday"]}}, `
-    + "\"contracts\": [{contracts.join(", ")}], \"movements\": [{movements.join(", ")}]{rest}}"
+fn separate_terms(inside: Str, outside: Str, fields: Str = "") -> Text {
+  tariffs = "\{\"inside\": {inside}, \"outside\": {outside}}"
+  object([fields, "\"free_time\": \{\"separate\": {tariffs}}"])
+}
+
+fn contract(id: Str, terms: Str, fields: Str = "") -> Text {
+  object([
+    "\"id\": \"{id}\", \"line\": \"Azure\", \"valid_from\": \"2026-01-01\"",
+    fields,
+    "\"terms\": {terms}",
+  ])
+}
+
+fn general(outside_tiers: [(Int, F64)] = [(1, 40)]) -> Text {
+  contract("general", separate_terms(tariff(2, [(1, 75), (4, 150)]), tariff(1, outside_tiers)))
+}
+
+const three_days_free = shared_terms(tariff(3, [(1, 60)]))
+const acme = contract("acme", three_days_free, `"customer": "Acme"`)
+
+fn movement(
+  container: Str,
+  customer: Str,
+  discharged: Str,
+  gate_out: Str = "",
+  returned: Str = "",
+) -> Text {
+  object([
+    "\"container\": \"{container}\", \"line\": \"Azure\", \"customer\": \"{customer}\"",
+    "\"terminal\": \"Quay\", \"equipment\": \"40HC\", \"discharged\": \"{discharged}\"",
+    if gate_out == "" { "" } else { "\"gate_out\": \"{gate_out}\"" },
+    if returned == "" { "" } else { "\"returned\": \"{returned}\"" },
+  ])
+}
+
+// The terminal is closed on weekends.
+fn records(contracts: [Text], movements: [Text], fields: Str = "") -> Text {
+  object([
+    `"currency": "USD", "terminals": {"Quay": {"closed_weekdays": ["saturday", "sunday"]}}`,
+    "\"contracts\": [{contracts.join(", ")}], \"movements\": [{movements.join(", ")}]",
+    fields,
+  ])
 }
 
 test "a hold with no release is refused even if the gate-out is still to come" {
   input = records(
-    [general],
-    [box(1, "Bolt", "2027-01-04", `, "gate_out": "2027-01-08"`)],
-    `, "holds": [{"container": "BOX1", "placed": "2027-01-08"}]`,
+    [general()],
+    [movement("BOX1", "Bolt", "2027-01-04", "2027-01-08")],
+    `"holds": [{"container": "BOX1", "placed": "2027-01-08"}]`,
   )
   message = "BOX1: left the terminal, but its hold from 2027-01-08 was never released"
   with_tool(() => expect_invalid(input, [message], "BOX1", as_of: "2027-01-06"))
@@ -484,13 +516,13 @@ test "a hold with no release is refused even if the gate-out is still to come" {
 
 test "other holds stand, and lists may repeat a name or have unused ones" {
   input = records(
-    [general, acme],
+    [general(), acme],
     [
-      box(1, "Bolt", "2027-01-04", `, "gate_out": "2027-01-07"`),
-      box(2, "Acme", "2027-01-04"),
-      box(3, "Bolt", "2027-01-04", `, "gate_out": "2027-01-05"`),
+      movement("BOX1", "Bolt", "2027-01-04", "2027-01-07"),
+      movement("BOX2", "Acme", "2027-01-04"),
+      movement("BOX3", "Bolt", "2027-01-04", "2027-01-05"),
     ],
-    `, "holds": [{"container": "BOX1", "placed": "2027-01-08"}, `
+    `"holds": [{"container": "BOX1", "placed": "2027-01-08"}, `
       + `{"container": "BOX2", "placed": "2026-12-30"}, `
       + `{"container": "BOX3", "placed": "2027-01-05", "released": "2027-01-14"}], `
       + `"customers": ["Bolt", "Acme", "Bolt", "Crane"], "equipment": ["40HC"]`,
@@ -507,10 +539,13 @@ test "other holds stand, and lists may repeat a name or have unused ones" {
 }
 
 test "an unlisted or empty name is reported with its container or contract" {
-  misspelled =
-    records([general, acme], [box(1, "ACME", "2027-01-04")], `, "customers": ["Acme", "Bolt"]`)
-  blank_cell = contract("blank-cell", `"equipment": "", ` + three_days_free)
-  blank = records([general, blank_cell], [box(1, "Bolt", "2027-01-04")])
+  misspelled = records(
+    [general(), acme],
+    [movement("BOX1", "ACME", "2027-01-04")],
+    `"customers": ["Acme", "Bolt"]`,
+  )
+  blank_cell = contract("blank-cell", three_days_free, `"equipment": ""`)
+  blank = records([general(), blank_cell], [movement("BOX1", "Bolt", "2027-01-04")])
   with_tool(() => {
     unlisted = `BOX1, discharged 2027-01-04: the customer "ACME" isn't on the list`
     expect_invalid(misspelled, [unlisted], "BOX1", as_of: "2027-01-12")
@@ -521,17 +556,16 @@ test "an unlisted or empty name is reported with its container or contract" {
 }
 
 test "the day of discharge is excused on the outside clock too, and only once if it's closed" {
-  late = contract(
-    "late",
-    `"terms": {"discharge_day": "excused", "gate_out_day": "outside", "free_time": {"separate": {`
-      + `"inside": {"free_days": 1, "tiers": [{"from_day": 1, "rate": 75}]}, `
-      + `"outside": {"free_days": 1, "tiers": [{"from_day": 1, "rate": 40}]}}}}`,
+  terms = separate_terms(
+    tariff(1, [(1, 75)]),
+    tariff(1, [(1, 40)]),
+    `"discharge_day": "excused", "gate_out_day": "outside"`,
   )
   input = records(
-    [late],
+    [contract("late", terms)],
     [
-      box(1, "Bolt", "2027-01-04", `, "gate_out": "2027-01-04", "returned": "2027-01-06"`),
-      box(1, "Bolt", "2027-01-09"),
+      movement("BOX1", "Bolt", "2027-01-04", "2027-01-04", "2027-01-06"),
+      movement("BOX1", "Bolt", "2027-01-09"),
     ],
   )
   stdout = """
@@ -552,12 +586,9 @@ test "the day of discharge is excused on the outside clock too, and only once if
 }
 
 test "the day of discharge is excused where closed days are counted" {
-  strict = contract(
-    "strict",
-    `"terms": {"discharge_day": "excused", "free_time": {"shared": {"free_days": 0, "tiers": `
-      + `[{"from_day": 1, "rate": 50}, {"from_day": 2, "rate": 90}], "closed_days": "counted"}}}`,
-  )
-  input = records([strict], [box(1, "Bolt", "2027-01-09")])
+  strict = tariff(0, [(1, 50), (2, 90)], closed_days_counted)
+  terms = shared_terms(strict, `"discharge_day": "excused"`)
+  input = records([contract("strict", terms)], [movement("BOX1", "Bolt", "2027-01-09")])
   stdout = `{"container":"BOX1","currency":"USD","days":[`
     + `{"date":"2027-01-09","side":"inside","outcome":"excused","excuse":"discharge_day",`
     + `"amount":0.00},`
@@ -571,22 +602,19 @@ test "the day of discharge is excused where closed days are counted" {
 }
 
 test "on a Friday, rank shows what to move first on Monday" {
-  crane = contract(
-    "crane",
-    `"customer": "Crane", "terms": {"free_time": {"shared": {"free_days": 0, `
-      + `"tiers": [{"from_day": 1, "rate": 20}], "closed_days": "counted"}}}`,
-  )
+  no_free_days = shared_terms(tariff(0, [(1, 20)], closed_days_counted))
+  crane = contract("crane", no_free_days, `"customer": "Crane"`)
   input = records(
-    [general, acme, crane],
+    [general(), acme, crane],
     [
-      box(1, "Bolt", "2027-01-15"),
-      box(2, "Bolt", "2027-01-04", `, "gate_out": "2027-01-08"`),
-      box(3, "Bolt", "2027-01-08"),
-      box(4, "Acme", "2027-01-13"),
-      box(5, "Bolt", "2027-01-04"),
-      box(6, "Crane", "2027-01-15"),
+      movement("BOX1", "Bolt", "2027-01-15"),
+      movement("BOX2", "Bolt", "2027-01-04", "2027-01-08"),
+      movement("BOX3", "Bolt", "2027-01-08"),
+      movement("BOX4", "Acme", "2027-01-13"),
+      movement("BOX5", "Bolt", "2027-01-04"),
+      movement("BOX6", "Crane", "2027-01-15"),
     ],
-    `, "holds": [{"container": "BOX5", "placed": "2027-01-14"}]`,
+    `"holds": [{"container": "BOX5", "placed": "2027-01-14"}]`,
   )
   stdout = """
     Open containers as of 2027-01-15, in USD
@@ -605,12 +633,11 @@ test "on a Friday, rank shows what to move first on Monday" {
 }
 
 test "a charge on the 60th day is shown, and one on the 61st isn't" {
-  long = contract(
-    "long",
-    `"terms": {"free_time": {"shared": {"free_days": 50, "tiers": `
-      + `[{"from_day": 1, "rate": 0}, {"from_day": 12, "rate": 30}], "closed_days": "counted"}}}`,
+  long = contract("long", shared_terms(tariff(50, [(1, 0), (12, 30)], closed_days_counted)))
+  input = records(
+    [long],
+    [movement("BOX1", "Bolt", "2027-01-05"), movement("BOX2", "Bolt", "2027-01-04")],
   )
-  input = records([long], [box(1, "Bolt", "2027-01-05"), box(2, "Bolt", "2027-01-04")])
   stdout = `{"as_of":"2027-01-05","currency":"USD","containers":[`
     + `{"container":"BOX2","customer":"Bolt","side":"inside","so_far":0.00,"next_day":0.00,`
     + `"next_charge":{"date":"2027-03-06","amount":30.00}},`
@@ -619,36 +646,6 @@ test "a charge on the 60th day is shown, and one on the 61st isn't" {
   with_tool(() => {
     expect run_command("rank - --as-of 2027-01-05 --json", input: input) == CommandResult { stdout }
   })
-}
-
-// The owner's cases for invoices have two contracts of their own.
-const invoiced_contracts: List<Text> = [
-  contract(
-    "general",
-    `"terms": {"free_time": {"separate": {"inside": {"free_days": 2, `
-      + `"tiers": [{"from_day": 1, "rate": 75}, {"from_day": 4, "rate": 150}]}, `
-      + `"outside": {"free_days": 1, `
-      + `"tiers": [{"from_day": 1, "rate": 40}, {"from_day": 3, "rate": 92.5}]}}}}`,
-  ),
-  contract(
-    "acme",
-    `"customer": "Acme", "terms": {"free_time": {"shared": {"free_days": 3, "tiers": `
-      + `[{"from_day": 1, "rate": 0}, {"from_day": 2, "rate": 60}, {"from_day": 6, "rate": 110}], `
-      + `"closed_days": "counted"}}}`,
-  ),
-]
-
-fn azru(
-  number: Int,
-  customer: Str,
-  discharged: Str,
-  gate_out: Str = "",
-  returned: Str = "",
-) -> Text {
-  var moves = ""
-  if gate_out != "" { moves.add(", \"gate_out\": \"{gate_out}\"") }
-  if returned != "" { moves.add(", \"returned\": \"{returned}\"") }
-  box(number, customer, discharged, moves).replace("BOX", "AZRU")
 }
 
 // Writes an invoice with no currency. Each line is given as a row of its table.
@@ -664,16 +661,30 @@ fn invoice_json(number: Int, customer: Str, date: Str, total: Str, rows: [Str]) 
     + "\"lines\":[{lines.join(",")}],\"total\":{total}}"
 }
 
-fn invoiced(movements: [Text], invoices: [Text], rest: Str = "") -> Text {
-  records(invoiced_contracts, movements, ", \"invoices\": [{invoices.join(", ")}]{rest}")
+const invoiced_contracts: List<Text> = [
+  general(outside_tiers: [(1, 40), (3, 92.5)]),
+  contract(
+    "acme",
+    shared_terms(tariff(3, [(1, 0), (2, 60), (6, 110)], closed_days_counted)),
+    `"customer": "Acme"`,
+  ),
+]
+
+fn invoiced(movements: [Text], invoices: [Text], fields: Str = "") -> Text {
+  on_record = "\"invoices\": [{invoices.join(", ")}]"
+  records(
+    invoiced_contracts,
+    movements,
+    if fields == "" { on_record } else { "{on_record}, {fields}" },
+  )
 }
 
-fn january_trips(acme_returned: Str = "") -> List<Text> {
+fn january_movements(acme_returned: Str = "") -> List<Text> {
   [
-    azru(3, "Bolt", "2027-01-19"),
-    azru(2, "Acme", "2027-01-22", "2027-01-27", acme_returned),
-    azru(4, "Cole", "2027-01-28"),
-    azru(1, "Bolt", "2027-01-11", "2027-01-13", "2027-01-19"),
+    movement("AZRU3", "Bolt", "2027-01-19"),
+    movement("AZRU2", "Acme", "2027-01-22", "2027-01-27", acme_returned),
+    movement("AZRU4", "Cole", "2027-01-28"),
+    movement("AZRU1", "Bolt", "2027-01-11", "2027-01-13", "2027-01-19"),
   ]
 }
 
@@ -698,7 +709,7 @@ fn bolt_january(number: Int) -> Text {
 }
 
 test "the first invoices charge every day that costs something" {
-  input = records(invoiced_contracts, january_trips())
+  input = records(invoiced_contracts, january_movements())
   stdout = """
     Invoice 1 for Acme, 2027-01-31
     container  clock    first       last        tier  days    rate  amount
@@ -729,10 +740,10 @@ test "the first invoices charge every day that costs something" {
 test "the next month's invoices have only its days, and go on from the highest number" {
   input = invoiced(
     [
-      azru(3, "Bolt", "2027-01-19", "2027-02-01", "2027-02-02"),
-      azru(2, "Acme", "2027-01-22", "2027-01-27", "2027-02-02"),
-      azru(4, "Cole", "2027-01-28", "2027-01-29", "2027-02-01"),
-      azru(1, "Bolt", "2027-01-11", "2027-01-13", "2027-01-19"),
+      movement("AZRU3", "Bolt", "2027-01-19", "2027-02-01", "2027-02-02"),
+      movement("AZRU2", "Acme", "2027-01-22", "2027-01-27", "2027-02-02"),
+      movement("AZRU4", "Cole", "2027-01-28", "2027-01-29", "2027-02-01"),
+      movement("AZRU1", "Bolt", "2027-01-11", "2027-01-13", "2027-01-19"),
     ],
     [acme_january(1041), bolt_january(1007)],
   )
@@ -751,8 +762,8 @@ test "the next month's invoices have only its days, and go on from the highest n
 }
 
 test "a late return or refusal is credited, and then there's nothing more to invoice" {
-  trips = january_trips(acme_returned: "2027-01-29")
-  refusal = `, "refusals": [{"container": "AZRU1", "date": "2027-01-15"}]`
+  movements = january_movements(acme_returned: "2027-01-29")
+  refusal = `"refusals": [{"container": "AZRU1", "date": "2027-01-15"}]`
   charges = [acme_january(1), bolt_january(2)]
   stdout = """
     Invoice 3 for Acme, 2027-01-31
@@ -782,9 +793,9 @@ test "a late return or refusal is credited, and then there's nothing more to inv
   ]
   with_tool(() => {
     command = "invoice - --as-of 2027-01-31"
-    expect run_command(command, input: invoiced(trips, charges, refusal))
+    expect run_command(command, input: invoiced(movements, charges, refusal))
       == CommandResult { stdout }
-    expect run_command(command, input: invoiced(trips, credits[..] + charges, refusal))
+    expect run_command(command, input: invoiced(movements, credits[..] + charges, refusal))
       == CommandResult { stdout: "Total as of 2027-01-31: 0.00 USD\n" }
   })
 }
@@ -794,8 +805,8 @@ test "a misspelled customer is credited, though it isn't on the list" {
     "AZRU2 inside  2027-01-20 2027-01-21 1 2 75.00 150.00",
     "AZRU2 outside 2027-01-25 2027-01-25 1 1 40.00  40.00",
   ])
-  trip = azru(2, "Acme", "2027-01-18", "2027-01-21", "2027-01-25")
-  input = invoiced([trip], [misspelled], `, "customers": ["Acme"]`)
+  movements = [movement("AZRU2", "Acme", "2027-01-18", "2027-01-21", "2027-01-25")]
+  input = invoiced(movements, [misspelled], `"customers": ["Acme"]`)
   stdout = `{"as_of":"2027-02-05","currency":"USD","invoices":[`
     + `{"number":2,"customer":"ACME","date":"2027-02-05","currency":"USD","lines":[`
     + `{"container":"AZRU2","side":"inside","first":"2027-01-20","last":"2027-01-21",`
@@ -818,7 +829,7 @@ test "days that move to the other clock are credited and charged afresh, for a t
     "AZRU2 inside 2027-01-30 2027-01-31 3 2 110.00 220.00",
   ])
   empty = invoice_json(9, "Bolt", "2027-01-04", "0", [])
-  input = invoiced([azru(2, "Acme", "2027-01-22", "2027-01-27")], [all_inside, empty])
+  input = invoiced([movement("AZRU2", "Acme", "2027-01-22", "2027-01-27")], [all_inside, empty])
   stdout = """
     Invoice 10 for Acme, 2027-01-31
     container  clock    first       last        tier  days    rate   amount
@@ -837,7 +848,7 @@ test "days that move to the other clock are credited and charged afresh, for a t
 }
 
 test "only invoice refuses a date before an invoice on record" {
-  input = invoiced(january_trips(), [acme_january(1041)])
+  input = invoiced(january_movements(), [acme_january(1041)])
   stderr = "free-days: invoice 1041 is dated 2027-01-31, so an earlier date can't be invoiced\n"
   with_tool(() => {
     expect run_command("invoice - --as-of 2027-01-30", input: input)
@@ -853,7 +864,7 @@ test "every command refuses a day that's invoiced twice" {
   again = invoice_json(3, "Bolt", "2027-01-31", "75.00", [
     "AZRU3 inside 2027-01-22 2027-01-22 1 1 75.00 75.00",
   ])
-  input = invoiced(january_trips(), [acme_january(1), bolt_january(2), again])
+  input = invoiced(january_movements(), [acme_january(1), bolt_january(2), again])
   message = "AZRU3, on 2027-01-22: Bolt's charges less credits for inside tier 1 at 75.00 come to "
     + "2, and not 0 or 1"
   with_tool(() => expect_invalid(input, [message], "AZRU2"))
@@ -877,7 +888,7 @@ fn bolt_weekly(second_number: Int = 2) -> List<Text> {
 }
 
 test "only the named customer is invoiced" {
-  input = records(invoiced_contracts, january_trips())
+  input = records(invoiced_contracts, january_movements())
   stdout = """
     Invoice 1 for Bolt, 2027-01-29
     container  clock    first       last        tier  days    rate   amount
@@ -900,7 +911,7 @@ test "only the named customer is invoiced" {
 }
 
 test "a named customer's number goes on from another customer's" {
-  input = invoiced(january_trips(), bolt_weekly())
+  input = invoiced(january_movements(), bolt_weekly())
   stdout = `{"as_of":"2027-01-31","currency":"USD","invoices":[`
     + acme_january(3).replace(`"lines"`, `"currency":"USD","lines"`)
     + `],"total":460.00}`
@@ -912,7 +923,7 @@ test "a named customer's number goes on from another customer's" {
 }
 
 test "the order of the names doesn't matter, and a repeated one counts once" {
-  input = invoiced(january_trips(), bolt_weekly())
+  input = invoiced(january_movements(), bolt_weekly())
   stdout = """
     Invoice 3 for Bolt, 2027-02-05
     container  clock   first       last        tier  days    rate  amount
@@ -935,8 +946,11 @@ test "the order of the names doesn't matter, and a repeated one counts once" {
 }
 
 test "named customers with nothing to charge or credit get no invoice" {
-  input =
-    records(invoiced_contracts, january_trips(), `, "customers": ["Acme", "Bolt", "Cole", "Dane"]`)
+  input = records(
+    invoiced_contracts,
+    january_movements(),
+    `"customers": ["Acme", "Bolt", "Cole", "Dane"]`,
+  )
   stdout = "Total as of 2027-01-31: 0.00 USD\n"
   with_tool(() => {
     command = "invoice - --as-of 2027-01-31 --customer Cole --customer Dane"
@@ -946,9 +960,9 @@ test "named customers with nothing to charge or credit get no invoice" {
 
 test "a named customer is credited for a late refusal" {
   input = invoiced(
-    january_trips(),
+    january_movements(),
     bolt_weekly() + [acme_january(3)],
-    `, "refusals": [{"container": "AZRU1", "date": "2027-01-15"}]`,
+    `"refusals": [{"container": "AZRU1", "date": "2027-01-15"}]`,
   )
   stdout = """
     Invoice 4 for Bolt, 2027-02-01
@@ -969,7 +983,7 @@ test "a named customer is credited for a late refusal" {
 }
 
 test "a run for everyone invoices what the weekly runs left" {
-  input = invoiced(january_trips(), bolt_weekly())
+  input = invoiced(january_movements(), bolt_weekly())
   stdout = """
     Invoice 3 for Acme, 2027-01-31
     container  clock    first       last        tier  days    rate  amount
@@ -988,7 +1002,7 @@ test "a run for everyone invoices what the weekly runs left" {
 }
 
 test "a misspelled name stops the whole run" {
-  input = records(invoiced_contracts, january_trips())
+  input = records(invoiced_contracts, january_movements())
   with_tool(() => {
     command = "invoice - --as-of 2027-01-31 --customer Acme --customer bolt"
     expect run_command(command, input: input) == CommandResult {
@@ -1002,7 +1016,7 @@ test "a misspelled name stops the whole run" {
 }
 
 test "the date can't be before another customer's invoice" {
-  input = invoiced(january_trips(), bolt_weekly(second_number: 58))
+  input = invoiced(january_movements(), bolt_weekly(second_number: 58))
   stderr = "free-days: invoice 58 is dated 2027-01-29, so an earlier date can't be invoiced\n"
   with_tool(() => {
     expect run_command("invoice - --as-of 2027-01-28 --customer Acme", input: input)
@@ -1011,7 +1025,7 @@ test "the date can't be before another customer's invoice" {
 }
 
 test "a day that has moved to a named customer isn't billed twice" {
-  input = invoiced([azru(2, "Bolt", "2027-01-22", "2027-01-27")], [acme_january(1)])
+  input = invoiced([movement("AZRU2", "Bolt", "2027-01-22", "2027-01-27")], [acme_january(1)])
   stderr =
     "free-days: AZRU2, on 2027-01-26: still invoiced to \"Acme\", so name that customer too, "
       + "or the day would be billed twice\n"
