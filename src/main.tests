@@ -1,52 +1,23 @@
 // These tests run the real main on a simulated machine. The example's figures were worked by hand.
 import server/scenarios { CommandResult, run_command }
-
-const example: [u8] = embed "../example/records.json"
+import ./command/example { adding, edited, example, first_invoices, second_trip, with_fields }
+import ./command/handwritten {
+  acme, closed_days_counted, contract, general, invoice_json, movement, records, separate_terms,
+  shared_terms, tariff, three_days_free,
+}
+import ./command/january {
+  acme_january, bolt_january, bolt_weekly, invoiced, invoiced_contracts, january_movements,
+}
 
 with scenarios
 
-fn with_tool(scene: fn()) {
+pub fn with_tool(scene: fn()) {
   scenarios.run(main, autostart: false, files: [("records.json", example.utf8_lossy())], scene)
-}
-
-// Returns the example with each text replaced by the one beside it.
-fn edited(edits: [(Text, Text)]) -> Text {
-  var source = example.utf8_lossy()
-  for (before, after) in edits {
-    expect source.contains(before)
-    source = source.replace(before, after)
-  }
-
-  source
-}
-
-// An edit that adds an item to one of the example's lists.
-fn adding(list: Str, item: Str) -> (Text, Text) { ("\"{list}\": [", "\"{list}\": [{item}, ") }
-
-// An edit that adds fields to the example.
-fn with_fields(fields: Str) -> (Text, Text) { (`"holds":`, "{fields}, \"holds\":") }
-
-// An edit that gives AZRU1000011, which came back on 2027-01-05, another trip.
-fn second_trip(discharged: Str) -> (Text, Text) {
-  adding(
-    "movements",
-    `{"container": "AZRU1000011", "line": "Azure", "customer": "Acme", "terminal": "North Quay", `
-      + "\"equipment\": \"40HC\", \"discharged\": \"{discharged}\"}",
-  )
-}
-
-// An edit that copies in the invoices of a first run on the example, as the command prints them.
-fn first_invoices(as_of: Str = "2027-01-07", total: Str = "1315.00") -> (Text, Text) {
-  printed = run_command("invoice records.json --as-of {as_of} --json").stdout
-  with_fields(
-    printed.trim_prefix("\{\"as_of\":\"{as_of}\",\"currency\":\"USD\",")
-      .trim_suffix(",\"total\":{total}}\n")
-  )
 }
 
 // Every command has to refuse bad records, whatever the date. This tries `as_of` and two others,
 // and asks `days` for `container`.
-fn expect_invalid(
+pub fn expect_invalid(
   input: Str,
   messages: [Str],
   container: Str = "AZRU3000033",
@@ -445,65 +416,6 @@ test "a withdrawn number is credited in JSON, though only some invoices on recor
   })
 }
 
-// Joins fields into a JSON object, and leaves out any that are "".
-fn object(fields: [Str]) -> Text { "\{{fields.filter(field => field != "").join(", ")}}" }
-
-// Each tier is its first day and its rate.
-fn tariff(free_days: Int, tiers: [(Int, F64)], fields: Str = "") -> Text {
-  ladder = tiers.map(((from_day, rate)) => "\{\"from_day\": {from_day}, \"rate\": {rate}}")
-  object(["\"free_days\": {free_days}", "\"tiers\": [{ladder.join(", ")}]", fields])
-}
-
-const closed_days_counted = `"closed_days": "counted"`
-
-fn shared_terms(both: Str, fields: Str = "") -> Text {
-  object([fields, "\"free_time\": \{\"shared\": {both}}"])
-}
-
-fn separate_terms(inside: Str, outside: Str, fields: Str = "") -> Text {
-  tariffs = "\{\"inside\": {inside}, \"outside\": {outside}}"
-  object([fields, "\"free_time\": \{\"separate\": {tariffs}}"])
-}
-
-fn contract(id: Str, terms: Str, fields: Str = "") -> Text {
-  object([
-    "\"id\": \"{id}\", \"line\": \"Azure\", \"valid_from\": \"2026-01-01\"",
-    fields,
-    "\"terms\": {terms}",
-  ])
-}
-
-fn general(outside_tiers: [(Int, F64)] = [(1, 40)]) -> Text {
-  contract("general", separate_terms(tariff(2, [(1, 75), (4, 150)]), tariff(1, outside_tiers)))
-}
-
-const three_days_free = shared_terms(tariff(3, [(1, 60)]))
-const acme = contract("acme", three_days_free, `"customer": "Acme"`)
-
-fn movement(
-  container: Str,
-  customer: Str,
-  discharged: Str,
-  gate_out: Str = "",
-  returned: Str = "",
-) -> Text {
-  object([
-    "\"container\": \"{container}\", \"line\": \"Azure\", \"customer\": \"{customer}\"",
-    "\"terminal\": \"Quay\", \"equipment\": \"40HC\", \"discharged\": \"{discharged}\"",
-    if gate_out == "" { "" } else { "\"gate_out\": \"{gate_out}\"" },
-    if returned == "" { "" } else { "\"returned\": \"{returned}\"" },
-  ])
-}
-
-// The terminal is closed on weekends.
-fn records(contracts: [Text], movements: [Text], fields: Str = "") -> Text {
-  object([
-    `"currency": "USD", "terminals": {"Quay": {"closed_weekdays": ["saturday", "sunday"]}}`,
-    "\"contracts\": [{contracts.join(", ")}], \"movements\": [{movements.join(", ")}]",
-    fields,
-  ])
-}
-
 test "a hold with no release is refused even if the gate-out is still to come" {
   input = records(
     [general()],
@@ -646,66 +558,6 @@ test "a charge on the 60th day is shown, and one on the 61st isn't" {
   with_tool(() => {
     expect run_command("rank - --as-of 2027-01-05 --json", input: input) == CommandResult { stdout }
   })
-}
-
-// Writes an invoice with no currency. Each line is given as a row of its table.
-fn invoice_json(number: Int, customer: Str, date: Str, total: Str, rows: [Str]) -> Text {
-  lines = rows.map(row => {
-    [container, side, first, last, tier, days, rate, amount] =
-      row.words().list() else panic("a row has eight cells")
-    "\{\"container\":\"{container}\",\"side\":\"{side}\",\"first\":\"{first}\",\"last\":\"{last}\","
-      + "\"tier\":{tier},\"days\":{days},\"rate\":{rate},\"amount\":{amount}}"
-  })
-
-  "\{\"number\":{number},\"customer\":\"{customer}\",\"date\":\"{date}\","
-    + "\"lines\":[{lines.join(",")}],\"total\":{total}}"
-}
-
-const invoiced_contracts: List<Text> = [
-  general(outside_tiers: [(1, 40), (3, 92.5)]),
-  contract(
-    "acme",
-    shared_terms(tariff(3, [(1, 0), (2, 60), (6, 110)], closed_days_counted)),
-    `"customer": "Acme"`,
-  ),
-]
-
-fn invoiced(movements: [Text], invoices: [Text], fields: Str = "") -> Text {
-  on_record = "\"invoices\": [{invoices.join(", ")}]"
-  records(
-    invoiced_contracts,
-    movements,
-    if fields == "" { on_record } else { "{on_record}, {fields}" },
-  )
-}
-
-fn january_movements(acme_returned: Str = "") -> List<Text> {
-  [
-    movement("AZRU3", "Bolt", "2027-01-19"),
-    movement("AZRU2", "Acme", "2027-01-22", "2027-01-27", acme_returned),
-    movement("AZRU4", "Cole", "2027-01-28"),
-    movement("AZRU1", "Bolt", "2027-01-11", "2027-01-13", "2027-01-19"),
-  ]
-}
-
-fn acme_january(number: Int) -> Text {
-  invoice_json(number, "Acme", "2027-01-31", "460.00", [
-    "AZRU2 inside  2027-01-26 2027-01-27 2 2  60.00 120.00",
-    "AZRU2 outside 2027-01-28 2027-01-29 2 2  60.00 120.00",
-    "AZRU2 outside 2027-01-30 2027-01-31 3 2 110.00 220.00",
-  ])
-}
-
-fn bolt_january(number: Int) -> Text {
-  invoice_json(number, "Bolt", "2027-01-31", "1072.50", [
-    "AZRU1 inside  2027-01-13 2027-01-13 1 1  75.00  75.00",
-    "AZRU1 outside 2027-01-15 2027-01-15 1 1  40.00  40.00",
-    "AZRU1 outside 2027-01-18 2027-01-18 1 1  40.00  40.00",
-    "AZRU1 outside 2027-01-19 2027-01-19 2 1  92.50  92.50",
-    "AZRU3 inside  2027-01-21 2027-01-22 1 2  75.00 150.00",
-    "AZRU3 inside  2027-01-25 2027-01-25 1 1  75.00  75.00",
-    "AZRU3 inside  2027-01-26 2027-01-29 2 4 150.00 600.00",
-  ])
 }
 
 test "the first invoices charge every day that costs something" {
@@ -868,23 +720,6 @@ test "every command refuses a day that's invoiced twice" {
   message = "AZRU3, on 2027-01-22: Bolt's charges less credits for inside tier 1 at 75.00 come to "
     + "2, and not 0 or 1"
   with_tool(() => expect_invalid(input, [message], "AZRU2"))
-}
-
-// Bolt is invoiced every Friday.
-fn bolt_weekly(second_number: Int = 2) -> List<Text> {
-  [
-    invoice_json(1, "Bolt", "2027-01-22", "397.50", [
-      "AZRU1 inside  2027-01-13 2027-01-13 1 1 75.00  75.00",
-      "AZRU1 outside 2027-01-15 2027-01-15 1 1 40.00  40.00",
-      "AZRU1 outside 2027-01-18 2027-01-18 1 1 40.00  40.00",
-      "AZRU1 outside 2027-01-19 2027-01-19 2 1 92.50  92.50",
-      "AZRU3 inside  2027-01-21 2027-01-22 1 2 75.00 150.00",
-    ]),
-    invoice_json(second_number, "Bolt", "2027-01-29", "675.00", [
-      "AZRU3 inside 2027-01-25 2027-01-25 1 1  75.00  75.00",
-      "AZRU3 inside 2027-01-26 2027-01-29 2 4 150.00 600.00",
-    ]),
-  ]
 }
 
 test "only the named customer is invoiced" {
