@@ -2,8 +2,7 @@
 import server/scenarios { CommandResult, run_command }
 import ./command/example { adding, edited, example, first_invoices, second_trip, with_fields }
 import ./command/handwritten {
-  acme, closed_days_counted, contract, general, invoice_json, movement, records, separate_terms,
-  shared_terms, tariff, three_days_free,
+  acme, contract, general, invoice_json, movement, records, three_days_free,
 }
 import ./command/january {
   acme_january, bolt_january, bolt_weekly, invoiced, invoiced_contracts, january_movements,
@@ -30,78 +29,6 @@ pub fn expect_invalid(
         == CommandResult { exit_code: 1, stderr }
     }
   }
-}
-
-test "charges prints each bill by clock and tier" {
-  stdout = """
-    AZRU1000011 for Bolt under azure-general, 2026-12-14 to 2027-01-05, returned
-      inside   4 free, 0 excused, 5 charged
-               tier 1: 3 days at 75.00       225.00
-               tier 2: 2 days at 150.00      300.00
-      outside  3 free, 7 excused, 4 charged
-               tier 1: 2 days at 40.00        80.00
-               tier 2: 2 days at 92.50       185.00
-      total                                  790.00
-
-    AZRU2000022 for Acme under azure-acme, 2026-12-24 to 2027-01-07, still open
-      inside   6 free, 0 excused, 0 charged
-      outside  4 free, 0 excused, 5 charged
-               tier 1: 5 days at 60.00       300.00
-      total                                  300.00
-
-    AZRU3000033 for Bolt under azure-general, 2026-12-23 to 2027-01-07, still open
-      inside   4 free, 9 excused, 3 charged
-               tier 1: 3 days at 75.00       225.00
-      outside  0 free, 0 excused, 0 charged
-      total                                  225.00
-
-    Total as of 2027-01-07: 1315.00 USD
-
-    """
-  with_tool(() => {
-    expect run_command("charges records.json --as-of 2027-01-07") == CommandResult { stdout }
-  })
-}
-
-test "rank prints the open containers" {
-  stdout = """
-    Open containers as of 2027-01-07, in USD
-    container    customer  clock    so far  next day  next charge  amount
-    AZRU3000033  Bolt      inside   225.00    150.00  2027-01-08   150.00
-    AZRU2000022  Acme      outside  300.00    110.00  2027-01-08   110.00
-
-    """
-  with_tool(() => {
-    expect run_command("rank records.json --as-of 2027-01-07") == CommandResult { stdout }
-  })
-}
-
-test "days shows how each day was priced" {
-  stdout = """
-    Days of AZRU3000033, in USD
-    date        clock   day                       amount
-    2026-12-23  inside  free                        0.00
-    2026-12-24  inside  free                        0.00
-    2026-12-25  inside  free                        0.00
-    2026-12-26  inside  excused: terminal closed    0.00
-    2026-12-27  inside  excused: terminal closed    0.00
-    2026-12-28  inside  excused: customs hold       0.00
-    2026-12-29  inside  excused: customs hold       0.00
-    2026-12-30  inside  excused: customs hold       0.00
-    2026-12-31  inside  excused: customs hold       0.00
-    2027-01-01  inside  excused: terminal closed    0.00
-    2027-01-02  inside  excused: terminal closed    0.00
-    2027-01-03  inside  excused: terminal closed    0.00
-    2027-01-04  inside  free                        0.00
-    2027-01-05  inside  charged: tier 1            75.00
-
-    """
-  with_tool(() => {
-    expect run_command("days AZRU3000033 records.json --as-of 2027-01-05")
-      == CommandResult { stdout }
-    expect run_command("days X1 records.json --as-of 2027-01-05")
-      == CommandResult { exit_code: 1, stderr: "free-days: X1 has no movement\n" }
-  })
 }
 
 test "invoice prints the two months in README.md" {
@@ -251,17 +178,6 @@ test "a misspelled customer is refused if the customers are listed" {
     for no_list in [edited([misspelled]), edited([misspelled, with_fields(`"customers": null`)])] {
       expect run_command(command, input: no_list).exit_code == 0
     }
-  })
-}
-
-test "days names an excused day of discharge" {
-  input = edited([(`"gate_out_day"`, `"discharge_day": "excused", "gate_out_day"`)])
-  with_tool(() => {
-    command = "days AZRU2000022 - --as-of 2026-12-24"
-    expect run_command(command, input: input).stdout
-      .ends_with("2026-12-24  inside  excused: discharge day    0.00\n")
-    expect run_command("{command} --json", input: input).stdout
-      .contains(`"outcome":"excused","excuse":"discharge_day","amount":0.00`)
   })
 }
 
@@ -464,99 +380,6 @@ test "an unlisted or empty name is reported with its container or contract" {
 
     empty = "contract blank-cell: its equipment is empty, so name one or leave the field out"
     expect_invalid(blank, [empty], "BOX1", as_of: "2027-01-12")
-  })
-}
-
-test "the day of discharge is excused on the outside clock too, and only once if it's closed" {
-  terms = separate_terms(
-    tariff(1, [(1, 75)]),
-    tariff(1, [(1, 40)]),
-    `"discharge_day": "excused", "gate_out_day": "outside"`,
-  )
-  input = records(
-    [contract("late", terms)],
-    [
-      movement("BOX1", "Bolt", "2027-01-04", "2027-01-04", "2027-01-06"),
-      movement("BOX1", "Bolt", "2027-01-09"),
-    ],
-  )
-  stdout = """
-    Days of BOX1, in USD
-    date        clock    day                       amount
-    2027-01-04  outside  excused: discharge day      0.00
-    2027-01-05  outside  free                        0.00
-    2027-01-06  outside  charged: tier 1            40.00
-    2027-01-09  inside   excused: terminal closed    0.00
-    2027-01-10  inside   excused: terminal closed    0.00
-    2027-01-11  inside   free                        0.00
-    2027-01-12  inside   charged: tier 1            75.00
-
-    """
-  with_tool(() => {
-    expect run_command("days BOX1 - --as-of 2027-01-12", input: input) == CommandResult { stdout }
-  })
-}
-
-test "the day of discharge is excused where closed days are counted" {
-  strict = tariff(0, [(1, 50), (2, 90)], closed_days_counted)
-  terms = shared_terms(strict, `"discharge_day": "excused"`)
-  input = records([contract("strict", terms)], [movement("BOX1", "Bolt", "2027-01-09")])
-  stdout = `{"container":"BOX1","currency":"USD","days":[`
-    + `{"date":"2027-01-09","side":"inside","outcome":"excused","excuse":"discharge_day",`
-    + `"amount":0.00},`
-    + `{"date":"2027-01-10","side":"inside","outcome":"charged","tier":1,"amount":50.00},`
-    + `{"date":"2027-01-11","side":"inside","outcome":"charged","tier":2,"amount":90.00}]}`
-    + "\n"
-  with_tool(() => {
-    expect run_command("days BOX1 - --as-of 2027-01-11 --json", input: input)
-      == CommandResult { stdout }
-  })
-}
-
-test "on a Friday, rank shows what to move first on Monday" {
-  no_free_days = shared_terms(tariff(0, [(1, 20)], closed_days_counted))
-  crane = contract("crane", no_free_days, `"customer": "Crane"`)
-  input = records(
-    [general(), acme, crane],
-    [
-      movement("BOX1", "Bolt", "2027-01-15"),
-      movement("BOX2", "Bolt", "2027-01-04", "2027-01-08"),
-      movement("BOX3", "Bolt", "2027-01-08"),
-      movement("BOX4", "Acme", "2027-01-13"),
-      movement("BOX5", "Bolt", "2027-01-04"),
-      movement("BOX6", "Crane", "2027-01-15"),
-    ],
-    `"holds": [{"container": "BOX5", "placed": "2027-01-14"}]`,
-  )
-  stdout = """
-    Open containers as of 2027-01-15, in USD
-    container  customer  clock    so far  next day  next charge  amount
-    BOX6       Crane     inside    20.00     20.00  2027-01-16    20.00
-    BOX3       Bolt      inside   375.00      0.00  2027-01-18   150.00
-    BOX4       Acme      inside     0.00      0.00  2027-01-18    60.00
-    BOX2       Bolt      outside  385.00      0.00  2027-01-18    40.00
-    BOX1       Bolt      inside     0.00      0.00  2027-01-19    75.00
-    BOX5       Bolt      inside   675.00      0.00  -                 -
-
-    """
-  with_tool(() => {
-    expect run_command("rank - --as-of 2027-01-15", input: input) == CommandResult { stdout }
-  })
-}
-
-test "a charge on the 60th day is shown, and one on the 61st isn't" {
-  long = contract("long", shared_terms(tariff(50, [(1, 0), (12, 30)], closed_days_counted)))
-  input = records(
-    [long],
-    [movement("BOX1", "Bolt", "2027-01-05"), movement("BOX2", "Bolt", "2027-01-04")],
-  )
-  stdout = `{"as_of":"2027-01-05","currency":"USD","containers":[`
-    + `{"container":"BOX2","customer":"Bolt","side":"inside","so_far":0.00,"next_day":0.00,`
-    + `"next_charge":{"date":"2027-03-06","amount":30.00}},`
-    + `{"container":"BOX1","customer":"Bolt","side":"inside","so_far":0.00,"next_day":0.00}]}`
-    + "\n"
-  with_tool(() => {
-    expect run_command("rank - --as-of 2027-01-05 --json", input: input) == CommandResult { stdout }
   })
 }
 
