@@ -2,6 +2,7 @@
 // options, JSON and the exit codes. Each other subject has a file in src/command/.
 import server/scenarios { CommandResult, run_command }
 import ./command/example { edited, example }
+import ./command/handwritten { contract, flat_rate, movement, records }
 
 with scenarios
 
@@ -70,6 +71,17 @@ test "bad records exit with 1, and print no bills" {
   })
 }
 
+test "an unknown field is refused, and not passed over" {
+  input = records(
+    [contract("general", flat_rate(0, 50))],
+    [movement("BOX1", "Bolt", "2027-01-04")],
+    `"refused_returns": [{"container": "BOX1", "date": "2027-01-05"}]`,
+  )
+  column = input.cut_text(`"refused_returns"`).0.size + 1
+  message = "line 1: the name at column {column} isn't allowed here"
+  with_tool(() => expect_invalid(input, [message], "BOX1", as_of: "2027-01-08"))
+}
+
 test "a missing file or date exits with 2" {
   with_tool(() => {
     expect run_command("rank x --as-of 2027-01-07")
@@ -81,10 +93,11 @@ test "a missing file or date exits with 2" {
 
 test "the last date, which has no next day, is refused" {
   with_tool(() => {
-    expect run_command("rank records.json --as-of 9999-12-31") == CommandResult {
-      exit_code: 2,
-      stderr: "free-days: --as-of: must be before 9999-12-31 (see --help)\n",
-    }
+    expect run_command("{each("charges", "rank")} records.json --as-of 9999-12-31")
+      == CommandResult {
+        exit_code: 2,
+        stderr: "free-days: --as-of: must be before 9999-12-31 (see --help)\n",
+      }
   })
 }
 

@@ -1,11 +1,22 @@
 // The conflicts that every command refuses, and the records that come close to one and stand.
 import server/scenarios { CommandResult, run_command }
 import ./example { adding, edited, first_invoices, second_trip, with_fields }
-import ./handwritten { acme, contract, general, invoice_json, movement, records, three_days_free }
+import ./handwritten {
+  acme, contract, flat_rate, general, invoice_json, movement, records, three_days_free,
+}
 import ./january { acme_january, bolt_january, invoiced, january_movements }
 import ../main { expect_invalid, with_tool }
 
 with scenarios
+
+test "contracts that tie are refused, even for a trip that's still to come" {
+  input = records(
+    [contract("general", flat_rate(2, 10)), contract("twin", flat_rate(2, 20))],
+    [movement("BOX1", "Bolt", "2027-02-01")],
+  )
+  message = "BOX1, discharged 2027-02-01: contracts general and twin apply equally"
+  with_tool(() => expect_invalid(input, [message], "BOX1", as_of: "2027-01-08"))
+}
 
 test "a hold whose release was forgotten doesn't wipe out a bill" {
   input = edited([adding("holds", `{"container": "AZRU2000022", "placed": "2026-12-26"}`)])

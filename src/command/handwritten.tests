@@ -20,9 +20,9 @@ pub fn separate_terms(inside: Str, outside: Str, fields: Str = "") -> Text {
   object([fields, "\"free_time\": \{\"separate\": {tariffs}}"])
 }
 
-pub fn contract(id: Str, terms: Str, fields: Str = "") -> Text {
+pub fn contract(id: Str, terms: Str, fields: Str = "", valid_from: Str = "2026-01-01") -> Text {
   object([
-    "\"id\": \"{id}\", \"line\": \"Azure\", \"valid_from\": \"2026-01-01\"",
+    "\"id\": \"{id}\", \"line\": \"Azure\", \"valid_from\": \"{valid_from}\"",
     fields,
     "\"terms\": {terms}",
   ])
@@ -32,7 +32,9 @@ pub fn general(outside_tiers: [(Int, F64)] = [(1, 40)]) -> Text {
   contract("general", separate_terms(tariff(2, [(1, 75), (4, 150)]), tariff(1, outside_tiers)))
 }
 
-pub const three_days_free = shared_terms(tariff(3, [(1, 60)]))
+pub fn flat_rate(free_days: Int, rate: F64) -> Text { shared_terms(tariff(free_days, [(1, rate)])) }
+
+pub const three_days_free = flat_rate(3, 60)
 pub const acme = contract("acme", three_days_free, `"customer": "Acme"`)
 
 pub fn movement(
@@ -41,19 +43,22 @@ pub fn movement(
   discharged: Str,
   gate_out: Str = "",
   returned: Str = "",
+  terminal: Str = "Quay",
+  equipment: Str = "40HC",
 ) -> Text {
   object([
     "\"container\": \"{container}\", \"line\": \"Azure\", \"customer\": \"{customer}\"",
-    "\"terminal\": \"Quay\", \"equipment\": \"40HC\", \"discharged\": \"{discharged}\"",
+    "\"terminal\": \"{terminal}\", \"equipment\": \"{equipment}\", \"discharged\": \"{discharged}\"",
     if gate_out == "" { "" } else { "\"gate_out\": \"{gate_out}\"" },
     if returned == "" { "" } else { "\"returned\": \"{returned}\"" },
   ])
 }
 
-// The terminal is closed on weekends.
+// Quay is closed on weekends, and South only on 2027-01-06.
 pub fn records(contracts: [Text], movements: [Text], fields: Str = "") -> Text {
   object([
-    `"currency": "USD", "terminals": {"Quay": {"closed_weekdays": ["saturday", "sunday"]}}`,
+    `"currency": "USD", "terminals": {"Quay": {"closed_weekdays": ["saturday", "sunday"]}, `
+      + `"South": {"closed_dates": ["2027-01-06"]}}`,
     "\"contracts\": [{contracts.join(", ")}], \"movements\": [{movements.join(", ")}]",
     fields,
   ])
@@ -71,3 +76,5 @@ pub fn invoice_json(number: Int, customer: Str, date: Str, total: Str, rows: [St
   "\{\"number\":{number},\"customer\":\"{customer}\",\"date\":\"{date}\","
     + "\"lines\":[{lines.join(",")}],\"total\":{total}}"
 }
+
+pub fn in_dollars(invoice: Str) -> Text { invoice.replace(`"lines"`, `"currency":"USD","lines"`) }

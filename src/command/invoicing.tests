@@ -1,7 +1,7 @@
 // What `invoice` charges and credits in a run for everyone.
 import server/scenarios { CommandResult, run_command }
 import ./example { adding, edited, first_invoices, with_fields }
-import ./handwritten { invoice_json, movement, records }
+import ./handwritten { contract, flat_rate, in_dollars, invoice_json, movement, records }
 import ./january { acme_january, bolt_january, invoiced, invoiced_contracts, january_movements }
 import ../main { with_tool }
 
@@ -186,6 +186,34 @@ test "days that move to the other clock are credited and charged afresh, for a t
     """
   with_tool(() => {
     expect run_command("invoice - --as-of 2027-01-31", input: input) == CommandResult { stdout }
+  })
+}
+
+test "a changed rate is credited across two invoices, and charged across two trips" {
+  first =
+    invoice_json(7, "Acme", "2027-01-05", "110", ["BOX1 inside 2027-01-04 2027-01-05 1 2 55 110"])
+  second =
+    invoice_json(8, "Acme", "2027-01-06", "55", ["BOX1 inside 2027-01-06 2027-01-06 1 1 55 55"])
+  input = records(
+    [contract("general", flat_rate(0, 50))],
+    [
+      movement("BOX1", "Acme", "2027-01-07"),
+      movement("BOX1", "Acme", "2027-01-04", "2027-01-06", "2027-01-06"),
+    ],
+    "\"invoices\": [{in_dollars(first)}, {in_dollars(second)}]",
+  )
+  stdout = """
+    Invoice 9 for Acme, 2027-01-08
+    container  clock   first       last        tier  days   rate   amount
+    BOX1       inside  2027-01-04  2027-01-06     1    -3  55.00  -165.00
+    BOX1       inside  2027-01-04  2027-01-08     1     5  50.00   250.00
+    total                                                           85.00
+
+    Total as of 2027-01-08: 85.00 USD
+
+    """
+  with_tool(() => {
+    expect run_command("invoice - --as-of 2027-01-08", input: input) == CommandResult { stdout }
   })
 }
 

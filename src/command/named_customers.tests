@@ -1,6 +1,6 @@
 // What `invoice --customer` does.
 import server/scenarios { CommandResult, run_command }
-import ./handwritten { movement, records }
+import ./handwritten { contract, flat_rate, in_dollars, invoice_json, movement, records }
 import ./january { acme_january, bolt_weekly, invoiced, invoiced_contracts, january_movements }
 import ../main { with_tool }
 
@@ -49,7 +49,7 @@ test "only the named customer is invoiced" {
 test "a named customer's number goes on from another customer's" {
   input = invoiced(january_movements(), bolt_weekly())
   stdout = `{"as_of":"2027-01-31","currency":"USD","invoices":[`
-    + acme_january(3).replace(`"lines"`, `"currency":"USD","lines"`)
+    + in_dollars(acme_january(3))
     + `],"total":460.00}`
     + "\n"
   with_tool(() => {
@@ -171,5 +171,21 @@ test "a day that has moved to a named customer isn't billed twice" {
       == CommandResult { exit_code: 1, stderr }
     expect run_command("{command} --customer Bolt --customer Acme", input: input)
       == CommandResult { stdout: run_command(command, input: input).stdout }
+  })
+}
+
+test "a day isn't billed twice, even if the other customer is only on an invoice" {
+  to_acme =
+    invoice_json(1, "Acme", "2027-01-05", "100", ["BOX1 inside 2027-01-04 2027-01-05 1 2 50 100"])
+  input = records(
+    [contract("general", flat_rate(0, 50))],
+    [movement("BOX1", "Bolt", "2027-01-04")],
+    "\"invoices\": [{in_dollars(to_acme)}]",
+  )
+  stderr = "free-days: BOX1, on 2027-01-04: still invoiced to \"Acme\", so name that customer too, "
+    + "or the day would be billed twice\n"
+  with_tool(() => {
+    expect run_command("invoice - --as-of 2027-01-08 --customer Bolt", input: input)
+      == CommandResult { exit_code: 1, stderr }
   })
 }
