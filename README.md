@@ -212,7 +212,7 @@ Proved of `invoice`, for all records, dates and choices of customers. A day *sta
 - Accepted records that differ only in their invoices get the same bills, ranking and days.
 - Accepted records that differ only in `withdrawn_containers` get the same bills, ranking, days and new invoices.
 
-The claims are on the four calls and the functions below them, and in src/promises.stet, src/guarantees.stet and src/accounts.stet. They have their own definitions of a closed, held or excused day, of which contract fits and wins, of an open container, of a conflict and of what's owed and what stands, so a slip in the code can't change a claim with it.
+The claims are on the four calls and the functions below them, and in src/clock_rules.stet, src/pricing_rules.stet and src/invoicing_rules.stet. They have their own definitions of a closed, held or excused day, of which contract fits and wins, of an open container, of a conflict and of what's owed and what stands, so a slip in the code can't change a claim with it.
 
 The proofs start at a `Records` value and end at the value that a call returns. They don't cover running out of time or memory. Whether their definitions say what the owner means is for a reader to judge, starting with the rules in NOTES.md.
 

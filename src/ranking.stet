@@ -5,7 +5,7 @@ import time { Date }
 import ./bill
 import ./charges
 import ./clock { Entry }
-import ./guarantees
+import ./clock_rules
 import ./ledger { Side, Span, Terms }
 import ./relief { Day, Relief }
 import ./tariff { Money }

@@ -10,8 +10,8 @@ proof fn a_day_ahead_adds_its_cost(
   terms: Terms,
   relief: Relief,
 ) {
-  spec entries = guarantees.last_clock(terms, longer, relief)
-  spec tariff = guarantees.last_tariff(terms, span)
+  spec entries = clock_rules.last_clock(terms, longer, relief)
+  spec tariff = clock_rules.last_tariff(terms, span)
 
   require longer.first == span.first, longer.gate_out == span.gate_out
   require 0 <= at < longer.last - span.last <= entries.size
@@ -23,6 +23,6 @@ proof fn a_day_ahead_adds_its_cost(
 
   spec before = Span { ..span, last: span.last + at }
   spec after = Span { ..span, last: entry.day }
-  guarantees.later_days_add_their_cost(terms, before, after, relief)
-  guarantees.later_days_add_their_cost(terms, after, longer, relief)
+  clock_rules.later_days_add_their_cost(terms, before, after, relief)
+  clock_rules.later_days_add_their_cost(terms, after, longer, relief)
 }

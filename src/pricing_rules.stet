@@ -1,14 +1,14 @@
-// Proofs about the library's three calls, in terms of the records that they're given. Nothing calls
-// this code.
-part proofs/promises
+// The rules that are proved of `charges`, `rank` and `days`, in terms of the records that they're
+// given. See also clock_rules.stet for one trip's clocks, and invoicing_rules.stet for `invoice`.
+part proofs/pricing_rules
 
 import time { Date }
 import ./agreement { are_apart }
 import ./bill { Bill }
+import ./clock_rules
 import ./contract { Contract }
 import ./diary { Figure, PricedDay }
 import ../free_days
-import ./guarantees
 import ./ledger { Span }
 import ./movement { Movement }
 import ./ranking { OpenContainer, Today }
@@ -132,7 +132,7 @@ spec fn has_listed_names(trip: Trip, records: Records) -> Bool {
     }
 }
 
-// Each of the three calls claims that its answer is for these trips.
+// Each of the library's calls claims that its answer is for these trips.
 pub proof fn only_listed_names_are_priced(records: Records) {
   claim if trip.match_up(records) returns trips {
     every matched in trips { has_listed_names(matched, records) }

@@ -1,5 +1,5 @@
-// Proofs about invoices, in terms of the records and the library's calls. Nothing calls this code.
-part proofs/accounts
+// The rules that are proved of `invoice`, in terms of the records and the library's other calls.
+part proofs/invoicing_rules
 
 import time { Date }
 import ./agreement { times_invoiced }

@@ -1,5 +1,5 @@
-// Lemmas for the claims in accounts.stet.
-part of accounts
+// Lemmas for the claims in invoicing_rules.stet.
+part of invoicing_rules
 
 spec fn are_for(trips: [Trip], movements: [Movement]) -> Bool {
   trips.size == movements.size and every i, matched in trips { matched.movement == movements[i] }

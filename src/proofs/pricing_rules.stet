@@ -1,5 +1,5 @@
-// Lemmas for the claims in promises.stet.
-part of promises
+// Lemmas for the claims in pricing_rules.stet.
+part of pricing_rules
 
 proof fn bills_follow_movements(bills: [Bill], trips: [Trip], movements: [Movement], as_of: Date) {
   require bill.are_for(bills, trips, as_of)
@@ -123,7 +123,7 @@ spec fn has_more_relief(a: Trip, b: Trip) -> Bool {
   opaque
   a.movement == b.movement
     and a.contract == b.contract
-    and guarantees.covers(a.relief(), b.relief())
+    and clock_rules.covers(a.relief(), b.relief())
 }
 
 proof fn gets_more_relief(a: Trip, b: Trip, movement: Movement, more: Records, less: Records) {
@@ -166,7 +166,7 @@ proof fn one_costs_no_more(after: Bill, before: Bill, a: Trip, b: Trip, as_of: D
   claim after.charges.total <= before.charges.total
 
   if a.movement.span(as_of) is some(span) {
-    guarantees.relief_never_raises_a_bill(a.contract.terms, span, a.relief(), b.relief())
+    clock_rules.relief_never_raises_a_bill(a.contract.terms, span, a.relief(), b.relief())
   }
 }
 

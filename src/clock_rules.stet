@@ -1,4 +1,5 @@
-// Proofs that what would hurt a customer never happens. Nothing calls this code.
+// The rules that are proved of one trip's clocks, for any terms, days and relief. The proofs in
+// pricing_rules.stet and ranking.stet build on this module.
 import ./charges { total_cost }
 import ./clock { Entry, are_right }
 import ./ledger { Span, Terms }
