@@ -8,6 +8,8 @@ import ./ledger { Span, Terms }
 import ./relief { Day, Relief }
 import ./tariff { Tariff }
 
+// `every_refusal_is_honored` is only about the days that `days` shows. This also covers those that
+// `rank` looks ahead to, which leave out any later gate-out or return on record.
 pub proof fn refused_days_are_never_charged(terms: Terms, span: Span, relief: Relief) {
   spec days = ledger.run(terms, span, relief)
   claim every entry in days.inside + days.outside {

@@ -339,6 +339,7 @@ spec fn leaves_on(date: Date, container: Str, movements: [Movement]) -> Bool {
   }
 }
 
+// Unless the container leaves the terminal tomorrow, the next day is what tomorrow's bill adds.
 pub proof fn the_ranking_comes_true(records: Records, today: Today, tomorrow: Date) {
   require tomorrow.day_number() == today.day_number() + 1
   claim if free_days.rank(records, today) returns ranked
@@ -363,6 +364,21 @@ pub proof fn the_ranking_comes_true(records: Records, today: Today, tomorrow: Da
     } by {
       row_comes_true(row, matched, trips, now.bills, next.bills, today, tomorrow)
     }
+  }
+}
+
+// The same for one trip. The claim above says nothing if a statement's total is too large to hold,
+// though `rank` still answers then, so this one isn't covered by it.
+pub proof fn forecast_comes_true(trip: Trip, today: Today, tomorrow: Date) {
+  require tomorrow.day_number() == today.day_number() + 1
+  require not (trip.movement.gate_out is some(left) and left.day_number() == tomorrow.day_number())
+
+  claim if ranking.if_open(trip, today) is some(open) {
+    bill.for_trip(trip, today) is some(now)
+      and bill.for_trip(trip, tomorrow) is some(next)
+      and open.container == now.container
+      and open.so_far == now.charges.total
+      and open.next_day.units == next.charges.total.units - now.charges.total.units
   }
 }
 

@@ -2,7 +2,6 @@
 part proofs/ranking
 
 import time { Date }
-import ./bill
 import ./charges
 import ./clock { Entry }
 import ./clock_rules
@@ -132,7 +131,7 @@ fn OpenContainer.charge_day(self) -> Int {
 
 fn OpenContainer.charge_amount(self) -> Money { @next_charge?.amount else 0 }
 
-fn if_open(trip: Trip, today: Today) -> OpenContainer? {
+internal fn if_open(trip: Trip, today: Today) -> OpenContainer? {
   claim (result is not none) == trip.movement.is_under_way(today)
   claim if result is some(row) { row.is_for(trip, today) }
 
@@ -174,18 +173,4 @@ fn first_charge_after(span: Span, terms: Terms, relief: Relief) -> NextCharge? {
   }
 
   none
-}
-
-// Unless the container leaves the terminal tomorrow, the forecast is what tomorrow's bill adds.
-pub proof fn forecast_comes_true(trip: Trip, today: Today, tomorrow: Date) {
-  require tomorrow.day_number() == today.day_number() + 1
-  require not (trip.movement.gate_out is some(left) and left.day_number() == tomorrow.day_number())
-
-  claim if if_open(trip, today) is some(open) {
-    bill.for_trip(trip, today) is some(now)
-      and bill.for_trip(trip, tomorrow) is some(next)
-      and open.container == now.container
-      and open.so_far == now.charges.total
-      and open.next_day.units == next.charges.total.units - now.charges.total.units
-  }
 }
