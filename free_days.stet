@@ -13,7 +13,6 @@ import ./src/contract
 import ./src/diary
 import ./src/invoice as issued
 import ./src/invoicing
-import ./src/ledger
 import ./src/movement
 import ./src/owed
 import ./src/problem
@@ -23,6 +22,7 @@ import ./src/relief
 import ./src/settlement
 import ./src/tally
 import ./src/tariff
+import ./src/terms
 import ./src/trip
 
 // What a caller supplies.
@@ -37,11 +37,11 @@ pub type ContainerNumber = movement.ContainerNumber
 pub type Calendar = relief.Calendar
 pub type Weekday = relief.Weekday
 pub type Contract = contract.Contract
-pub type Terms = ledger.Terms
-pub type FreeTime = ledger.FreeTime
-pub type SeparateTariffs = ledger.SeparateTariffs
-pub type Side = ledger.Side
-pub type DischargeDay = ledger.DischargeDay
+pub type Terms = terms.Terms
+pub type FreeTime = terms.FreeTime
+pub type SeparateTariffs = terms.SeparateTariffs
+pub type Side = terms.Side
+pub type DischargeDay = terms.DischargeDay
 pub type Tariff = tariff.Tariff
 pub type Treatment = tariff.Treatment
 pub type DayCount = tariff.DayCount

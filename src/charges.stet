@@ -1,8 +1,9 @@
 // Adds up a container's days into charges by tier.
 import ./clock { Entry }
-import ./ledger { Span, Terms }
 import ./relief { Relief }
 import ./tariff { Money, Rate, Tariff, highest_rate }
+import ./terms { Terms }
+import ./timeline { Span }
 
 const days_in_calendar = 3_652_425  // from the year 0 to the end of 9999
 
@@ -37,7 +38,7 @@ pub spec fn total_cost(entries: [Entry], tariff: Tariff) -> Int {
 
 // What a whole span costs, in hundredths.
 pub spec fn span_cost(terms: Terms, span: Span, relief: Relief) -> Int {
-  days = ledger.run(terms, span, relief)
+  days = timeline.run(terms, span, relief)
   total_cost(days.inside, terms.tariff(:inside)) + total_cost(days.outside, terms.tariff(:outside))
 }
 
@@ -63,12 +64,12 @@ internal spec fn Line.sums_up(self, entries: [Entry], tariff: Tariff) -> Bool {
 pub fn price(terms: Terms, span: Span, relief: Relief) -> Charges {
   claim never panics
   claim result.inside.days() + result.outside.days() == span.last - span.first + 1
-  claim result.inside.sums_up(ledger.run(terms, span, relief).inside, terms.tariff(:inside))
-  claim result.outside.sums_up(ledger.run(terms, span, relief).outside, terms.tariff(:outside))
+  claim result.inside.sums_up(timeline.run(terms, span, relief).inside, terms.tariff(:inside))
+  claim result.outside.sums_up(timeline.run(terms, span, relief).outside, terms.tariff(:outside))
   claim result.total == result.inside.amount + result.outside.amount and result.total >= 0
   claim result.total.units == span_cost(terms, span, relief)
 
-  days = ledger.run(terms, span, relief)
+  days = timeline.run(terms, span, relief)
   inside = add_up(days.inside, terms.tariff(:inside))
   outside = add_up(days.outside, terms.tariff(:outside))
   Charges { total: inside.amount + outside.amount, inside, outside }

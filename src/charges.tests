@@ -1,7 +1,7 @@
 import ./helpers { day, two_tiers }
-import ./ledger { SeparateTariffs }
 import ./relief { Calendar }
 import ./tariff { Tier }
+import ./terms { SeparateTariffs }
 
 fn priced(terms: Terms, span: Span, refusals: [relief.Day] = []) -> Charges {
   calendar = Calendar {}

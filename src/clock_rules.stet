@@ -4,14 +4,15 @@ part proofs/clock_rules
 
 import ./charges { total_cost }
 import ./clock { Entry, are_right }
-import ./ledger { Span, Terms }
 import ./relief { Day, Relief }
 import ./tariff { Tariff }
+import ./terms { Terms }
+import ./timeline { Span }
 
 // `every_refusal_is_honored` is only about the days that `days` shows. This also covers those that
 // `rank` looks ahead to, which leave out any later gate-out or return on record.
 pub proof fn refused_days_are_never_charged(terms: Terms, span: Span, relief: Relief) {
-  spec days = ledger.run(terms, span, relief)
+  spec days = timeline.run(terms, span, relief)
   claim every entry in days.inside + days.outside {
     if relief.refusals.has(entry.day) { entry.status == :excused(:return_refused) }
   }
@@ -35,7 +36,7 @@ spec fn charged_count(entries: [Entry]) -> Int {
 }
 
 pub proof fn only_charged_days_advance_the_tier(terms: Terms, span: Span, relief: Relief) {
-  spec days = ledger.run(terms, span, relief)
+  spec days = timeline.run(terms, span, relief)
   claim match terms.free_time {
     :shared(tariff) => is_fair(days.inside + days.outside, tariff)
     :separate(both) => is_fair(days.inside, both.inside) and is_fair(days.outside, both.outside)
@@ -67,8 +68,8 @@ pub proof fn relief_never_raises_a_bill(terms: Terms, span: Span, more: Relief, 
   require covers(more, less)
   claim charges.price(terms, span, more).total <= charges.price(terms, span, less).total
 
-  spec a = ledger.run(terms, span, more)
-  spec b = ledger.run(terms, span, less)
+  spec a = timeline.run(terms, span, more)
+  spec b = timeline.run(terms, span, less)
   spec inside = terms.tariff(:inside)
   spec outside = terms.tariff(:outside)
   match terms.free_time {

@@ -1,7 +1,7 @@
 // Contracts, and which of them applies to a movement.
 import time { Date }
-import ./ledger { Terms }
 import ./movement { Movement }
+import ./terms { Terms }
 
 // A contract that leaves out the customer, the terminal or the equipment is for all of them. It's
 // in force on both `valid_from` and `valid_to`.

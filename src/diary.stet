@@ -5,8 +5,9 @@ import time { Date }
 import ./agreement
 import ./charges { Charges, ClockCharges }
 import ./clock { Entry, Excuse }
-import ./ledger { Side }
 import ./tariff { Money, Tariff }
+import ./terms { Side }
+import ./timeline
 import ./trip { Trip }
 
 pub type Outcome = free | excused | charged
@@ -42,7 +43,7 @@ spec fn show(days: [PricedDay], entries: [Entry], side: Side, tariff: Tariff) ->
 pub spec fn are_for(days: [PricedDay], trip: Trip, as_of: Date) -> Bool {
   span = trip.movement.span(as_of) else return days.is_empty()
   terms = trip.contract.terms
-  clocks = ledger.run(terms, span, trip.relief())
+  clocks = timeline.run(terms, span, trip.relief())
   gate = clocks.inside.size
 
   gate <= days.size
@@ -171,7 +172,7 @@ pub fn for_trip(trip: Trip, as_of: Date) -> List<PricedDay> {
 
   span = trip.movement.span(as_of) else return []
   terms = trip.contract.terms
-  days = ledger.run(terms, span, trip.relief())
+  days = timeline.run(terms, span, trip.relief())
   days.inside.map(entry => priced(entry, :inside, terms.tariff(:inside)))
     + days.outside.map(entry => priced(entry, :outside, terms.tariff(:outside)))
 }

@@ -3,11 +3,11 @@
 import time { Date }
 import ./contract { Contract }
 import ./helpers { date }
-import ./ledger { DischargeDay, FreeTime, SeparateTariffs, Side, Terms }
 import ./movement { Movement }
 import ./records { Hold, Records, Refusal }
 import ./relief { Calendar, Weekday }
 import ./tariff { Money, Tariff, Tier, Treatment }
+import ./terms { DischargeDay, FreeTime, SeparateTariffs, Side, Terms }
 
 pub type Few = Int where 0 <= it <= 5
 pub type Offset = Int where 0 <= it <= 24

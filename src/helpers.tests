@@ -2,11 +2,11 @@ import time { Date }
 import ./clock { Entry }
 import ./contract { Contract }
 import ./invoice { Invoice, InvoiceLine }
-import ./ledger { Terms }
 import ./movement { Movement }
 import ./records { Records }
 import ./relief { Calendar }
 import ./tariff { Rate, Tariff, Tier }
+import ./terms { Terms }
 
 pub fn date(text: Str) -> Date { Date.parse(text) else panic("a test's date is valid") }
 

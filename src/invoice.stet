@@ -1,10 +1,10 @@
 // An invoice, as it's issued and as it's kept on record.
 import time { Date }
 import ./agreement { times_invoiced, times_on }
-import ./ledger { Side }
 import ./settlement { invoiced_to }
 import ./tally { Fee, Run }
 import ./tariff { Money, Rate }
+import ./terms { Side }
 
 pub type InvoiceNumber = Int where 1 <= it
 

@@ -4,10 +4,10 @@ import ../free_days
 import ./helpers {
   a_contract, a_line, a_movement, a_round_trip, an_invoice, date, records_of, two_tiers,
 }
-import ./ledger { Terms }
 import ./movement { Movement }
 import ./records { Records }
 import ./tariff { Tariff, Tier, highest_rate }
+import ./terms { Terms }
 
 fn new_invoices(records: Records) -> List<Invoice> {
   free_days.invoice(records, date("2027-01-31")).invoices

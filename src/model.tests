@@ -7,13 +7,13 @@ import ./contract { Contract }
 import ../free_days
 import ./generated { AnyDay, Customer, Few, Offset, World, on, on_trips }
 import ./invoice { Invoice, InvoiceLine }
-import ./ledger { Side }
 import ./movement { ContainerNumber, Movement }
 import ./ranking { NextCharge, OpenContainer }
 import ./records { Records, Refusal }
 import ./relief { Weekday }
 import ./tally { Fee }
 import ./tariff { Money, Tariff, Treatment }
+import ./terms { Side }
 
 // Starts with the contracts that fit, and narrows them down by one rule at a time.
 pub fn best_contracts(records: Records, trip: Movement) -> List<Contract> {

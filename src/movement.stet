@@ -1,6 +1,6 @@
 // One trip of a container: off the ship, out of the terminal and back empty.
 import time { Date }
-import ./ledger { Span }
+import ./timeline { Span }
 
 // One spelling for each container, so that its holds, refusals and other trips are all found.
 pub type ContainerNumber = Text

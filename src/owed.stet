@@ -5,11 +5,11 @@ import time { Date }
 import ./agreement
 import ./charges
 import ./diary { PricedDay }
-import ./ledger
 import ./movement { Movement }
 import ./relief { Day }
 import ./tally { Fee, Run }
 import ./tariff
+import ./timeline
 import ./trip { Trip }
 
 // Says whether one of the trips, priced through `as_of`, charges just this item.
@@ -20,7 +20,7 @@ pub spec fn is_owed(trips: [Trip], as_of: Date, fee: Fee, day: Int) -> Bool {
 pub spec fn is_owed_for(trip: Trip, as_of: Date, fee: Fee, day: Int) -> Bool {
   opaque
   span = trip.movement.span(as_of) else return false
-  clocks = ledger.run(trip.contract.terms, span, trip.relief())
+  clocks = timeline.run(trip.contract.terms, span, trip.relief())
   entries = if fee.side is :inside { clocks.inside } else { clocks.outside }
 
   is_on(trip.movement, fee) and fee.rate > 0 and any entry in entries {

@@ -9,11 +9,11 @@ import ./clock_rules
 import ./contract { Contract }
 import ./diary { Figure, PricedDay }
 import ../free_days
-import ./ledger { Span }
 import ./movement { Movement }
 import ./ranking { OpenContainer, Today }
 import ./records { Hold, Records, Refusal }
 import ./relief { Day }
+import ./timeline { Span }
 import ./trip { Trip }
 
 spec fn begun(movements: [Movement], as_of: Date) -> [Movement] {

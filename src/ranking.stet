@@ -5,9 +5,10 @@ import time { Date }
 import ./charges
 import ./clock { Entry }
 import ./clock_rules
-import ./ledger { Side, Span, Terms }
 import ./relief { Day, Relief }
 import ./tariff { Money }
+import ./terms { Side, Terms }
+import ./timeline { Span }
 import ./trip { Trip }
 
 const days_ahead = 60       // how far to look for the next charge
@@ -158,7 +159,7 @@ fn first_charge_after(span: Span, terms: Terms, relief: Relief) -> NextCharge? {
   claim is_next_charge(result, span, terms, relief)
 
   longer = Span { ..span, last: min(span.last + days_ahead, last_day) }
-  days = ledger.run(terms, longer, relief)
+  days = timeline.run(terms, longer, relief)
   entries = if span.gate_out is none { days.inside } else { days.outside }
   tariff = terms.tariff(if span.gate_out is none { :inside } else { :outside })
   for at, entry in entries.last_items(longer.last - span.last) {

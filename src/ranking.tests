@@ -1,8 +1,8 @@
 import ./helpers { a_movement, a_round_trip, date, records_of, two_tiers }
-import ./ledger { SeparateTariffs }
 import ./movement { Movement }
 import ./records { Hold, Records, Refusal }
 import ./tariff { Tariff, Tier }
+import ./terms { SeparateTariffs }
 
 fn arrival(container: Str, discharged: Str) -> Movement {
   Movement { ..a_movement(discharged), container }
@@ -77,7 +77,7 @@ test "tomorrow is priced on the clock that the container is on tonight" {
     Movement { ..arrival("LEFT", "2027-01-07"), gate_out: date("2027-01-10") },
     Movement { ..arrival("LEAVING", "2027-01-07"), gate_out: date("2027-01-11") },
   ])
-  records.contracts[0].terms = ledger.Terms {
+  records.contracts[0].terms = Terms {
     free_time: :separate(SeparateTariffs { inside: two_tiers(2), outside: two_tiers(2) }),
     gate_out_day: :outside,
   }

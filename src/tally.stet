@@ -2,9 +2,9 @@
 // short one.
 part proofs/tally
 
-import ./ledger { Side }
 import ./relief { Day }
 import ./tariff { Rate }
+import ./terms { Side }
 
 // All of an item but its date.
 pub data Fee { customer: Text, container: Text, side: Side, tier: Int, rate: Rate }

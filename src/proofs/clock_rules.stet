@@ -60,7 +60,7 @@ proof fn cost_follows_count(entries: [Entry], tariff: Tariff, relief: Relief, n:
 
 // The days of the clock that the container is on at the end of the span.
 pub spec fn last_clock(terms: Terms, span: Span, relief: Relief) -> [Entry] {
-  days = ledger.run(terms, span, relief)
+  days = timeline.run(terms, span, relief)
   if span.gate_out is none { days.inside } else { days.outside }
 }
 
@@ -79,8 +79,8 @@ pub proof fn later_days_add_their_cost(terms: Terms, span: Span, longer: Span, r
   claim charges.span_cost(terms, longer, relief)
     == charges.span_cost(terms, span, relief) + total_cost(after[before.size..], tariff)
 
-  spec a = ledger.run(terms, span, relief)
-  spec b = ledger.run(terms, longer, relief)
+  spec a = timeline.run(terms, span, relief)
+  spec b = timeline.run(terms, longer, relief)
   if span.gate_out is none {
     starts_the_same(a.inside, b.inside, tariff, relief, 0, a.inside.size)
   } else {
@@ -91,7 +91,7 @@ pub proof fn later_days_add_their_cost(terms: Terms, span: Span, longer: Span, r
       b.outside,
       tariff,
       relief,
-      ledger.carried_over(terms, a.inside),
+      timeline.carried_over(terms, a.inside),
       a.outside.size,
     )
   }

@@ -27,7 +27,7 @@ pub proof fn trip_adds_up(days: [PricedDay], trip: Trip, as_of: Date, figure: Fi
 
   if trip.movement.span(as_of) is some(span) {
     spec terms = trip.contract.terms
-    spec clocks = ledger.run(terms, span, trip.relief())
+    spec clocks = timeline.run(terms, span, trip.relief())
     spec billed = charges.price(terms, span, trip.relief())
     spec gate = clocks.inside.size
     clock_adds_up(

@@ -62,7 +62,7 @@ proof fn diary_adds_up(days: [PricedDay], trip: Trip, as_of: Date) {
 
   if trip.movement.span(as_of) is some(span) {
     spec terms = trip.contract.terms
-    spec clocks = ledger.run(terms, span, trip.relief())
+    spec clocks = timeline.run(terms, span, trip.relief())
     spec gate = clocks.inside.size
     prove days[gate..].sum(priced => priced.amount.units)
       == charges.total_cost(clocks.outside, terms.tariff(:outside))

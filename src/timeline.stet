@@ -1,42 +1,14 @@
 // Splits a container's days between the inside and outside clocks, and runs them both.
 import ./clock { Entry }
 import ./relief { Day, Relief }
-import ./tariff { Tariff }
-
-// Inside is demurrage, and outside is detention.
-pub type Side = inside | outside
-
-pub data SeparateTariffs { inside: Tariff, outside: Tariff }
-
-// With a shared tariff, the outside clock carries on from where the inside one stopped.
-pub type FreeTime = separate(SeparateTariffs) | shared(Tariff)
-
-pub type DischargeDay = counted | excused
-
-pub data Terms {
-  free_time: FreeTime,
-  gate_out_day: Side = :inside,
-  discharge_day: DischargeDay = :counted,
-}
-
-pub fn Terms.tariff(self, side: Side) -> read Tariff {
-  claim match @free_time {
-    :shared(tariff) => result == tariff
-    :separate(both) => result == if side is :inside { both.inside } else { both.outside }
-  }
-
-  match @free_time {
-    :shared(tariff) => tariff
-    :separate(SeparateTariffs { inside, outside }) => if side is :inside { inside } else { outside }
-  }
-}
+import ./terms { Side, Terms }
 
 // The days to price, including both ends. There's no `gate_out` while the container is inside.
 pub data Span { first: Day, gate_out: Day?, last: Day }
   where first <= last and not (gate_out is some(day) and (day < first or last < day))
 
 // Every day of a span, in order.
-pub data Ledger { inside: List<Entry>, outside: List<Entry> }
+pub data Timeline { inside: List<Entry>, outside: List<Entry> }
 
 // How many days the outside clock starts with.
 pub spec fn carried_over(terms: Terms, inside: [Entry]) -> Int {
@@ -49,7 +21,7 @@ pub spec fn side_of(day: Int, span: Span, terms: Terms) -> Side {
   if day < gate_out { :inside } else if day > gate_out { :outside } else { terms.gate_out_day }
 }
 
-pub fn run(terms: Terms, span: Span, relief: Relief) -> Ledger {
+pub fn run(terms: Terms, span: Span, relief: Relief) -> Timeline {
   // Each day of the span appears exactly once, and on the right clock.
   claim result.inside.size + result.outside.size == span.last - span.first + 1
   claim every i, entry in result.inside + result.outside { entry.day == span.first + i }
@@ -74,5 +46,5 @@ pub fn run(terms: Terms, span: Span, relief: Relief) -> Ledger {
   inside = clock.run(terms.tariff(:inside), relief, span.first, first_outside, 0)
   start = if terms.free_time is :shared(_) { inside.count(entry => entry.counts()) } else { 0 }
   outside = clock.run(terms.tariff(:outside), relief, first_outside, end, start)
-  Ledger { inside, outside }
+  Timeline { inside, outside }
 }

@@ -1,5 +1,6 @@
 import ./helpers { picture, two_tiers }
 import ./relief { Calendar }
+import ./terms { FreeTime, SeparateTariffs }
 
 const separate = FreeTime.separate(SeparateTariffs { inside: two_tiers(2), outside: two_tiers(3) })
 const shared_five = FreeTime.shared(two_tiers(5))
@@ -7,8 +8,8 @@ const shared_five = FreeTime.shared(two_tiers(5))
 // Draws days 0 to `last`, with a bar between the two clocks.
 fn draw(terms: Terms, gate_out: Day?, last: Day, refusals: [Day] = []) -> Text {
   calendar = Calendar {}
-  ledger = run(terms, Span { first: 0, gate_out, last }, Relief { calendar, holds: [], refusals })
-  "{picture(ledger.inside)}|{picture(ledger.outside)}"
+  days = run(terms, Span { first: 0, gate_out, last }, Relief { calendar, holds: [], refusals })
+  "{picture(days.inside)}|{picture(days.outside)}"
 }
 
 test "separate clocks each have their own free days and tiers" {
