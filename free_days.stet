@@ -5,10 +5,10 @@ pub module
 
 import json { Json }
 import time { Date }
-import ./src/agreement
 import ./src/bill
 import ./src/charges as pricing
 import ./src/clock
+import ./src/consistency
 import ./src/contract
 import ./src/diary
 import ./src/invoice as issued
@@ -123,7 +123,7 @@ pub fn days(records: Records, as_of: Date, container: Str) -> Diary
   claim never panics
   claim (fails trip.InvalidRecords) == not trip.can_be_priced(records)
   claim succeeds
-    == (trip.can_be_priced(records) and agreement.is_known(container, records.movements))
+    == (trip.can_be_priced(records) and consistency.is_known(container, records.movements))
   claim if succeeds {
     result.container == container
       and result.currency == records.currency

@@ -2,7 +2,7 @@
 // invoice_conflicts.stet. A movement with no calendar, no contract or two that tie is a conflict
 // too, but `trip.match_up` finds those, since it has to look them up anyway.
 import time { Date }
-import ./agreement { are_apart, are_usable, is_on_a_trip, is_plausible, trips_of }
+import ./consistency { are_apart, are_usable, is_on_a_trip, is_plausible, movements_of }
 import ./contract { Contract }
 import ./invoice_conflicts
 import ./movement { ContainerNumber, Movement }
@@ -14,7 +14,7 @@ type ByContainer = Map<ContainerNumber, List<Movement>>
 
 // The problems are reported in this order.
 pub fn find(records: Records) -> List<Problem> {
-  claim result.is_empty() == agreement.agree(records)
+  claim result.is_empty() == consistency.are_consistent(records)
 
   by_container = records.movements.group_by(movement => movement.container)
   in_contracts(records.contracts, records.terminals)
@@ -29,7 +29,7 @@ pub fn find(records: Records) -> List<Problem> {
 
 spec fn are_grouped(by_container: ByContainer, movements: [Movement]) -> Bool {
   (every container, group in by_container {
-    group.size > 0 and group == trips_of(container, movements)
+    group.size > 0 and group == movements_of(container, movements)
   }) and every movement in movements { by_container.has(movement.container) }
 }
 
@@ -56,7 +56,7 @@ fn in_contracts(contracts: [Contract], terminals: Map<Text, Calendar>) -> List<P
 
 // A misspelled or empty name would put a movement under the wrong contract.
 fn in_customers(records: Records) -> List<Problem> {
-  claim result.is_empty() == agreement.has_good_customers(records)
+  claim result.is_empty() == consistency.has_good_customers(records)
 
   list = NameList(:customer, records.customers)
   records.contracts.filter_map(contract => list.check_optional(contract, contract.customer))
@@ -64,7 +64,7 @@ fn in_customers(records: Records) -> List<Problem> {
 }
 
 fn in_equipment(records: Records) -> List<Problem> {
-  claim result.is_empty() == agreement.has_good_equipment(records)
+  claim result.is_empty() == consistency.has_good_equipment(records)
 
   list = NameList(:equipment, records.equipment)
   records.contracts.filter_map(contract => list.check_optional(contract, contract.equipment))
@@ -72,7 +72,7 @@ fn in_equipment(records: Records) -> List<Problem> {
 }
 
 fn in_lines(records: Records) -> List<Problem> {
-  claim result.is_empty() == agreement.has_good_lines(records)
+  claim result.is_empty() == consistency.has_good_lines(records)
 
   list = NameList(:line, records.shipping_lines)
   records.contracts.filter_map(contract => list.check_contract(contract, contract.line))
@@ -116,7 +116,7 @@ fn in_movements(records: Records, by_container: ByContainer) -> List<Problem> {
     problems.append(overlaps(movements))
   }
 
-  proof agreement.apart_by_container(records.movements)
+  proof consistency.apart_by_container(records.movements)
   problems
 }
 

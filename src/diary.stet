@@ -2,9 +2,9 @@
 part proofs/diary
 
 import time { Date }
-import ./agreement
 import ./charges { Charges, ClockCharges }
 import ./clock { Entry, Excuse }
+import ./consistency
 import ./tariff { Money, Tariff }
 import ./terms { Side }
 import ./timeline
@@ -120,7 +120,7 @@ spec fn during(days: [PricedDay], trip: Trip, as_of: Date) -> [PricedDay] {
 // Says whether each of the trips ends before all those after it begin.
 spec fn follow_each_other(trips: [Trip]) -> Bool {
   every j, later in trips {
-    every i in 0..j { agreement.ends_before(trips[i].movement, later.movement) }
+    every i in 0..j { consistency.ends_before(trips[i].movement, later.movement) }
   }
 }
 
@@ -128,8 +128,8 @@ spec fn follow_each_other(trips: [Trip]) -> Bool {
 pub fn for_trips(take trips: List<Trip>, as_of: Date) -> List<PricedDay> {
   proved require every j, b in trips {
     every i in 0..j {
-      agreement.ends_before(trips[i].movement, b.movement)
-        or agreement.ends_before(b.movement, trips[i].movement)
+      consistency.ends_before(trips[i].movement, b.movement)
+        or consistency.ends_before(b.movement, trips[i].movement)
     }
   }
 

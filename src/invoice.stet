@@ -1,6 +1,6 @@
 // An invoice, as it's issued and as it's kept on record.
 import time { Date }
-import ./agreement { times_invoiced, times_on }
+import ./consistency { times_invoiced, times_on }
 import ./settlement { invoiced_to }
 import ./tally { Fee, Run }
 import ./tariff { Money, Rate }
@@ -32,7 +32,7 @@ pub data Invoice {
 
 pub spec fn Invoice.has_right_figures(self) -> Bool {
   @total.units == @lines.sum(line => line.amount.units)
-    and every line in @lines { agreement.adds_up(line, @date) }
+    and every line in @lines { consistency.adds_up(line, @date) }
 }
 
 // Returns a run for each line. One that ends before it starts has no dates, and is left out.

@@ -1,14 +1,14 @@
 // Checks the invoices on record. They decide what's invoiced next, so a slip in copying one mustn't
 // get through.
 import time { Date }
-import ./agreement
+import ./consistency
 import ./invoice { Invoice, InvoiceLine }
 import ./problem { LineFault, Problem }
 import ./records { Records }
 import ./tally
 
 pub fn find(records: Records) -> List<Problem> {
-  claim result.is_empty() == agreement.has_good_invoices(records)
+  claim result.is_empty() == consistency.has_good_invoices(records)
 
   if records.invoices.is_empty() { return [] }
 
@@ -19,7 +19,7 @@ pub fn find(records: Records) -> List<Problem> {
   var mistakes = List<Problem>()
   for at, issued in records.invoices {
     invariant mistakes.is_empty()
-      == every earlier in records.invoices[..at] { agreement.is_sound(earlier, records) }
+      == every earlier in records.invoices[..at] { consistency.is_sound(earlier, records) }
 
     mistakes.append(mistakes_in(issued, containers, records.currency))
   }
@@ -28,7 +28,7 @@ pub fn find(records: Records) -> List<Problem> {
 }
 
 fn repeated_numbers(invoices: [Invoice]) -> List<Problem> {
-  claim result.is_empty() == agreement.have_own_numbers(invoices)
+  claim result.is_empty() == consistency.have_own_numbers(invoices)
 
   var seen = Set<Int>(), repeated = Set<Int>()
   for at, issued in invoices {
@@ -36,7 +36,7 @@ fn repeated_numbers(invoices: [Invoice]) -> List<Problem> {
       seen.has(number) == invoices[..at].any(earlier => earlier.number == number)
     }
 
-    invariant repeated.is_empty() == agreement.have_own_numbers(invoices[..at])
+    invariant repeated.is_empty() == consistency.have_own_numbers(invoices[..at])
 
     if seen.has(issued.number) { repeated.add(issued.number) }
     seen.add(issued.number)
@@ -50,13 +50,13 @@ fn mistakes_in(issued: Invoice, containers: Set<Text>, currency: Text) -> List<P
     == ((issued.currency is none or issued.currency == currency)
       and issued.total.units == issued.lines.sum(line => line.amount.units)
       and every line in issued.lines {
-        agreement.adds_up(line, issued.date) and containers.has(line.container)
+        consistency.adds_up(line, issued.date) and containers.has(line.container)
       })
 
   var problems = List<Problem>()
   for at, line in issued.lines {
     invariant problems.is_empty() == every earlier in issued.lines[..at] {
-      agreement.adds_up(earlier, issued.date) and containers.has(earlier.container)
+      consistency.adds_up(earlier, issued.date) and containers.has(earlier.container)
     }
 
     faults = faults_of(line, issued.date, containers)
@@ -75,7 +75,7 @@ fn mistakes_in(issued: Invoice, containers: Set<Text>, currency: Text) -> List<P
 }
 
 fn faults_of(line: InvoiceLine, date: Date, containers: Set<Text>) -> List<LineFault> {
-  claim result.is_empty() == (agreement.adds_up(line, date) and containers.has(line.container))
+  claim result.is_empty() == (consistency.adds_up(line, date) and containers.has(line.container))
 
   var faults = List<LineFault>()
   dates = line.last.day_number() - line.first.day_number() + 1
@@ -93,7 +93,7 @@ fn faults_of(line: InvoiceLine, date: Date, containers: Set<Text>) -> List<LineF
 
 // Lists the items that are charged twice, or credited without being charged.
 fn wrong_items(invoices: [Invoice]) -> List<Problem> {
-  claim result.is_empty() == agreement.charge_once_at_most(invoices)
+  claim result.is_empty() == consistency.charge_once_at_most(invoices)
 
   runs = invoice.runs_of(invoices)
   netted = tally.net(runs)

@@ -2,7 +2,7 @@
 part proofs/invoicing
 
 import time { Date }
-import ./agreement { times_invoiced, times_on }
+import ./consistency { times_invoiced, times_on }
 import ./invoice { Invoice, InvoiceLine, InvoiceNumber }
 import ./owed
 import ./records { Records }
@@ -70,7 +70,7 @@ pub fn issue(
   currency: Text,
   customers: List<Text>?,
 ) -> List<Invoice> {
-  proved require owed.are_apart(trips), have_right_figures(on_record)
+  proved require owed.are_apart(trips), add_up_and_charge_once(on_record)
   claim if succeeds {
     settlement.are_right(result, on_record, trips, as_of, customers)
       and every issued in result { issued.currency == currency }
@@ -138,7 +138,7 @@ pub fn total(invoices: [Invoice]) -> Money {
 
 // Returns what's owed less what stands.
 fn changes(trips: [Trip], on_record: [Invoice], as_of: Date) -> List<Run> {
-  proved require owed.are_apart(trips), have_right_figures(on_record)
+  proved require owed.are_apart(trips), add_up_and_charge_once(on_record)
   claim tally.are_single(result) and every run in result { run.is_longest_in(result) }
   claim every fee: Fee {
     every day: Int {

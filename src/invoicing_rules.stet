@@ -2,8 +2,8 @@
 part proofs/invoicing_rules
 
 import time { Date }
-import ./agreement { times_invoiced }
 import ./bill { Bill }
+import ./consistency { times_invoiced }
 import ./diary { PricedDay }
 import ../free_days
 import ./invoice { Invoice, InvoiceLine }
@@ -72,7 +72,7 @@ spec fn is_charged(
   as_of: Date,
 ) -> Bool {
   (any priced in days { owed.shows(priced, fee, day) }) and any movement in movements {
-    owed.is_on(movement, fee)
+    owed.is_named_by(movement, fee)
       and movement.discharged.day_number() <= day <= movement.last_day(as_of).day_number()
   }
 }

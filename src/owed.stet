@@ -2,8 +2,8 @@
 part proofs/owed
 
 import time { Date }
-import ./agreement
 import ./charges
+import ./consistency
 import ./diary { PricedDay }
 import ./movement { Movement }
 import ./relief { Day }
@@ -23,7 +23,7 @@ pub spec fn is_owed_for(trip: Trip, as_of: Date, fee: Fee, day: Int) -> Bool {
   clocks = timeline.run(trip.contract.terms, span, trip.relief())
   entries = if fee.side is :inside { clocks.inside } else { clocks.outside }
 
-  is_on(trip.movement, fee) and fee.rate > 0 and any entry in entries {
+  is_named_by(trip.movement, fee) and fee.rate > 0 and any entry in entries {
     entry.day == day
       and entry.status is :charged(index)
       and fee.tier == index + 1
@@ -31,7 +31,8 @@ pub spec fn is_owed_for(trip: Trip, as_of: Date, fee: Fee, day: Int) -> Bool {
   }
 }
 
-pub spec fn is_on(movement: Movement, fee: Fee) -> Bool {
+// Says whether the fee has the movement's customer and container.
+pub spec fn is_named_by(movement: Movement, fee: Fee) -> Bool {
   fee.customer == movement.customer and fee.container == movement.container
 }
 
@@ -46,7 +47,7 @@ pub spec fn shows(priced: PricedDay, fee: Fee, day: Int) -> Bool {
 
 pub spec fn are_apart(trips: [Trip]) -> Bool {
   every j, b in trips {
-    every i in 0..j { agreement.share_no_day(trips[i].movement, b.movement) }
+    every i in 0..j { consistency.share_no_day(trips[i].movement, b.movement) }
   }
 }
 

@@ -3,9 +3,9 @@
 part proofs/pricing_rules
 
 import time { Date }
-import ./agreement { are_apart }
 import ./bill { Bill }
 import ./clock_rules
+import ./consistency { are_apart }
 import ./contract { Contract }
 import ./diary { Figure, PricedDay }
 import ../free_days
@@ -191,7 +191,7 @@ pub proof fn every_refusal_excuses_a_day(records: Records, as_of: Date, refusal:
     every_refusal_is_honored(records, as_of, refusal.container)
     spec trips = trip.match_up(records)
     prove every i, movement in records.movements {
-      if agreement.is_on(movement, refusal.container, refusal.date) {
+      if consistency.has_day(movement, refusal.container, refusal.date) {
         any day in listing.days { day.date == refusal.date }
       }
     } by {
@@ -272,7 +272,7 @@ pub proof fn a_hold_excuses_one_trip_at_most(
     each_begun_trip_is_billed_once(records, as_of)
     prove every i, bill in statement.bills {
       if has_day(bill, hold.container, first) or has_day(bill, hold.container, last) {
-        agreement.covers_a_day(hold, billed[i])
+        consistency.covers_a_day(hold, billed[i])
       }
     }
 

@@ -1,8 +1,8 @@
 // What the billing team supplies.
 import json { Json }
 import time { Date }
-import ./agreement
 import ./conflicts
+import ./consistency
 import ./contract { Contract }
 import ./invoice { Invoice }
 import ./movement { ContainerNumber, Movement }
@@ -42,7 +42,7 @@ pub fn Records.from_json(source: [u8]) -> Records fails json.Error {
 // Lists the places where the records disagree, as conflicts.stet finds them. It leaves out a
 // movement that has no calendar, no contract or two that tie, which `trip.match_up` finds.
 pub fn Records.conflicts(self) -> List<Problem> {
-  claim result.is_empty() == agreement.agree(self)
+  claim result.is_empty() == consistency.are_consistent(self)
 
   conflicts.find(self)
 }

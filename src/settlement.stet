@@ -1,7 +1,7 @@
 // What it means for new invoices to be right, as NOTES.md has it. This is for claims, and shares
 // nothing with the code in invoicing.stet, so that one slip can't change both.
 import time { Date }
-import ./agreement { sign_of, times_invoiced }
+import ./consistency { sign_of, times_invoiced }
 import ./invoice { Invoice, InvoiceLine }
 import ./owed
 import ./records { Records }
@@ -143,7 +143,7 @@ pub spec fn is_longest(line: InvoiceLine, fee: Fee, invoices: [Invoice]) -> Bool
   first = line.first.day_number()
   last = line.last.day_number()
 
-  agreement.adds_up(line, line.last)
+  consistency.adds_up(line, line.last)
     and (every day: Int {
       if first <= day <= last { times_invoiced(invoices, fee, day) == sign_of(line) }
     })

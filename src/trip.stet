@@ -1,5 +1,5 @@
 // Matches each movement with its contract, its terminal's calendar, its holds and its refusals.
-import ./agreement
+import ./consistency
 import ./contract { Catalog, Contract }
 import ./movement { Movement }
 import ./problem { Problem }
@@ -40,7 +40,8 @@ pub InvalidRecords is Shown {
 
 // Says whether the records agree with each other, and give each movement all that it needs.
 pub spec fn can_be_priced(records: Records) -> Bool {
-  agreement.agree(records) and every movement in records.movements { has_terms(movement, records) }
+  consistency.are_consistent(records)
+    and every movement in records.movements { has_terms(movement, records) }
 }
 
 spec fn has_terms(movement: Movement, records: Records) -> Bool {
@@ -64,7 +65,7 @@ pub fn match_up(records: Records) -> List<Trip> {
   var trips = List<Trip>(), problems = records.conflicts()
   for at, movement in records.movements {
     invariant problems.is_empty()
-      == (agreement.agree(records)
+      == (consistency.are_consistent(records)
         and every earlier in records.movements[..at] { has_terms(earlier, records) })
     invariant if problems.is_empty() {
       trips.size == at and every i, trip in trips { trip.is_for(records.movements[i], records) }

@@ -63,7 +63,7 @@ proof fn one_more_trip(
   as_of: Date,
 ) {
   require are_for_all(days, trips, as_of), are_for(more, next, as_of)
-  require every trip in trips { agreement.ends_before(trip.movement, next.movement) }
+  require every trip in trips { consistency.ends_before(trip.movement, next.movement) }
   claim are_for_all(days + more, trips + [next], as_of)
 
   trip_is_in_order(more, next, as_of)

@@ -1,8 +1,8 @@
 // Lemmas for the claims in invoicing.stet.
 part of invoicing
 
-pub spec fn have_right_figures(invoices: [Invoice]) -> Bool {
-  agreement.charge_once_at_most(invoices)
+pub spec fn add_up_and_charge_once(invoices: [Invoice]) -> Bool {
+  consistency.charge_once_at_most(invoices)
     and every issued in invoices { issued.has_right_figures() }
 }
 
@@ -10,9 +10,9 @@ spec fn shows(line: InvoiceLine, customer: Text, run: Run) -> Bool {
   settlement.fee_of(line, customer) == run.fee
     and line.first.day_number() == run.first
     and line.last.day_number() == run.last
-    and agreement.sign_of(line) == run.times
+    and consistency.sign_of(line) == run.times
     and line.days == run.days()
-    and agreement.adds_up(line, line.last)
+    and consistency.adds_up(line, line.last)
 }
 
 // Says whether the invoice has just its customer's runs.

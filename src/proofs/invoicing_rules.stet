@@ -23,7 +23,7 @@ proof fn order_is_ignored(a: [Invoice], b: [Invoice]) {
     every day: Int { times_invoiced(a, fee, day) == times_invoiced(b, fee, day) }
   }
 
-  claim agreement.have_own_numbers(a) == agreement.have_own_numbers(b)
+  claim consistency.have_own_numbers(a) == consistency.have_own_numbers(b)
 }
 
 proof fn others_get_nothing(new: [Invoice], customers: List<Text>?) {
@@ -44,18 +44,18 @@ proof fn stay_good(
   customers: List<Text>?,
 ) {
   require copies_in(after, before, new),
-    agreement.has_good_invoices(before),
+    consistency.has_good_invoices(before),
     are_for(trips, before.movements)
   require settlement.are_right(new, before.invoices, trips, as_of, customers),
     every issued in before.invoices { issued.date <= as_of }
   require every issued in new { issued.currency == before.currency }
-  claim agreement.has_good_invoices(after)
+  claim consistency.has_good_invoices(after)
 
   order_is_ignored(after.invoices, before.invoices + new)
   others_get_nothing(new, customers)
   prove every issued in new {
     every line in issued.lines {
-      agreement.adds_up(line, as_of) and agreement.may_be_invoiced(line.container, before)
+      consistency.adds_up(line, as_of) and consistency.may_be_invoiced(line.container, before)
     }
   } by {
     line_is_sound(line, issued.customer, new, before, trips, as_of, customers)
@@ -81,10 +81,10 @@ proof fn line_is_sound(
     settlement.settle(records.invoices + new, trips, as_of, customers),
     are_for(trips, records.movements)
   require every issued in records.invoices {
-    issued.date <= as_of and agreement.is_sound(issued, records)
+    issued.date <= as_of and consistency.is_sound(issued, records)
   }
 
-  claim agreement.adds_up(line, as_of) and agreement.may_be_invoiced(line.container, records)
+  claim consistency.adds_up(line, as_of) and consistency.may_be_invoiced(line.container, records)
 
   if not owed.is_owed(trips, as_of, fee, day) { is_on_a_line(records.invoices, fee, day) }
 }
@@ -92,7 +92,7 @@ proof fn line_is_sound(
 proof fn is_on_a_line(invoices: [Invoice], fee: Fee, day: Int) {
   require times_invoiced(invoices, fee, day) != 0
   claim any issued in invoices {
-    any line in issued.lines { agreement.has_item(line, fee, day) }
+    any line in issued.lines { consistency.has_item(line, fee, day) }
   }
 }
 

@@ -10,7 +10,11 @@ spec fn are_for(runs: [Run], days: [PricedDay], movement: Movement) -> Bool {
     and (every fee: Fee {
       every day: Int {
         tally.count(runs, fee, day)
-          == if is_on(movement, fee) { days.count(priced => shows(priced, fee, day)) } else { 0 }
+          == if is_named_by(movement, fee) {
+            days.count(priced => shows(priced, fee, day))
+          } else {
+            0
+          }
       }
     })
     and every customer: Text {
@@ -25,7 +29,11 @@ proof fn diary_shows_what_is_owed(days: [PricedDay], trip: Trip, as_of: Date) {
   claim every fee: Fee {
     every day: Int {
       Int(is_owed_for(trip, as_of, fee, day))
-        == if is_on(trip.movement, fee) { days.count(priced => shows(priced, fee, day)) } else { 0 }
+        == if is_named_by(trip.movement, fee) {
+          days.count(priced => shows(priced, fee, day))
+        } else {
+          0
+        }
     }
   } by {
     shown_if_owed(days, trip, as_of, fee, day)
@@ -35,12 +43,12 @@ proof fn diary_shows_what_is_owed(days: [PricedDay], trip: Trip, as_of: Date) {
 pub proof fn shown_if_owed(days: [PricedDay], trip: Trip, as_of: Date, fee: Fee, day: Int) {
   require diary.are_for(days, trip, as_of)
   claim is_owed_for(trip, as_of, fee, day)
-    == (is_on(trip.movement, fee) and any priced in days { shows(priced, fee, day) })
+    == (is_named_by(trip.movement, fee) and any priced in days { shows(priced, fee, day) })
 }
 
 pub proof fn owed_during_the_trip(trip: Trip, as_of: Date, fee: Fee, day: Int) {
   claim if is_owed_for(trip, as_of, fee, day) {
-    is_on(trip.movement, fee)
+    is_named_by(trip.movement, fee)
       and trip.movement.discharged.day_number() <= day <= trip.movement.last_day(as_of).day_number()
   }
 }

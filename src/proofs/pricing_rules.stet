@@ -99,7 +99,7 @@ proof fn has_each_date(days: [PricedDay], trip: Trip, date: Date, as_of: Date) {
 }
 
 proof fn has_real_holds(trip: Trip, movement: Movement, records: Records, date: Date) {
-  require agreement.agree(records), trip.is_for(movement, records)
+  require consistency.are_consistent(records), trip.is_for(movement, records)
   claim if trip.relief().has_hold_on(date.day_number()) {
     was_held(records, movement.container, date)
   }
@@ -108,15 +108,15 @@ proof fn has_real_holds(trip: Trip, movement: Movement, records: Records, date: 
 proof fn covers_one_at_most(hold: Hold, movements: [Movement], as_of: Date) {
   spec billed = begun(movements, as_of)
 
-  require agreement.is_plausible(hold, movements)
+  require consistency.is_plausible(hold, movements)
 
   claim every i, a in billed {
     every j, b in billed {
-      if agreement.covers_a_day(hold, a) and agreement.covers_a_day(hold, b) { i == j }
+      if consistency.covers_a_day(hold, a) and consistency.covers_a_day(hold, b) { i == j }
     }
   }
 
-  prove billed.count(movement => agreement.covers_a_day(hold, movement)) <= 1
+  prove billed.count(movement => consistency.covers_a_day(hold, movement)) <= 1
 }
 
 spec fn has_more_relief(a: Trip, b: Trip) -> Bool {

@@ -1,5 +1,6 @@
 // What it means for records to agree with each other, as NOTES.md has it. This is for claims, and
-// shares nothing with the checks in records.stet, so that one slip can't change both.
+// shares nothing with the checks in conflicts.stet and invoice_conflicts.stet, so that one slip
+// can't change both.
 import time { Date }
 import ./contract { Contract }
 import ./invoice { Invoice, InvoiceLine }
@@ -8,7 +9,7 @@ import ./records { Hold, Records, Refusal }
 import ./relief { Calendar, Day }
 import ./tally { Fee }
 
-pub spec fn agree(records: Records) -> Bool {
+pub spec fn are_consistent(records: Records) -> Bool {
   are_usable(records.contracts, records.terminals)
     and has_good_customers(records)
     and has_good_equipment(records)
@@ -30,18 +31,18 @@ pub spec fn are_usable(contracts: [Contract], terminals: Map<Text, Calendar>) ->
 pub spec fn has_good_customers(records: Records) -> Bool {
   (every contract in records.contracts {
     if contract.customer is some(name) { name != "" and allows(records.customers, name) }
-  }) and every trip in records.movements { allows(records.customers, trip.customer) }
+  }) and every movement in records.movements { allows(records.customers, movement.customer) }
 }
 
 pub spec fn has_good_equipment(records: Records) -> Bool {
   (every contract in records.contracts {
     if contract.equipment is some(name) { name != "" and allows(records.equipment, name) }
-  }) and every trip in records.movements { allows(records.equipment, trip.equipment) }
+  }) and every movement in records.movements { allows(records.equipment, movement.equipment) }
 }
 
 pub spec fn has_good_lines(records: Records) -> Bool {
   (every contract in records.contracts { allows(records.shipping_lines, contract.line) })
-    and every trip in records.movements { allows(records.shipping_lines, trip.line) }
+    and every movement in records.movements { allows(records.shipping_lines, movement.line) }
 }
 
 spec fn allows(list: List<Text>?, name: Text) -> Bool {
@@ -49,9 +50,9 @@ spec fn allows(list: List<Text>?, name: Text) -> Bool {
 }
 
 // Says whether no two trips of one container share a day.
-pub spec fn are_apart(trips: [Movement]) -> Bool {
-  every j in 0..trips.size {
-    every i in 0..j { share_no_day(trips[i], trips[j]) }
+pub spec fn are_apart(movements: [Movement]) -> Bool {
+  every j in 0..movements.size {
+    every i in 0..j { share_no_day(movements[i], movements[j]) }
   }
 }
 
@@ -59,40 +60,41 @@ pub spec fn share_no_day(a: Movement, b: Movement) -> Bool {
   a.container != b.container or ends_before(a, b) or ends_before(b, a)
 }
 
-pub spec fn ends_before(trip: Movement, other: Movement) -> Bool {
-  trip.returned is some(returned) and returned < other.discharged
+pub spec fn ends_before(movement: Movement, other: Movement) -> Bool {
+  movement.returned is some(returned) and returned < other.discharged
 }
 
-pub spec fn is_known(container: Str, trips: [Movement]) -> Bool {
-  any trip in trips { trip.container == container }
+pub spec fn is_known(container: Str, movements: [Movement]) -> Bool {
+  any movement in movements { movement.container == container }
 }
 
 // A container can't have left the terminal or come back while it was still held, and a hold is for
 // one trip's cargo.
-pub spec fn is_plausible(hold: Hold, trips: [Movement]) -> Bool {
-  is_known(hold.container, trips)
-    and trips.count(trip => covers_a_day(hold, trip)) <= 1
-    and every trip in trips {
-      if trip.container == hold.container and hold.released is none {
-        (if trip.gate_out is some(left) { left < hold.placed })
-          and (if trip.returned is some(returned) { returned < hold.placed })
+pub spec fn is_plausible(hold: Hold, movements: [Movement]) -> Bool {
+  is_known(hold.container, movements)
+    and movements.count(movement => covers_a_day(hold, movement)) <= 1
+    and every movement in movements {
+      if movement.container == hold.container and hold.released is none {
+        (if movement.gate_out is some(left) { left < hold.placed })
+          and (if movement.returned is some(returned) { returned < hold.placed })
       }
     }
 }
 
 // If they share any day, they share the one on which the later of them begins.
-pub spec fn covers_a_day(hold: Hold, trip: Movement) -> Bool {
-  date = if hold.placed < trip.discharged { trip.discharged } else { hold.placed }
-  is_on(trip, hold.container, date) and date <= (hold.released else date)
+pub spec fn covers_a_day(hold: Hold, movement: Movement) -> Bool {
+  date = if hold.placed < movement.discharged { movement.discharged } else { hold.placed }
+  has_day(movement, hold.container, date) and date <= (hold.released else date)
 }
 
-pub spec fn is_on_a_trip(refusal: Refusal, trips: [Movement]) -> Bool {
-  any trip in trips { is_on(trip, refusal.container, refusal.date) }
+pub spec fn is_on_a_trip(refusal: Refusal, movements: [Movement]) -> Bool {
+  any movement in movements { has_day(movement, refusal.container, refusal.date) }
 }
 
-// A trip has no end until it has a return.
-pub spec fn is_on(trip: Movement, container: Str, date: Date) -> Bool {
-  trip.container == container and trip.discharged <= date <= (trip.returned else date)
+// Says whether this date of this container is on the movement's trip, which has no end until it has
+// a return.
+pub spec fn has_day(movement: Movement, container: Str, date: Date) -> Bool {
+  movement.container == container and movement.discharged <= date <= (movement.returned else date)
 }
 
 pub spec fn has_good_invoices(records: Records) -> Bool {
@@ -158,11 +160,12 @@ pub spec fn adds_up(line: InvoiceLine, date: Date) -> Bool {
     and line.amount.units == line.days * line.rate.units
 }
 
-pub spec fn trips_of(container: Str, trips: [Movement]) -> [Movement] {
-  trips.filter(trip => trip.container == container)
+pub spec fn movements_of(container: Str, movements: [Movement]) -> [Movement] {
+  movements.filter(movement => movement.container == container)
 }
 
 // It's enough to look at one container at a time.
-pub proof fn apart_by_container(trips: [Movement]) {
-  claim are_apart(trips) == every trip in trips { are_apart(trips_of(trip.container, trips)) }
+pub proof fn apart_by_container(movements: [Movement]) {
+  claim are_apart(movements)
+    == every movement in movements { are_apart(movements_of(movement.container, movements)) }
 }
