@@ -193,25 +193,26 @@ fn expected_conflicts(records: Records) -> List<Text> {
   }
 
   for hold in records.holds {
-    trips = records.movements.filter(movement => movement.container == hold.container)
-    if trips.is_empty() { found.push("stray hold {hold.container} {hold.placed}") }
-    moves = trips.filter_map(trip => trip.gate_out) + trips.filter_map(trip => trip.returned)
+    movements = records.movements.filter(movement => movement.container == hold.container)
+    if movements.is_empty() { found.push("stray hold {hold.container} {hold.placed}") }
+    moves = movements.filter_map(movement => movement.gate_out)
+      + movements.filter_map(movement => movement.returned)
     if hold.released is none and moves.any(date => date >= hold.placed) {
       found.push("endless hold {hold.container} {hold.placed}")
     } else {
       // Every trip has begun by day 24.
       held = hold.placed.through(hold.released else on(24))
-      if trips.count(trip => held.any(date => has_day(trip, date))) > 1 {
+      if movements.count(movement => held.any(date => has_day(movement, date))) > 1 {
         found.push("shared hold {hold.container} {hold.placed}")
       }
     }
   }
 
   for refusal in records.refusals {
-    trips = records.movements.filter(movement => movement.container == refusal.container)
-    if trips.is_empty() {
+    movements = records.movements.filter(movement => movement.container == refusal.container)
+    if movements.is_empty() {
       found.push("stray refusal {refusal.container} {refusal.date}")
-    } else if trips.all(trip => not has_day(trip, refusal.date)) {
+    } else if movements.all(movement => not has_day(movement, refusal.date)) {
       found.push("misdated refusal {refusal.container} {refusal.date}")
     }
   }

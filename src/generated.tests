@@ -166,18 +166,18 @@ fn World.contracts(self) -> List<Contract> {
 fn within_one_trip(hold: Hold, movements: [Movement]) -> Hold {
   released = hold.released else return hold
   arrivals = movements
-    .filter(trip => trip.container == hold.container)
-    .filter(trip => hold.placed <= (trip.returned else hold.placed))
-    .map(trip => trip.discharged)
+    .filter(movement => movement.container == hold.container)
+    .filter(movement => hold.placed <= (movement.returned else hold.placed))
+    .map(movement => movement.discharged)
   second = arrivals.sorted().get(1) else return hold
   Hold { ..hold, released: min(released, Date.from_day_number(second.day_number() - 1)) }
 }
 
 // The records are refused if a refusal is on no trip.
 pub fn on_trips(refusals: [Refusal], movements: [Movement]) -> List<Refusal> {
-  refusals.filter(refusal => movements.any(trip => {
-    trip.container == refusal.container
-      and trip.discharged <= refusal.date <= (trip.returned else refusal.date)
+  refusals.filter(refusal => movements.any(movement => {
+    movement.container == refusal.container
+      and movement.discharged <= refusal.date <= (movement.returned else refusal.date)
   }))
 }
 

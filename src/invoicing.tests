@@ -181,8 +181,8 @@ test "invoices that wait needn't fit, and take no numbers" {
 
 // A1 is Bolt's, and is charged from the 22nd through the 25th. Acme was invoiced for these lines.
 fn moved_to_bolt(lines: List<InvoiceLine>) -> Records {
-  trip = Movement { ..a_round_trip("2027-01-20", "2027-01-25"), customer: "Bolt" }
-  Records { ..records_of([trip]), invoices: [an_invoice(1, lines)] }
+  movement = Movement { ..a_round_trip("2027-01-20", "2027-01-25"), customer: "Bolt" }
+  Records { ..records_of([movement]), invoices: [an_invoice(1, lines)] }
 }
 
 test "a day isn't charged while it stands invoiced to a customer who isn't named" {

@@ -16,13 +16,13 @@ import ./tariff { Money, Tariff, Treatment }
 import ./terms { Side }
 
 // Starts with the contracts that fit, and narrows them down by one rule at a time.
-pub fn best_contracts(records: Records, trip: Movement) -> List<Contract> {
+pub fn best_contracts(records: Records, movement: Movement) -> List<Contract> {
   var left = records.contracts.filter(contract => {
-    contract.line == trip.line
-      and (contract.customer else trip.customer) == trip.customer
-      and (contract.terminal else trip.terminal) == trip.terminal
-      and (contract.equipment else trip.equipment) == trip.equipment
-      and contract.valid_from <= trip.discharged <= (contract.valid_to else trip.discharged)
+    contract.line == movement.line
+      and (contract.customer else movement.customer) == movement.customer
+      and (contract.terminal else movement.terminal) == movement.terminal
+      and (contract.equipment else movement.equipment) == movement.equipment
+      and contract.valid_from <= movement.discharged <= (contract.valid_to else movement.discharged)
   })
 
   prefer(edit left, contract => contract.customer is not none)
@@ -35,12 +35,14 @@ fn prefer(edit contracts: List<Contract>, is_better: fn(Contract) -> Bool) {
   if contracts.any(is_better) { contracts.retain(is_better) }
 }
 
-fn contract_of(records: Records, trip: Movement) -> Contract {
-  [only] = best_contracts(records, trip) else panic("good records have one contract for a trip")
+fn contract_of(records: Records, movement: Movement) -> Contract {
+  [only] = best_contracts(records, movement) else panic("good records have one contract for a trip")
   only
 }
 
-fn is_back(trip: Movement, today: Date) -> Bool { trip.returned is some(back) and back <= today }
+fn is_back(movement: Movement, today: Date) -> Bool {
+  movement.returned is some(back) and back <= today
+}
 
 // `kind` is "free", "excused" or "charged".
 data ModelDay {
@@ -53,14 +55,14 @@ data ModelDay {
 }
 
 // Prices each day up to `last`, knowing only the moves that were made by `today`.
-fn model(records: Records, trip: Movement, today: Date, last: Date) -> List<ModelDay> {
-  terms = contract_of(records, trip).terms
+fn model(records: Records, movement: Movement, today: Date, last: Date) -> List<ModelDay> {
+  terms = contract_of(records, movement).terms
   var days = List<ModelDay>()
-  for date in trip.discharged.through(last) {
-    if trip.returned is some(back) and back <= today and date > back { break }
+  for date in movement.discharged.through(last) {
+    if movement.returned is some(back) and back <= today and date > back { break }
 
     var side = Side.inside
-    if trip.gate_out is some(left) and left <= today {
+    if movement.gate_out is some(left) and left <= today {
       if date == left { side = terms.gate_out_day }
       if date > left { side = :outside }
     }
@@ -72,7 +74,7 @@ fn model(records: Records, trip: Movement, today: Date, last: Date) -> List<Mode
 
     earlier = days.filter(past => terms.free_time is :shared(_) or past.side == side)
     has_free_time = earlier.count(past => past.kind == "free") < tariff.free_days
-    if excuse_for(records, trip, date, tariff, has_free_time) is some(excuse) {
+    if excuse_for(records, movement, date, tariff, has_free_time) is some(excuse) {
       days.push(ModelDay { date, side, kind: "excused", excuse })
     } else if days.is_empty() and terms.discharge_day is :excused {
       days.push(ModelDay { date, side, kind: "excused", excuse: "discharge_day" })
@@ -91,7 +93,7 @@ fn model(records: Records, trip: Movement, today: Date, last: Date) -> List<Mode
 
 fn excuse_for(
   records: Records,
-  trip: Movement,
+  movement: Movement,
   date: Date,
   tariff: Tariff,
   has_free_time: Bool,
@@ -102,14 +104,16 @@ fn excuse_for(
     [:excused]
   }
 
-  calendar = records.terminals[trip.terminal]
+  calendar = records.terminals[movement.terminal]
   weekday = Weekday.all[(date.day_number() - on(0).day_number()) % 7]
   is_closed = calendar.closed_weekdays.has(weekday) or calendar.closed_dates.has(date)
   is_held = records.holds.any(hold => {
-    hold.container == trip.container and hold.placed <= date <= (hold.released else date)
+    hold.container == movement.container and hold.placed <= date <= (hold.released else date)
   })
 
-  if records.refusals.any(refusal => refusal.container == trip.container and refusal.date == date) {
+  if records.refusals.any(
+    refusal => refusal.container == movement.container and refusal.date == date
+  ) {
     "return_refused"
   } else if is_held and relieving.has(tariff.held_days) {
     "customs_hold"
@@ -136,17 +140,17 @@ test "the statement agrees with the model" (world: World, as_of: AnyDay) {
   records = world.records()
   today = on(as_of)
   statement = free_days.charges(records, today)
-  begun = records.movements.filter(trip => trip.discharged <= today)
+  begun = records.movements.filter(movement => movement.discharged <= today)
   expect statement.bills.size == begun.size
 
   var cents = 0
-  for index, trip in begun {
-    days = model(records, trip, today, last: today)
+  for index, movement in begun {
+    days = model(records, movement, today, last: today)
     bill = statement.bills[index]
-    expect bill.container == trip.container and bill.customer == trip.customer
-    expect bill.contract == contract_of(records, trip).id
+    expect bill.container == movement.container and bill.customer == movement.customer
+    expect bill.contract == contract_of(records, movement).id
     expect bill.discharged == days[0].date and bill.through == days[days.size - 1].date
-    expect bill.is_open == not is_back(trip, today)
+    expect bill.is_open == not is_back(movement, today)
     expect_same(bill.charges.inside, days.filter(day => day.side is :inside))
     expect_same(bill.charges.outside, days.filter(day => day.side is :outside))
     cents += days.sum(day => day.cents)
@@ -159,14 +163,14 @@ test "the ranking agrees with the model" (world: World, as_of: AnyDay) {
   records = world.records()
   today = on(as_of)
   var expected = List<OpenContainer>()
-  for trip in records.movements {
-    if trip.discharged > today or is_back(trip, today) { continue }
+  for movement in records.movements {
+    if movement.discharged > today or is_back(movement, today) { continue }
 
-    days = model(records, trip, today, last: on(as_of + 60))
+    days = model(records, movement, today, last: on(as_of + 60))
     ahead = days.filter(day => day.date > today)
     expected.push(OpenContainer {
-      container: trip.container,
-      customer: trip.customer,
+      container: movement.container,
+      customer: movement.customer,
       side: ahead[0].side,
       so_far: Money.units(days.filter(day => day.date <= today).sum(day => day.cents)),
       next_day: Money.units(ahead[0].cents),
@@ -189,7 +193,7 @@ test "the ranking agrees with the model" (world: World, as_of: AnyDay) {
 test "a diary agrees with the model" (world: World, as_of: AnyDay) {
   records = world.records()
   today = on(as_of)
-  for container, trips in records.movements.group_by(trip => trip.container) {
+  for container, movements in records.movements.group_by(movement => movement.container) {
     days = free_days.days(records, today, container).days.map(day => ModelDay {
       date: day.date,
       side: day.side,
@@ -199,7 +203,7 @@ test "a diary agrees with the model" (world: World, as_of: AnyDay) {
       cents: day.amount.units,
     })
 
-    expected = trips.flat_map(trip => model(records, trip, today, last: today))
+    expected = movements.flat_map(movement => model(records, movement, today, last: today))
     expect days == expected.sorted_by(day => day.date)
   }
 }
@@ -230,11 +234,11 @@ pub fn invoiced(invoices: [Invoice]) -> Map<Item, Int> {
 
 fn owed(records: Records, today: Date) -> Set<Item> {
   var items = Set<Item>()
-  for trip in records.movements {
-    for day in model(records, trip, today, last: today).filter(day => day.cents > 0) {
+  for movement in records.movements {
+    for day in model(records, movement, today, last: today).filter(day => day.cents > 0) {
       fee = Fee {
-        customer: trip.customer,
-        container: trip.container,
+        customer: movement.customer,
+        container: movement.container,
         side: day.side,
         tier: day.tier,
         rate: Money.units(day.cents),
@@ -323,13 +327,13 @@ fn correct(edit records: Records, correction: Correction) {
 
   match correction {
     :late_refusal(nth, day) => {
-      trip = records.movements[nth % size]
-      date = Date.from_day_number(trip.discharged.day_number() + day)
-      records.refusals.push(Refusal { container: trip.container, date })
+      movement = records.movements[nth % size]
+      date = Date.from_day_number(movement.discharged.day_number() + day)
+      records.refusals.push(Refusal { container: movement.container, date })
     }
     :other_customer(nth) => {
-      edit trip = records.movements[nth % size]
-      trip.customer = if trip.customer == "acme" { "bolt" } else { "acme" }
+      edit movement = records.movements[nth % size]
+      movement.customer = if movement.customer == "acme" { "bolt" } else { "acme" }
     }
     :other_number(nth) => {
       wrong = copy records.movements[nth % size].container
@@ -349,7 +353,7 @@ fn correct(edit records: Records, correction: Correction) {
     :other_contracts(world) => records.contracts = world.records().contracts
     :trip_removed(nth) => {
       container = records.movements.remove(nth % size).container
-      if records.movements.all(trip => trip.container != container) {
+      if records.movements.all(movement => movement.container != container) {
         records.holds.retain(hold => hold.container != container)
         withdraw(edit records, container)
       }
@@ -360,8 +364,8 @@ fn correct(edit records: Records, correction: Correction) {
 }
 
 fn renumber(edit records: Records, wrong: Str, right: Str) {
-  for edit trip in records.movements {
-    if trip.container == wrong { trip.container = right }
+  for edit movement in records.movements {
+    if movement.container == wrong { movement.container = right }
   }
 
   for edit hold in records.holds {
@@ -403,9 +407,9 @@ test "each round of invoices agrees with the model, and settles all that's owed"
     statement = free_days.charges(records, today)
     expect statement == free_days.charges(uninvoiced, today)
     expect free_days.rank(records, today) == free_days.rank(uninvoiced, today)
-    for trip in records.movements {
-      expect free_days.days(records, today, trip.container)
-        == free_days.days(uninvoiced, today, trip.container)
+    for movement in records.movements {
+      expect free_days.days(records, today, movement.container)
+        == free_days.days(uninvoiced, today, movement.container)
     }
 
     for customer in ["acme", "bolt"] {

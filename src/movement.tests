@@ -13,12 +13,12 @@ fn span_to(last: Str, gate_out: Str?) -> Span {
 }
 
 test "a span has only what had happened by the end of the day" {
-  trip = round_trip()
-  expect trip.span(date("2027-01-03")) is none
-  expect trip.span(date("2027-01-04")) == span_to("2027-01-04", gate_out: none)
-  expect trip.span(date("2027-01-07")) == span_to("2027-01-07", gate_out: none)
-  expect trip.span(date("2027-01-08")) == span_to("2027-01-08", gate_out: "2027-01-08")
-  expect trip.span(date("9999-12-31")) == span_to("2027-01-12", gate_out: "2027-01-08")
+  movement = round_trip()
+  expect movement.span(date("2027-01-03")) is none
+  expect movement.span(date("2027-01-04")) == span_to("2027-01-04", gate_out: none)
+  expect movement.span(date("2027-01-07")) == span_to("2027-01-07", gate_out: none)
+  expect movement.span(date("2027-01-08")) == span_to("2027-01-08", gate_out: "2027-01-08")
+  expect movement.span(date("9999-12-31")) == span_to("2027-01-12", gate_out: "2027-01-08")
 }
 
 test "a container is open until the day it's returned" {
