@@ -56,7 +56,7 @@ pub spec fn are_apart(movements: [Movement]) -> Bool {
   }
 }
 
-pub spec fn share_no_day(a: Movement, b: Movement) -> Bool {
+spec fn share_no_day(a: Movement, b: Movement) -> Bool {
   a.container != b.container or ends_before(a, b) or ends_before(b, a)
 }
 

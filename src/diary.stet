@@ -8,7 +8,7 @@ import ./consistency
 import ./tariff { Money, Tariff }
 import ./terms { Side }
 import ./timeline
-import ./trip { Trip }
+import ./trip { Trip, movements_in }
 
 pub type Outcome = free | excused | charged
 
@@ -126,13 +126,8 @@ spec fn follow_each_other(trips: [Trip]) -> Bool {
 
 // Returns the days of one container's trips, which may be in any order.
 pub fn for_trips(take trips: List<Trip>, as_of: Date) -> List<PricedDay> {
-  proved require every j, b in trips {
-    every i in 0..j {
-      consistency.ends_before(trips[i].movement, b.movement)
-        or consistency.ends_before(b.movement, trips[i].movement)
-    }
-  }
-
+  proved require consistency.are_apart(movements_in(trips))
+  proved require every trip in trips { trip.movement.container == trips[0].movement.container }
   claim are_for_all(result, old trips, as_of)
 
   trips.sort_by(trip => trip.movement.discharged)

@@ -2,14 +2,14 @@
 part proofs/invoicing
 
 import time { Date }
-import ./consistency { times_invoiced, times_on }
+import ./consistency { are_apart, times_invoiced, times_on }
 import ./invoice { Invoice, InvoiceLine, InvoiceNumber }
 import ./owed
 import ./records { Records }
 import ./settlement { fits, invoiced_to, is_a_customer, is_chosen, is_in_the_way }
 import ./tally { Fee, Run }
 import ./tariff { Money }
-import ./trip { Trip }
+import ./trip { Trip, movements_in }
 
 pub type CannotInvoice =
   | later_invoice(number: Int, date: Date)
@@ -70,7 +70,7 @@ pub fn issue(
   currency: Text,
   customers: List<Text>?,
 ) -> List<Invoice> {
-  proved require owed.are_apart(trips), add_up_and_charge_once(on_record)
+  proved require are_apart(movements_in(trips)), add_up_and_charge_once(on_record)
   claim if succeeds {
     settlement.are_right(result, on_record, trips, as_of, customers)
       and every issued in result { issued.currency == currency }
@@ -138,7 +138,7 @@ pub fn total(invoices: [Invoice]) -> Money {
 
 // Returns what's owed less what stands.
 fn changes(trips: [Trip], on_record: [Invoice], as_of: Date) -> List<Run> {
-  proved require owed.are_apart(trips), add_up_and_charge_once(on_record)
+  proved require are_apart(movements_in(trips)), add_up_and_charge_once(on_record)
   claim tally.are_single(result) and every run in result { run.is_longest_in(result) }
   claim every fee: Fee {
     every day: Int {

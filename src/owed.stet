@@ -3,14 +3,14 @@ part proofs/owed
 
 import time { Date }
 import ./charges
-import ./consistency
+import ./consistency { are_apart }
 import ./diary { PricedDay }
 import ./movement { Movement }
 import ./relief { Day }
 import ./tally { Fee, Run }
 import ./tariff
 import ./timeline
-import ./trip { Trip }
+import ./trip { Trip, movements_in }
 
 // Says whether one of the trips, priced through `as_of`, charges just this item.
 pub spec fn is_owed(trips: [Trip], as_of: Date, fee: Fee, day: Int) -> Bool {
@@ -45,12 +45,6 @@ pub spec fn shows(priced: PricedDay, fee: Fee, day: Int) -> Bool {
     and priced.amount > 0
 }
 
-pub spec fn are_apart(trips: [Trip]) -> Bool {
-  every j, b in trips {
-    every i in 0..j { consistency.share_no_day(trips[i].movement, b.movement) }
-  }
-}
-
 // What a trip's bill comes to, in hundredths.
 pub spec fn cost_of(trip: Trip, as_of: Date) -> Int {
   opaque
@@ -64,7 +58,7 @@ pub spec fn billed_to(customer: Str, trips: [Trip], as_of: Date) -> Int {
 }
 
 pub fn for_trips(trips: [Trip], as_of: Date) -> List<Run> {
-  proved require are_apart(trips)
+  proved require are_apart(movements_in(trips))
   claim tally.are_single(result)
   claim every fee: Fee {
     every day: Int {

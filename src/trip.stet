@@ -111,6 +111,8 @@ pub spec fn Trip.is_for(self, movement: Movement, records: Records) -> Bool {
     and @refusals == own_refusals.map(refusal => refusal.date.day_number())
 }
 
+pub spec fn movements_in(trips: [Trip]) -> [Movement] { trips.map(trip => trip.movement) }
+
 pub spec fn of_container(trips: [Trip], container: Str) -> [Trip] {
   trips.filter(trip => trip.movement.container == container)
 }

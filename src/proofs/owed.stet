@@ -55,7 +55,7 @@ pub proof fn owed_during_the_trip(trip: Trip, as_of: Date, fee: Fee, day: Int) {
 
 // Trips of one container share no day, so no item is owed for two of them.
 proof fn one_more_trip(trips: [Trip], at: Int, as_of: Date) {
-  require are_apart(trips), 0 <= at < trips.size
+  require are_apart(movements_in(trips)), 0 <= at < trips.size
   claim every fee: Fee {
     every day: Int {
       Int(is_owed(trips[..at + 1], as_of, fee, day))
@@ -78,7 +78,7 @@ proof fn diary_adds_up(days: [PricedDay], trip: Trip, as_of: Date) {
 }
 
 pub proof fn one_item_a_day(trips: [Trip], as_of: Date) {
-  require are_apart(trips)
+  require are_apart(movements_in(trips))
   claim every a: Fee {
     every b: Fee {
       every day: Int {
