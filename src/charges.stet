@@ -1,11 +1,10 @@
 // Adds up a container's days into charges by tier.
 import ./clock { Entry }
+import ./dates { earliest_day, latest_day }
 import ./relief { Relief }
 import ./tariff { Money, Rate, Tariff, highest_rate }
 import ./terms { Terms }
 import ./timeline { Span }
-
-const days_in_calendar = 3_652_425  // from the year 0 to the end of 9999
 
 // The days that one clock charged in one tier. Tiers are numbered from 1.
 pub data Line { tier: Int, rate: Rate, days: Int, amount: Money }
@@ -76,7 +75,7 @@ pub fn price(terms: Terms, span: Span, relief: Relief) -> Charges {
 }
 
 fn add_up(entries: [Entry], tariff: Tariff) -> ClockCharges {
-  proved require entries.size <= days_in_calendar
+  proved require entries.size <= latest_day - earliest_day + 1
   proved require every entry in entries {
     if entry.status is :charged(index) { index < tariff.tiers.size }
   }

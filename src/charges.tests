@@ -3,7 +3,7 @@ import ./relief { Calendar }
 import ./tariff { Tier }
 import ./terms { SeparateTariffs }
 
-fn priced(terms: Terms, span: Span, refusals: [relief.Day] = []) -> Charges {
+fn priced(terms: Terms, span: Span, refusals: [dates.Day] = []) -> Charges {
   calendar = Calendar {}
   price(terms, span, Relief { calendar, holds: [], refusals })
 }

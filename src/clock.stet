@@ -1,5 +1,6 @@
 // One clock, which goes through a run of days and says whether each is free, excused or charged.
-import ./relief { Day, Relief }
+import ./dates { Day }
+import ./relief { Relief }
 import ./tariff { Tariff }
 
 pub type Excuse = return_refused | customs_hold | terminal_closed | discharge_day

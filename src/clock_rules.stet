@@ -4,7 +4,8 @@ part proofs/clock_rules
 
 import ./charges { total_cost }
 import ./clock { Entry, are_right }
-import ./relief { Day, Relief }
+import ./dates { Day }
+import ./relief { Relief }
 import ./tariff { Tariff }
 import ./terms { Terms }
 import ./timeline { Span }

@@ -3,10 +3,11 @@
 // can't change both.
 import time { Date }
 import ./contract { Contract }
+import ./dates { Day }
 import ./invoice { Invoice, InvoiceLine }
 import ./movement { Movement }
 import ./records { Hold, Records, Refusal }
-import ./relief { Calendar, Day }
+import ./relief { Calendar }
 import ./tally { Fee }
 
 pub spec fn are_consistent(records: Records) -> Bool {

@@ -4,6 +4,7 @@ part proofs/invoicing_rules
 import time { Date }
 import ./bill { Bill }
 import ./consistency { times_invoiced }
+import ./dates { Day }
 import ./diary { PricedDay }
 import ../free_days
 import ./invoice { Invoice, InvoiceLine }
@@ -11,7 +12,6 @@ import ./movement { Movement }
 import ./owed
 import ./ranking { Today }
 import ./records { Records }
-import ./relief { Day }
 import ./settlement { invoiced_to, is_chosen }
 import ./tally { Fee }
 import ./trip { Trip }

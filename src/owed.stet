@@ -4,9 +4,9 @@ part proofs/owed
 import time { Date }
 import ./charges
 import ./consistency { are_apart }
+import ./dates { Day }
 import ./diary { PricedDay }
 import ./movement { Movement }
-import ./relief { Day }
 import ./tally { Fee, Run }
 import ./tariff
 import ./timeline

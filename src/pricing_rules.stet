@@ -7,12 +7,12 @@ import ./bill { Bill }
 import ./clock_rules
 import ./consistency { are_apart }
 import ./contract { Contract }
+import ./dates { Day }
 import ./diary { Figure, PricedDay }
 import ../free_days
 import ./movement { Movement }
 import ./ranking { OpenContainer, Today }
 import ./records { Hold, Records, Refusal }
-import ./relief { Day }
 import ./timeline { Span }
 import ./trip { Trip }
 

@@ -5,17 +5,17 @@ import time { Date }
 import ./charges
 import ./clock { Entry }
 import ./clock_rules
-import ./relief { Day, Relief }
+import ./dates { Day, latest_day }
+import ./relief { Relief }
 import ./tariff { Money }
 import ./terms { Side, Terms }
 import ./timeline { Span }
 import ./trip { Trip }
 
-const days_ahead = 60       // how far to look for the next charge
-const last_day = 2_932_896  // 9999-12-31
+const days_ahead = 60  // how far to look for the next charge
 
 // The calendar's last date has no next day to price.
-pub type Today = Date where it.day_number() < last_day, "must be before 9999-12-31"
+pub type Today = Date where it.day_number() < latest_day, "must be before 9999-12-31"
 
 pub data NextCharge { date: Date, amount: Money }
 
@@ -127,7 +127,7 @@ fn comes_before(a: OpenContainer, b: OpenContainer) -> Bool {
 
 // No next charge sorts as a charge of nothing after the end of the calendar.
 fn OpenContainer.charge_day(self) -> Int {
-  if @next_charge is some(charge) { charge.date.day_number() } else { last_day + 1 }
+  if @next_charge is some(charge) { charge.date.day_number() } else { latest_day + 1 }
 }
 
 fn OpenContainer.charge_amount(self) -> Money { @next_charge?.amount else 0 }
@@ -158,7 +158,7 @@ internal fn if_open(trip: Trip, today: Today) -> OpenContainer? {
 fn first_charge_after(span: Span, terms: Terms, relief: Relief) -> NextCharge? {
   claim is_next_charge(result, span, terms, relief)
 
-  longer = Span { ..span, last: min(span.last + days_ahead, last_day) }
+  longer = Span { ..span, last: min(span.last + days_ahead, latest_day) }
   days = timeline.run(terms, longer, relief)
   entries = if span.gate_out is none { days.inside } else { days.outside }
   tariff = terms.tariff(if span.gate_out is none { :inside } else { :outside })

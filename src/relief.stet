@@ -1,8 +1,6 @@
 // The days that may be excused: closures, customs holds, refused returns and the day of discharge.
 import time { Date }
-
-// The clocks count in day numbers. Dates are for what's read and shown.
-pub type Day = time.DayNumber
+import ./dates { Day }
 
 pub type Weekday = monday | tuesday | wednesday | thursday | friday | saturday | sunday
 

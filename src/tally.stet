@@ -2,7 +2,7 @@
 // short one.
 part proofs/tally
 
-import ./relief { Day }
+import ./dates { Day, earliest_day, latest_day }
 import ./tariff { Rate }
 import ./terms { Side }
 
@@ -112,12 +112,15 @@ fn net_of_fee(fee: Fee, runs: [Run]) -> List<Run> {
 
   // The run that's being gathered began on `first`, and is charged `times` times. It starts as
   // a run of nothing, from before the calendar's first day.
-  var netted = List<Run>(), level = 0, first = -719_529, times = 0
+  var netted = List<Run>(), level = 0, first = earliest_day - 1, times = 0
   steps = steps_for(fee, runs)
   for at, step in steps {
     invariant level == steps[..at].sum(done => done.change) and -at <= level <= at
     invariant if at == steps.size { times == level } else { first < steps[at].day }
-    invariant if times != 0 { -719_528 <= first and count(runs, fee, first - 1) != times }
+    invariant if times != 0 {
+      earliest_day <= first and count(runs, fee, first - 1) != times
+    }
+
     invariant every day: Int {
       count(netted, fee, day) == if day < first { count(runs, fee, day) } else { 0 }
     }

@@ -1,4 +1,5 @@
 import ./generated { Few, Offset }
+import ./helpers
 
 fn a_run(first: Int, last: Int, times: Int, tier: Int = 1) -> Run {
   fee = Fee { customer: "Acme", container: "A1", side: :inside, tier, rate: 50 }
@@ -12,7 +13,7 @@ test "runs that meet are joined, and a credit cuts one in two" {
 }
 
 test "a run may cover the whole calendar" {
-  always = a_run(-719_528, 2_932_896, 1)
+  always = a_run(helpers.day("0000-01-01"), helpers.day("9999-12-31"), 1)
   expect net([always, always]) == [Run { ..always, times: 2 }]
 }
 

@@ -1,6 +1,7 @@
 // Splits a container's days between the inside and outside clocks, and runs them both.
 import ./clock { Entry }
-import ./relief { Day, Relief }
+import ./dates { Day }
+import ./relief { Relief }
 import ./terms { Side, Terms }
 
 // The days to price, including both ends. There's no `gate_out` while the container is inside.

@@ -1,10 +1,11 @@
 // Matches each movement with its contract, its terminal's calendar, its holds and its refusals.
 import ./consistency
 import ./contract { Catalog, Contract }
+import ./dates { Day }
 import ./movement { Movement }
 import ./problem { Problem }
 import ./records { Hold, Records, Refusal }
-import ./relief { Calendar, Day, HeldDays, Relief }
+import ./relief { Calendar, HeldDays, Relief }
 
 // All that it takes to price one movement.
 pub data Trip {

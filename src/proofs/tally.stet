@@ -14,7 +14,9 @@ spec fn level_on(day: Int, steps: [Step]) -> Int {
 spec fn are_steps_for(steps: [Step], fee: Fee, runs: [Run]) -> Bool {
   (every day: Int { level_on(day, steps) == count(runs, fee, day) })
     and steps.sum(step => step.change) == 0
-    and every step in steps { -1 <= step.change <= 1 and -719_528 <= step.day <= 2_932_897 }
+    and every step in steps {
+      -1 <= step.change <= 1 and earliest_day <= step.day <= latest_day + 1
+    }
 }
 
 spec fn are_in_order(steps: [Step]) -> Bool {
@@ -74,11 +76,11 @@ proof fn one_more_day(runs: [Run], fee: Fee, day: Int) {
 }
 
 proof fn same_days(a: [Run], b: [Run], fee: Fee, end: Int) {
-  require count_the_same(a, b), -719_528 <= end <= 2_932_897
-  decreases end + 719_528
+  require count_the_same(a, b), earliest_day <= end <= latest_day + 1
+  decreases end - earliest_day
   claim days_before(end, a, fee) == days_before(end, b, fee)
 
-  if end > -719_528 {
+  if end > earliest_day {
     same_days(a, b, fee, end - 1)
     one_more_day(a, fee, end - 1)
     one_more_day(b, fee, end - 1)
@@ -91,7 +93,7 @@ proof fn take_out(fee: Fee, runs: [Run], customer: Text) {
   claim amount(runs, customer)
     == amount(without(fee, runs), customer)
       + if fee.customer == customer {
-        days_before(2_932_897, runs, fee) * fee.rate.units
+        days_before(latest_day + 1, runs, fee) * fee.rate.units
       } else {
         0
       }
@@ -112,7 +114,7 @@ proof fn same_amounts(a: [Run], b: [Run], customer: Text) {
 
   if a.size + b.size > 0 {
     spec fee = if a.size > 0 { a[0].fee } else { b[0].fee }
-    same_days(a, b, fee, 2_932_897)
+    same_days(a, b, fee, latest_day + 1)
     take_out(fee, a, customer)
     take_out(fee, b, customer)
     same_amounts(without(fee, a), without(fee, b), customer)
