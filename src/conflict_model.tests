@@ -6,8 +6,9 @@ import ../free_days
 import ./generated { Cargo, Customer, Equipment, Few, Line, Offset, Scope, Terminal, on }
 import ./helpers { a_contract }
 import ./invoice { Invoice, InvoiceLine }
-import ./model { best_contracts, invoiced }
+import ./model { invoiced }
 import ./movement { ContainerNumber, Movement }
+import ./pricing_model { best_contracts }
 import ./problem { NameKind, Problem }
 import ./records { Hold, Records, Refusal }
 import ./relief { Calendar }
