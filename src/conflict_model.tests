@@ -6,7 +6,7 @@ import ../free_days
 import ./generated { Cargo, Customer, Equipment, Few, Line, Offset, Scope, Terminal, on }
 import ./helpers { a_contract }
 import ./invoice { Invoice, InvoiceLine }
-import ./model { invoiced }
+import ./invoicing_model { invoiced }
 import ./movement { ContainerNumber, Movement }
 import ./pricing_model { best_contracts }
 import ./problem { NameKind, Problem }
