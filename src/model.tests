@@ -1,15 +1,14 @@
-// Compares the library with a slow, plain model on generated records. The model is written from
-// SPEC.md and NOTES.md, and uses only the library's types.
+// Compares the library's four calls with pricing_model.tests and invoicing_model.tests, on
+// generated records.
 import json
-import time { Date }
 import ./charges
+import ./corrections { Correction, correct }
 import ../free_days
-import ./generated { AnyDay, Customer, Few, Offset, World, on, on_trips }
+import ./generated { AnyDay, Customer, Offset, World, on }
 import ./invoicing_model { bill_a_day_twice, model_invoices, model_invoices_for, owed, standing }
-import ./movement { ContainerNumber }
 import ./pricing_model { ModelDay, contract_of, is_back, model_days }
 import ./ranking { NextCharge, OpenContainer }
-import ./records { Records, Refusal }
+import ./records { Records }
 import ./tariff { Money }
 
 fn expect_same(actual: charges.ClockCharges, days: [ModelDay]) {
@@ -94,76 +93,6 @@ test "a diary agrees with the model" (world: World, as_of: AnyDay) {
     expected = movements.flat_map(movement => model_days(records, movement, today, last: today))
     expect days == expected.sorted_by(day => day.date)
   }
-}
-
-// What the billing team learns between two rounds of invoices. A Few picks a movement.
-type Correction =
-  | late_refusal(Few, Offset)
-  | other_customer(Few)
-  | other_number(Few)
-  | other_gate_out_day
-  | other_rates
-  | other_contracts(World)
-  | trip_removed(Few)
-
-fn correct(edit records: Records, correction: Correction) {
-  size = records.movements.size
-  if size == 0 { return }
-
-  match correction {
-    :late_refusal(nth, day) => {
-      movement = records.movements[nth % size]
-      date = Date.from_day_number(movement.discharged.day_number() + day)
-      records.refusals.push(Refusal { container: movement.container, date })
-    }
-    :other_customer(nth) => {
-      edit movement = records.movements[nth % size]
-      movement.customer = if movement.customer == "acme" { "bolt" } else { "acme" }
-    }
-    :other_number(nth) => {
-      wrong = copy records.movements[nth % size].container
-      renumber(edit records, wrong, "{wrong}X")
-      withdraw(edit records, wrong)
-    }
-    :other_gate_out_day => for edit contract in records.contracts {
-      contract.terms.gate_out_day = if contract.terms.gate_out_day is :inside {
-        :outside
-      } else {
-        :inside
-      }
-    }
-    :other_rates => for edit contract in records.contracts {
-      if edit contract.terms.free_time is :shared(tariff) { tariff.tiers[0].rate += 1 }
-    }
-    :other_contracts(world) => records.contracts = world.records().contracts
-    :trip_removed(nth) => {
-      container = records.movements.remove(nth % size).container
-      if records.movements.all(movement => movement.container != container) {
-        records.holds.retain(hold => hold.container != container)
-        withdraw(edit records, container)
-      }
-    }
-  }
-
-  records.refusals = on_trips(records.refusals, records.movements)
-}
-
-fn renumber(edit records: Records, wrong: Str, right: Str) {
-  for edit movement in records.movements {
-    if movement.container == wrong { movement.container = right }
-  }
-
-  for edit hold in records.holds {
-    if hold.container == wrong { hold.container = right }
-  }
-
-  for edit refusal in records.refusals {
-    if refusal.container == wrong { refusal.container = right }
-  }
-}
-
-fn withdraw(edit records: Records, container: ContainerNumber) {
-  records.withdrawn_containers = (records.withdrawn_containers else []) + [container]
 }
 
 type Rounds = List<(Offset, Correction?)> where it.size <= 6
