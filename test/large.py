@@ -9,6 +9,7 @@ from datetime import date, timedelta
 
 CONTAINERS = 100_000
 CUSTOMERS = 2_000
+TODAY = date(2027, 1, 31)
 
 
 def run(*arguments):
@@ -29,11 +30,14 @@ def movement(container, customer, discharged, **moves):
             "equipment": "40HC", "discharged": discharged, **moves}
 
 
-def save(path, contracts, movements, holds=(), refusals=(), **rest):
+def records(contracts, movements, **rest):
+    return {"currency": "USD", "terminals": {"North": {"closed_weekdays": ["sunday"]}},
+            "contracts": contracts, "movements": movements, "holds": [], "refusals": [], **rest}
+
+
+def save(path, contents):
     with open(path, "w") as file:
-        json.dump({"currency": "USD", "terminals": {"North": {"closed_weekdays": ["sunday"]}},
-                   "contracts": contracts, "movements": movements, "holds": holds,
-                   "refusals": refusals, **rest}, file)
+        file.write(json.dumps(contents))
 
 
 def price(counted_days):
@@ -42,7 +46,7 @@ def price(counted_days):
 
 
 def a_large_year():
-    today = date(2027, 1, 31)
+    """Returns the records, and what they come to as of TODAY."""
     movements, holds, refusals, total = [], [], [], 0
     for n in range(CONTAINERS):
         first = date(2026, 1, 1) + timedelta(n % 365)
@@ -52,23 +56,29 @@ def a_large_year():
         movements.append(movement(f"C{n}", f"customer {n % CUSTOMERS}", on(0), **moves))
         holds.append({"container": f"C{n}", "placed": on(1), "released": on(2)})
         refusals.append({"container": f"C{n}", "date": on(15)})
-        total += price(((today - first).days + 1 if is_open else 20) - 3)
+        total += price(((TODAY - first).days + 1 if is_open else 20) - 3)
 
     contracts = [contract(f"k{n}", "2026-01-01", customer=f"customer {n}") for n in range(CUSTOMERS)]
-    save("year.json", contracts, movements, holds, refusals)
-    arguments = ["year.json", "--as-of", str(today)]
+    return records(contracts, movements, holds=holds, refusals=refusals), total
 
-    assert run("charges", *arguments).endswith(f"Total as of {today}: {total}.00 USD\n")
+
+def the_year_is_priced(year, total):
+    """Returns the bills."""
+    save("year.json", year)
+    arguments = ["year.json", "--as-of", str(TODAY)]
+
+    assert run("charges", *arguments).endswith(f"Total as of {TODAY}: {total}.00 USD\n")
     bills = json.loads(run("charges", *arguments, "--json"))["bills"]
     assert len(bills) == CONTAINERS and sum(bill["charges"]["total"] for bill in bills) == total
     assert len(run("rank", *arguments).splitlines()) == 2 + CONTAINERS // 10
     assert len(run("days", "C1", *arguments).splitlines()) == 2 + 20
-    half_of_the_customers(arguments)
-    monthly_invoices("year.json", today, bills)
-    every_number_corrected("year.json", today, total)
+    return bills
 
 
-def half_of_the_customers(arguments):
+def half_of_the_customers(year):
+    save("half.json", year)
+    arguments = ["half.json", "--as-of", str(TODAY)]
+
     names = {f"customer {n}" for n in range(0, CUSTOMERS, 2)}
     everyone = json.loads(run("invoice", *arguments, "--json"))["invoices"]
     named = json.loads(run("invoice", *arguments, "--json", *(f"--customer={name}" for name in names)))
@@ -79,46 +89,46 @@ def half_of_the_customers(arguments):
     assert named["total"] == sum(invoice["total"] for invoice in kept)
 
 
-def monthly_invoices(path, today, bills):
-    """Invoices each month up to `today`, and copies the invoices into the records as it goes."""
-    with open(path) as file:
-        records = json.dumps(json.load(file))
+def monthly_invoices(year, bills):
+    """Invoices each month up to TODAY, copying the invoices in as it goes, and returns them all."""
+    path, invoices = "monthly.json", []
+    save(path, year)
 
-    copied, invoiced = [], Counter()
+    # Encoding the whole year again for each month would take longer than invoicing it.
+    source, copied = json.dumps(year), []
     for month in range(1, 14):
         month_end = date(2026 + month // 12, month % 12 + 1, 1) - timedelta(1)
         for invoice in json.loads(run("invoice", path, "--as-of", str(month_end), "--json"))["invoices"]:
+            invoices.append(invoice)
             copied.append(json.dumps(invoice))
-            invoiced[invoice["customer"]] += invoice["total"]
         with open(path, "w") as file:
-            file.write(f'{records[:-1]}, "invoices": [{", ".join(copied)}]}}')
+            file.write(f'{source[:-1]}, "invoices": [{", ".join(copied)}]}}')
 
-    billed = Counter()
+    billed, invoiced = Counter(), Counter()
     for bill in bills:
         billed[bill["customer"]] += bill["charges"]["total"]
+    for invoice in invoices:
+        invoiced[invoice["customer"]] += invoice["total"]
     assert invoiced == billed
-    assert run("invoice", path, "--as-of", str(today)) == f"Total as of {today}: 0.00 USD\n"
-    assert json.loads(run("charges", path, "--as-of", str(today), "--json"))["bills"] == bills
+    assert run("invoice", path, "--as-of", str(TODAY)) == f"Total as of {TODAY}: 0.00 USD\n"
+    assert json.loads(run("charges", path, "--as-of", str(TODAY), "--json"))["bills"] == bills
+    return invoices
 
 
-def every_number_corrected(path, today, total):
-    with open(path) as file:
-        records = json.load(file)
+def every_number_corrected(year, total, on_record):
+    corrected = {field: [{**record, "container": record["container"] + "X"} for record in year[field]]
+                 for field in ["movements", "holds", "refusals"]}
+    withdrawn = [record["container"] for record in year["movements"]]
+    save("corrected.json", {**year, **corrected, "invoices": on_record, "withdrawn_containers": withdrawn})
 
-    records["withdrawn_containers"] = [trip["container"] for trip in records["movements"]]
-    for record in records["movements"] + records["holds"] + records["refusals"]:
-        record["container"] += "X"
-    with open(path, "w") as file:
-        json.dump(records, file)
-
-    invoices = json.loads(run("invoice", path, "--as-of", str(today), "--json"))["invoices"]
+    invoices = json.loads(run("invoice", "corrected.json", "--as-of", str(TODAY), "--json"))["invoices"]
     lines = [line for invoice in invoices for line in invoice["lines"]]
     assert sum(line["amount"] for line in lines if line["container"].endswith("X")) == total
     assert all(invoice["total"] == 0 for invoice in invoices)
 
 
 def the_longest_trip():
-    save("long.json", [contract("general", "0000-01-01")], [movement("C1", "Acme", "0000-01-01")])
+    save("long.json", records([contract("general", "0000-01-01")], [movement("C1", "Acme", "0000-01-01")]))
     arguments = ["long.json", "--as-of", "9999-12-30"]
     total = price(3_652_424)
 
@@ -136,9 +146,9 @@ def many_charges_beside_many_credits():
     arguments = ["weeks.json", "--as-of", "9999-12-30", "--json"]
 
     mistaken = movement("C1", "Acme", "0000-01-01", gate_out="0000-01-01", returned="4999-12-31")
-    save("weeks.json", [weekdays], [mistaken])
+    save("weeks.json", records([weekdays], [mistaken]))
     invoices = json.loads(run("invoice", *arguments))["invoices"]
-    save("weeks.json", [weekdays], [movement("C1", "Bolt", "5000-01-01")], invoices=invoices)
+    save("weeks.json", records([weekdays], [movement("C1", "Bolt", "5000-01-01")], invoices=invoices))
 
     started = time.monotonic()
     _, to_bolt = json.loads(run("invoice", *arguments))["invoices"]
@@ -148,6 +158,15 @@ def many_charges_beside_many_credits():
     assert named == [{**to_bolt, "number": 2}]
 
 
-a_large_year()
-the_longest_trip()
-many_charges_beside_many_credits()
+def main():
+    """Each scenario has its own file and changes no argument, so it needs only what it's passed."""
+    year, total = a_large_year()
+    bills = the_year_is_priced(year, total)
+    half_of_the_customers(year)
+    invoices = monthly_invoices(year, bills)
+    every_number_corrected(year, total, invoices)
+    the_longest_trip()
+    many_charges_beside_many_credits()
+
+
+main()

@@ -22,24 +22,14 @@ def run(containers, as_of, stdout=subprocess.PIPE, command="charges"):
                           input=json.dumps(records), stdout=stdout, stderr=subprocess.PIPE)
 
 
-def a_total_is_exact_or_refused():
-    fits = run(2, "9999-12-30")
+def a_total_is_exact_or_refused(command, message):
+    fits = run(2, "9999-12-30", command=command)
     assert fits.returncode == 0, fits
     assert fits.stdout.endswith(f": {2 * 3_652_424 * 10_000_000_000}.00 USD\n"), fits
 
-    too_large = run(3, "9999-12-30")
-    message = "free-days: the bills add up to more than 92233720368547758.07\n"
-    assert (too_large.returncode, too_large.stdout, too_large.stderr) == (1, "", message), too_large
-
-
-def an_invoice_is_exact_or_refused():
-    fits = run(2, "9999-12-30", command="invoice")
-    assert fits.returncode == 0, fits
-    assert fits.stdout.endswith(f": {2 * 3_652_424 * 10_000_000_000}.00 USD\n"), fits
-
-    too_large = run(3, "9999-12-30", command="invoice")
-    message = "free-days: the total of the invoice for Acme is too large to hold\n"
-    assert (too_large.returncode, too_large.stdout, too_large.stderr) == (1, "", message), too_large
+    too_large = run(3, "9999-12-30", command=command)
+    stderr = f"free-days: {message}\n"
+    assert (too_large.returncode, too_large.stdout, too_large.stderr) == (1, "", stderr), too_large
 
 
 def lost_output_exits_with_3():
@@ -58,7 +48,7 @@ def a_closed_pipe_ends_it_quietly():
     assert (ended.returncode, ended.stderr) == (-signal.SIGPIPE, ""), ended
 
 
-a_total_is_exact_or_refused()
-an_invoice_is_exact_or_refused()
+a_total_is_exact_or_refused("charges", "the bills add up to more than 92233720368547758.07")
+a_total_is_exact_or_refused("invoice", "the total of the invoice for Acme is too large to hold")
 lost_output_exits_with_3()
 a_closed_pipe_ends_it_quietly()
