@@ -58,50 +58,62 @@ fn in_contracts(contracts: [Contract], terminals: Map<Text, Calendar>) -> List<P
 fn in_customers(records: Records) -> List<Problem> {
   claim result.is_empty() == consistency.has_good_customers(records)
 
-  list = NameList(:customer, records.customers)
-  records.contracts.filter_map(contract => list.check_optional(contract, contract.customer))
-    + records.movements.filter_map(movement => list.check_movement(movement, movement.customer))
+  var checker = NameChecker(:customer, records.customers)
+  for contract in records.contracts { checker.check_optional(contract, contract.customer) }
+  for movement in records.movements { checker.check_movement(movement, movement.customer) }
+  checker.problems
 }
 
 fn in_equipment(records: Records) -> List<Problem> {
   claim result.is_empty() == consistency.has_good_equipment(records)
 
-  list = NameList(:equipment, records.equipment)
-  records.contracts.filter_map(contract => list.check_optional(contract, contract.equipment))
-    + records.movements.filter_map(movement => list.check_movement(movement, movement.equipment))
+  var checker = NameChecker(:equipment, records.equipment)
+  for contract in records.contracts { checker.check_optional(contract, contract.equipment) }
+  for movement in records.movements { checker.check_movement(movement, movement.equipment) }
+  checker.problems
 }
 
 fn in_lines(records: Records) -> List<Problem> {
   claim result.is_empty() == consistency.has_good_lines(records)
 
-  list = NameList(:line, records.shipping_lines)
-  records.contracts.filter_map(contract => list.check_contract(contract, contract.line))
-    + records.movements.filter_map(movement => list.check_movement(movement, movement.line))
+  var checker = NameChecker(:line, records.shipping_lines)
+  for contract in records.contracts { checker.check_contract(contract, contract.line) }
+  for movement in records.movements { checker.check_movement(movement, movement.line) }
+  checker.problems
 }
 
-// The names of one kind that the records allow. With no list, they allow any.
-data NameList { kind: NameKind, names: Set<Text>? }
+// Checks names of one kind against their list. With no list, any name is allowed.
+data NameChecker { kind: NameKind, listed: Set<Text>?, problems: List<Problem> = [] }
 
-fn NameList.new(kind: NameKind, names: List<Text>?) -> NameList {
-  NameList { kind, names: names.map(listed => Set.of(listed)) }
+fn NameChecker.new(kind: NameKind, list: List<Text>?) -> NameChecker {
+  NameChecker { kind, listed: list.map(names => Set.of(names)) }
 }
 
-fn NameList.lacks(self, name: Text) -> Bool { @names is some(names) and not names.has(name) }
-
-fn NameList.check_movement(self, movement: Movement, name: Text) -> Problem? {
-  if @lacks(name) { :trip_with_unlisted_name(movement, @kind, name) } else { none }
+fn NameChecker.is_unlisted(self, name: Text) -> Bool {
+  @listed is some(names) and not names.has(name)
 }
 
-fn NameList.check_contract(self, contract: Contract, name: Text) -> Problem? {
-  if @lacks(name) { :contract_with_unlisted_name(contract.id, @kind, name) } else { none }
+fn NameChecker.check_movement(edit self, movement: Movement, name: Text) {
+  if @is_unlisted(name) {
+    @problems.push(:trip_with_unlisted_name(movement, @kind, name))
+  }
+}
+
+fn NameChecker.check_contract(edit self, contract: Contract, name: Text) {
+  if @is_unlisted(name) {
+    @problems.push(:contract_with_unlisted_name(contract.id, @kind, name))
+  }
 }
 
 // Checks a field that a contract may leave out to mean all of them. An empty name there was
 // probably meant in that way, but would fit none.
-fn NameList.check_optional(self, contract: Contract, field: Text?) -> Problem? {
-  name = try field
-  if name.is_empty() { return :contract_with_empty_name(contract.id, @kind) }
-  @check_contract(contract, name)
+fn NameChecker.check_optional(edit self, contract: Contract, field: Text?) {
+  name = field else return
+  if name.is_empty() {
+    @problems.push(:contract_with_empty_name(contract.id, @kind))
+  } else {
+    @check_contract(contract, name)
+  }
 }
 
 fn in_movements(records: Records, by_container: ByContainer) -> List<Problem> {
