@@ -48,7 +48,8 @@ pub fn movement(
 ) -> Text {
   object([
     "\"container\": \"{container}\", \"line\": \"Azure\", \"customer\": \"{customer}\"",
-    "\"terminal\": \"{terminal}\", \"equipment\": \"{equipment}\", \"discharged\": \"{discharged}\"",
+    "\"terminal\": \"{terminal}\", \"equipment\": \"{equipment}\"",
+    "\"discharged\": \"{discharged}\"",
     if gate_out == "" { "" } else { "\"gate_out\": \"{gate_out}\"" },
     if returned == "" { "" } else { "\"returned\": \"{returned}\"" },
   ])
